@@ -1,0 +1,3 @@
+# Pollen Tally Counter
+
+Counts pollen grains by touch, in a full-screen terminal.

@@ -1,0 +1,39 @@
+// The count itself: every grain that was tapped, in order.
+
+// The key that stands for a type of pollen. Capitals are left out, so that Caps Lock does no harm.
+pub type TypeKey = Char where is_type_key(it)
+
+fn is_type_key(char: Char) -> Bool {
+  not (char.is_space() or char.is_unsafe_to_print() or char is 'A'..='Z')
+}
+
+// Returns the type that a typed character counts as, if it counts.
+pub fn key_for(char: Char) -> TypeKey? { TypeKey.of(char.lower_ascii()) }
+
+// A grain that's undone stays in the list, so that no key can erase it. `undone_at` is how many
+// taps there had been by then, which is the same for a whole run of undos.
+pub data Tap { key: TypeKey, undone_at: Size? = none }
+
+pub fn Tap.counts(self) -> Bool { @undone_at is none }
+
+pub type Tally { pub readonly taps: List<Tap> = [] }
+
+pub fn Tally.new() -> Tally { Tally {} }
+
+// The grains that count, from the first to the latest.
+pub fn Tally.grains(self) -> List<TypeKey> { @taps.filter(tap => tap.counts()).map(tap => tap.key) }
+
+pub fn Tally.add_grain(edit self, key: TypeKey) {
+  claim @grains() == (old self).grains() + [key]
+
+  @taps.push(Tap { key })
+}
+
+pub fn Tally.undo(edit self) {
+  // Only the latest grain stops counting, and its tap is still on record.
+  claim @grains() == (old self).grains().first_items(max((old self).grains().size - 1, 0))
+  claim @taps.map(tap => tap.key) == (old @taps).map(tap => tap.key)
+
+  latest = @taps.find_last_where(tap => tap.counts()) else return
+  @taps[latest].undone_at = @taps.size
+}
