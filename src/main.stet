@@ -15,11 +15,14 @@ data Options is cli.Cli {}
 // How long the program has to finish after a signal such as SIGTERM.
 const time_to_stop = 5s
 
+// Without Alt, a tap that comes just after a stray Esc is still a tap.
+const ui_options = ui.Options { uses_mouse: false, uses_alt: false }
+
 // Takes over the terminal, runs the view until it ends, and then puts the terminal back.
 fn run_on_screen(edit app: App) -> ui.Ending {
   (ending, received) = terminal.full_screen(time_to_stop, screen => with ScreenIo = screen.io() {
-    ui.run(edit app, (edit draft, edit provider) => with ui.View = edit provider {
-      view.show(edit draft)
+    ui.run_without_undo(ui_options, (edit provider) => with ui.View = edit provider {
+      if view.show(edit app) is :bell { ScreenIo.write("\x07") }
     })
   })
 
@@ -35,9 +38,8 @@ fn main() -> u8 {
     return io.report(1, "pollen-tally: can't use the terminal: {e}")
   }
 
-  // Save the user's work however it ended, but act on what they chose only after a quit.
   match ending {
     :quit => 0
-    :interrupted => 130  // as a shell reports Ctrl-C
+    :interrupted => 1
   }
 }

@@ -10,10 +10,12 @@ with Env = FakeEnv.new(),
   Stdout, Console = FakeStdout.new(),
   Terminal = FakeTerminal.new()
 
-test "Ctrl-C isn't a success" {
-  run_as_written()
-  Stdin.after(1s, "\x03")
-  expect main() == 130
+test "Ctrl-C, Ctrl-Z and Esc cost no tap, and the terminal is put back after a quit" {
+  run_as_written()  // If a key were lost, the program would rightly keep running.
+  Stdin.after(1s, "p\x03p\x1ap\x1bp")
+  Stdin.after(2s, "\x11\r")
+  expect main() == 0 and Terminal.mode is :normal
+  expect Stdout.out.contains("4 grains") and Stdout.out.contains("\x07")
 }
 
 test "the terminal is put back after SIGTERM" {

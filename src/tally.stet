@@ -23,6 +23,10 @@ pub fn Tally.new() -> Tally { Tally {} }
 // The grains that count, from the first to the latest.
 pub fn Tally.grains(self) -> List<TypeKey> { @taps.filter(tap => tap.counts()).map(tap => tap.key) }
 
+pub fn Tally.has_found(self, key: TypeKey) -> Bool {
+  @taps.any(tap => tap.counts() and tap.key == key)
+}
+
 pub fn Tally.add_grain(edit self, key: TypeKey) {
   claim @grains() == (old self).grains() + [key]
 

@@ -1,13 +1,4 @@
-fn tally_of(keys: Str) -> Tally {
-  var tally = Tally.new()
-  for char in keys.chars {
-    tally.add_grain(key_for(char) else panic("{char} isn't a type's key"))
-  }
-
-  tally
-}
-
-fn Tally.spelled(self) -> Text { @grains().map(key => "{key}").join("") }
+import ./helpers { spelled, tally_of }
 
 test key_for {
   'p'  => 'p'
@@ -23,11 +14,11 @@ test "undo takes back the latest grain that still counts" {
   var tally = tally_of("pab")
   tally.undo()
   tally.add_grain('c')
-  expect tally.spelled() == "pac"
+  expect spelled(tally) == "pac"
 
   tally.undo()
   tally.undo()
-  expect tally.spelled() == "p" and tally.taps.size == 4
+  expect spelled(tally) == "p" and tally.taps.size == 4
 }
 
 test "undo does nothing to an empty count" {

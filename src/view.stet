@@ -1,14 +1,27 @@
 // Connects the keyboard to the app, and the app to the screen.
 import extra/term_ui as ui
-import ./app { App }
+import ./app { App, Feedback }
 
-pub fn show(edit app: App) {
+const question_time = 10s
+
+pub fn show(edit app: App) -> Feedback {
+  var feedback = Feedback.silent
+  ui.intercept_keys(event => {
+    // The library redraws the screen at Ctrl-L. It mustn't see Ctrl-C or Ctrl-Z.
+    if event is :key(:char('l'), :ctrl) { return false }
+    feedback = app.handle(event)
+    if app.mode is :ended { ui.quit() }
+    true
+  })
+
+  if app.mode is :asking(question) and ui.after("{question}", question_time) {
+    app.expire_question()
+  }
+
   ui.panel("Pollen tally", height: :fill, () => {
     ui.label(app.tally.grains().size.with_noun("grain", "grains"))
+    if app.mode is :asking(:quit) { ui.label("Quit? Enter confirms") }
   })
 
-  ui.on_event(event => {
-    app.handle(event)
-    event is :key(_, :plain)
-  })
+  feedback
 }

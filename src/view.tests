@@ -1,13 +1,26 @@
+import ./helpers { backspace, ctrl_q, enter }
+
+// The app on a terminal of 80 columns and 24 rows.
+type Bench { app: App = App.new(), session: ui.Session = ui.Session.new((80, 24)) }
+
 // Returns the text on the screen after these keys are typed.
-fn screen_after(keys: Str) -> Text {
-  var app = App.new(), session = ui.Session.new((80, 24))
-  session.send_keys(keys)
-  frame = session.render((edit provider) => with ui.View = edit provider { show(edit app) })
-  frame.text()
+fn Bench.press(edit self, keys: Str) -> Text {
+  @session.send_keys(keys, uses_alt: false)
+  @session.render((edit provider) => with ui.View = edit provider { _ = show(edit @app) }).text()
 }
 
 test "each tap counts, and Backspace undoes one" {
-  expect screen_after("").contains("0 grains")
-  expect screen_after("ppq").contains("3 grains")
-  expect screen_after("ppq\x7f").contains("2 grains")
+  var bench = Bench {}
+  expect bench.press("ppq").contains("3 grains")
+  expect bench.press(backspace).contains("2 grains")
+}
+
+test "a question that goes unanswered closes by itself" {
+  var bench = Bench {}
+  expect bench.press(ctrl_q).contains("Quit?")
+  bench.session.advance(11s)
+  expect not bench.press("").contains("Quit?")
+
+  _ = bench.press(enter)
+  expect not bench.session.has_quit()
 }

@@ -32,9 +32,9 @@ fn main() {
   wait_for(terminal, edit screen, "0 grains")
   terminal.add("p".bytes)
   wait_for(terminal, edit screen, "1 grain")
-  terminal.add("\x03".bytes)
+  terminal.add("\x11\r".bytes)
 
   // Read to the end, since it can't end while the terminal's buffer is full.
   while tasks.limit_waits(10s, () => terminal.next()) is not none {}
-  if not exec.wait_for_end(child) is :exited(130) { panic("it didn't end cleanly") }
+  if not exec.wait_for_end(child) is :exited(0) { panic("it didn't end cleanly") }
 }

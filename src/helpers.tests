@@ -1,0 +1,34 @@
+import extra/tui
+import ./app { App }
+import ./tally { Tally, key_for }
+
+pub const backspace = "\x7f"
+pub const enter = "\r"
+pub const ctrl_q = "\x11"
+
+pub fn tally_of(keys: Str) -> Tally {
+  var tally = Tally.new()
+  for char in keys.chars {
+    tally.add_grain(key_for(char) else panic("{char} isn't a type's key"))
+  }
+
+  tally
+}
+
+// The keys of the grains that count.
+pub fn spelled(tally: Tally) -> Text { tally.grains().map(key => "{key}").join("") }
+
+// The events that a terminal's bytes stand for.
+pub fn events(keys: Str) -> List<tui.Event> {
+  var parser = tui.InputParser.new(1 << 20), parsed = List<tui.Event>()
+  parser.push(keys.bytes)
+  parser.flush()
+  while parser.next_without_alt() is some(event) { parsed.push(event) }
+  parsed
+}
+
+pub fn app_after(keys: Str) -> App {
+  var app = App.new()
+  for event in events(keys) { _ = app.handle(event) }
+  app
+}
