@@ -32,3 +32,7 @@ pub fn app_after(keys: Str) -> App {
   for event in events(keys) { _ = app.handle(event) }
   app
 }
+
+pub fn trimmed_lines(frame: tui.Frame) -> List<Text> {
+  frame.text().lines().map(line => copy line.trim_end())
+}

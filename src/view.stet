@@ -1,6 +1,7 @@
 // Connects the keyboard to the app, and the app to the screen.
 import extra/term_ui as ui
 import ./app { App, Feedback }
+import ./screen
 
 const question_time = 10s
 
@@ -18,10 +19,6 @@ pub fn show(edit app: App) -> Feedback {
     app.expire_question()
   }
 
-  ui.panel("Pollen tally", height: :fill, () => {
-    ui.label(app.tally.grains().size.with_noun("grain", "grains"))
-    if app.mode is :asking(:quit) { ui.label("Quit? Enter confirms") }
-  })
-
+  ui.canvas((edit frame) => screen.draw(edit frame, app))
   feedback
 }

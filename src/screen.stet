@@ -1,0 +1,121 @@
+// Draws the whole screen from the app's state.
+import extra/tui { Frame, Run, Style }
+import ./advice { Precision, Summary, quiet_run_needed, summarize }
+import ./app { App }
+import ./interval { percent_text }
+import ./styles { faint, met, plain, put_right, strong, unmet }
+import ./tally { Tally }
+import ./type_table
+
+const default_precision: Precision = 50
+
+// The rows above and below the table, inside the border.
+const header_rows = 4
+const footer_rows = 2
+
+// Nothing in the list of recent taps is narrower than this, so no more than this could fit.
+const narrowest_tap = 3
+
+pub fn draw(edit frame: Frame, app: App) {
+  summary = summarize(app.tally.grains(), default_precision)
+  draw_border(edit frame, summary.can_stop())
+
+  var inside = Frame.new((max(frame.columns - 4, 0), max(frame.rows - 2, 0)))
+  draw_advice(edit inside, summary, default_precision)
+
+  var body = Frame.new((inside.columns, max(inside.rows - header_rows - footer_rows, 0)))
+  type_table.draw(edit body, summary, default_precision)
+  inside.put_frame(0, header_rows, body)
+
+  if inside.rows > header_rows {
+    inside.put_row(0, inside.rows - 2, recent_taps(app.tally, inside.columns))
+  }
+
+  if inside.rows > 1 { draw_prompt(edit inside, app) }
+  frame.put_frame(2, 1, inside)
+}
+
+// The shape changes with the color, for a terminal or a reader that can't tell colors apart.
+fn draw_border(edit frame: Frame, can_stop: Bool) {
+  style = Style { color: if can_stop { :green } else { :blue } }
+  [top_left, top, top_right, side, bottom_left, bottom, bottom_right] = if can_stop {
+    ["█", "█", "█", "█", "█", "█", "█"]
+  } else {
+    ["╭", "─", "╮", "│", "╰", "─", "╯"]
+  }
+
+  span = max(frame.columns - 2, 0)
+  for row in 0..frame.rows {
+    frame.put(0, row, side, style)
+    frame.put(frame.columns - 1, row, side, style)
+  }
+
+  frame.put(0, 0, "{top_left}{top.repeat(span)}{top_right}", style)
+  frame.put(0, frame.rows - 1, "{bottom_left}{bottom.repeat(span)}{bottom_right}", style)
+  frame.put(2, 0, " Pollen tally ", Style { ..style, bold: true, reverse: can_stop })
+}
+
+fn draw_advice(edit frame: Frame, summary: Summary, precision: Precision) {
+  totals =
+    "{summary.total.with_noun("grain", "grains")}, {summary.types.size.with_noun("type", "types")}"
+  verdict = if summary.can_stop() {
+    Run { text: "ENOUGH: YOU CAN STOP", style: met }
+  } else {
+    Run { text: "KEEP COUNTING", style: strong }
+  }
+
+  frame.put_row(0, 0, [Run { text: "{totals}   ", style: strong }, verdict])
+
+  widest = summary.types.map(row => row.margin).max()
+  reached = if widest is some(margin) {
+    "widest interval ±{percent_text(margin)}"
+  } else {
+    "no intervals yet"
+  }
+
+  put_condition(
+    edit frame,
+    1,
+    summary.is_precise,
+    "Precision: {reached}, need ±{percent_text(precision)} points",
+  )
+
+  quiet = "{summary.quiet_run.with_noun("grain", "grains")} since the last one"
+  put_condition(
+    edit frame,
+    2,
+    summary.are_new_types_rare(),
+    "New types: {quiet}, need {quiet_run_needed}",
+  )
+}
+
+fn put_condition(edit frame: Frame, row: Int, is_met: Bool, text: Str) {
+  mark = if is_met { Run { text: "✓ ", style: met } } else { Run { text: "✗ ", style: unmet } }
+  frame.put_row(0, row, [mark, Run { text }])
+}
+
+// The latest comes first. The one that Backspace would undo is highlighted.
+fn recent_taps(tally: Tally, width: Size) -> List<Run> {
+  var runs: List<Run> = [Run { text: "Latest", style: faint }], is_next_to_undo = true
+  for tap in reverse tally.taps.last_items(width / narrowest_tap) {
+    runs.push(Run { text: " ‹ ", style: faint })
+    if tap.counts() {
+      runs.push(Run { text: "{tap.key}", style: Style { reverse: is_next_to_undo } })
+      is_next_to_undo = false
+    } else {
+      runs.push(Run { text: "undid {tap.key}", style: Style { dim: true, strike: true } })
+    }
+  }
+
+  runs
+}
+
+fn draw_prompt(edit frame: Frame, app: App) {
+  row = frame.rows - 1
+  frame.put(0, row, " ".repeat(frame.columns), plain)
+  match app.mode {
+    :counting | :ended => frame.put(0, row, "Backspace undo · ^Q quit", faint)
+    :asking(:quit) =>
+      frame.put(0, row, " Quit? Enter confirms, or just keep counting ", Style { reverse: true })
+  }
+}

@@ -1,0 +1,36 @@
+import ./helpers { app_after, backspace, trimmed_lines }
+
+fn drawn(keys: Str, size: (Int, Int) = (80, 24)) -> Frame {
+  var frame = Frame.new(size)
+  draw(edit frame, app_after(keys))
+  frame
+}
+
+fn border_color(keys: Str) -> tui.Color { drawn(keys).runs()[10][0].style.color }
+
+test "twenty identical grains don't look finished" {
+  lines = trimmed_lines(drawn("p".repeat(20)))
+  expect lines[1].contains("20 grains, 1 type   KEEP COUNTING")
+  expect lines[2].contains("✗ Precision: widest interval ±16.9, need ±5.0 points")
+  expect lines[3].contains("✗ New types: 19 grains since the last one, need 100")
+  expect lines[6].contains("20  100.0  83.1–100.0")
+}
+
+test "the border turns green with the advice to stop, and back when that's withdrawn" {
+  enough = "p".repeat(101)
+  expect border_color(enough) == :green and drawn(enough).text().contains("YOU CAN STOP")
+  expect border_color(enough + backspace) == :blue
+  expect border_color(enough + "z") == :blue
+    and drawn(enough + "z").text().contains("KEEP COUNTING")
+  expect border_color(enough + "z" + backspace) == :green
+}
+
+test "the last few entries are shown, the latest first" {
+  expect drawn("pab{backspace}c").text().contains("Latest ‹ c ‹ undid b ‹ a ‹ p ")
+}
+
+test "it draws on a terminal of any size" {
+  size = (each(0, 1, 4, 5, 12, 40, 70, 300), each(0, 1, 2, 3, 7, 9, 10, 11, 14, 60))
+  frame = drawn(each("", "ppabcdefg"), size)
+  expect (frame.columns, frame.rows) == size
+}

@@ -1,0 +1,74 @@
+// The table of counts, percentages and intervals.
+import extra/tui { Frame }
+import ./advice { Precision, Summary, TypeRow }
+import ./interval { percent_text }
+import ./styles { accent, faint, plain, put_right, strong, unmet }
+
+// The columns for a count, a percentage and an interval.
+const numbers_width = 27
+
+// A wider table has room to draw each interval as a bar.
+const width_for_bars = 62
+
+// The commonest first.
+pub fn ranked(types: [TypeRow]) -> List<TypeRow> { types.sorted_by(row => -row.count) }
+
+pub fn draw(edit frame: Frame, summary: Summary, precision: Precision) {
+  bar_width = if frame.columns >= width_for_bars {
+    (frame.columns - numbers_width) * 2 / 5
+  } else {
+    0
+  }
+
+  end = frame.columns - bar_width
+  frame.put(0, 0, "Type", faint)
+  put_numbers(edit frame, end, 0, ["Count", "%", "Interval"], faint)
+  frame.put(0, frame.rows - 1, interval.method, faint)
+  if summary.types.is_empty() {
+    return frame.put(0, 2, "Tap any letter for the first grain.", plain)
+  }
+
+  rows = ranked(summary.types)
+  room = max(frame.rows - 2, 0)
+  shown = rows.first_items(if rows.size > room { max(room - 1, 0) } else { room })
+  scale = rows[0].interval.high
+  for at, row in shown {
+    style = if row.margin > precision { unmet } else { plain }
+    frame.put(0, at + 1, "{row.key}", strong)
+    put_numbers(edit frame, end, at + 1, numbers(row, summary.total), style)
+    if bar_width > 2 {
+      frame.put(end + 2, at + 1, bar(row, summary.total, scale, bar_width - 2), accent)
+    }
+  }
+
+  if shown.size < rows.size and room > 0 {
+    frame.put(0, room, "… and {rows.size - shown.size} more", faint)
+  }
+}
+
+fn put_numbers(edit frame: Frame, end: Int, line: Int, cells: [Text; 3], style: tui.Style) {
+  put_right(edit frame, end - 19, line, cells[0], style)
+  put_right(edit frame, end - 12, line, cells[1], style)
+  put_right(edit frame, end, line, cells[2], style)
+}
+
+fn numbers(row: TypeRow, total: Size) -> [Text; 3] {
+  ends = "{percent_text(row.interval.low)}–{percent_text(row.interval.high)}"
+  ["{row.count}", share_text(row.count, total), ends]
+}
+
+// Rounding mustn't make a type look absent, or look like the only one.
+fn share_text(count: Size, total: Size) -> Text {
+  permille = (2000 * count + total) / (2 * total)
+  if permille == 0 { return "<0.1" }
+  if permille == 1000 and count < total { return ">99.9" }
+  percent_text(permille)
+}
+
+// Draws the interval on an axis from 0 to `scale`, with a dot at the share that was seen.
+fn bar(row: TypeRow, total: Size, scale: Int, width: Int) -> Text {
+  low = row.interval.low * (width - 1) / scale
+  high = row.interval.high * (width - 1) / scale
+  seen = 1000 * row.count / total * (width - 1) / scale
+  "{" ".repeat(low)}{"─".repeat(seen - low)}●{"─".repeat(high - seen)}"
+}
