@@ -2,6 +2,7 @@
 import extra/tui { Frame, Run, Style }
 import ./advice { Precision, Summary, quiet_run_needed, summarize }
 import ./app { App }
+import ./curve
 import ./interval { percent_text }
 import ./styles { faint, met, plain, put_right, strong, unmet }
 import ./tally { Tally }
@@ -12,6 +13,11 @@ const default_precision: Precision = 50
 // The rows above and below the table, inside the border.
 const header_rows = 4
 const footer_rows = 2
+
+// The table is never made narrower than this to fit the curve beside it.
+const table_width = 46
+const curve_width = 22
+const gap = 3
 
 // Nothing in the list of recent taps is narrower than this, so no more than this could fit.
 const narrowest_tap = 3
@@ -24,7 +30,7 @@ pub fn draw(edit frame: Frame, app: App) {
   draw_advice(edit inside, summary, default_precision)
 
   var body = Frame.new((inside.columns, max(inside.rows - header_rows - footer_rows, 0)))
-  type_table.draw(edit body, summary, default_precision)
+  draw_body(edit body, summary, default_precision)
   inside.put_frame(0, header_rows, body)
 
   if inside.rows > header_rows {
@@ -33,6 +39,27 @@ pub fn draw(edit frame: Frame, app: App) {
 
   if inside.rows > 1 { draw_prompt(edit inside, app) }
   frame.put_frame(2, 1, inside)
+}
+
+// The curve goes beside the table if there's room, and otherwise below it.
+fn draw_body(edit frame: Frame, summary: Summary, precision: Precision) {
+  (columns, rows) = (frame.columns, frame.rows)
+  is_wide = columns >= table_width + gap + curve_width
+  (table_columns, table_rows) = if is_wide {
+    (max(table_width, columns * 3 / 5), rows)
+  } else {
+    (columns, rows * 3 / 5)
+  }
+
+  (curve_left, curve_top) = if is_wide { (table_columns + gap, 0) } else { (0, table_rows) }
+
+  var table_frame = Frame.new((table_columns, table_rows))
+  type_table.draw(edit table_frame, summary, precision)
+  frame.put_frame(0, 0, table_frame)
+
+  var curve_frame = Frame.new((columns - curve_left, rows - curve_top))
+  curve.draw(edit curve_frame, summary)
+  frame.put_frame(curve_left, curve_top, curve_frame)
 }
 
 // The shape changes with the color, for a terminal or a reader that can't tell colors apart.

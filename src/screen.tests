@@ -29,6 +29,11 @@ test "the last few entries are shown, the latest first" {
   expect drawn("pab{backspace}c").text().contains("Latest ‹ c ‹ undid b ‹ a ‹ p ")
 }
 
+test "a narrow terminal has both the table and the curve" {
+  text = drawn("ppa", (each(50, 80), 24)).text()
+  expect text.contains("66.7") and text.contains("Clopper–Pearson") and text.contains("Types found")
+}
+
 test "it draws on a terminal of any size" {
   size = (each(0, 1, 4, 5, 12, 40, 70, 300), each(0, 1, 2, 3, 7, 9, 10, 11, 14, 60))
   frame = drawn(each("", "ppabcdefg"), size)
