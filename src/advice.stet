@@ -1,14 +1,12 @@
 // Whether the sample has been counted far enough. The advice is worked out afresh from the grains
 // each time, so there's nothing to go stale when later grains undermine it.
 import ./interval { Interval, clopper_pearson }
+import ./precision { Precision }
 import ./tally { TypeKey }
 
 // New types are rare once this many grains in a row have brought none. A run this long is unlikely
 // (under 5%) while new types still make up 3% of the grains.
 pub const quiet_run_needed = 100
-
-// How far an interval may reach to either side of its percentage, in tenths of a point.
-pub type Precision = Int where 5 <= it <= 500
 
 // `found_at` is how many grains came before the first of this type.
 pub data TypeRow { key: TypeKey, found_at: Size, count: Size, interval: Interval, margin: Int }

@@ -3,9 +3,10 @@
 // The analyst isn't looking, so a key can only count a grain, undo one, or ask a question. Enter
 // answers the question, and any other key dismisses it and then does its usual job.
 import extra/tui { Event }
+import ./precision { Precision, looser, tighter }
 import ./tally { Tally, TypeKey, key_for }
 
-pub type Question = quit
+pub type Question = quit | set_precision(Precision)
 
 pub type Mode = counting | asking(Question) | ended
 
@@ -15,20 +16,26 @@ pub type Feedback = silent | bell
 
 pub type App { pub readonly tally: Tally, pub readonly mode: Mode = :counting }
 
-pub fn App.new() -> App { App { tally: Tally.new() } }
+pub fn App.new(take tally: Tally) -> App { App { tally } }
 
 // What an event means while grains are being counted.
 type Input = grain(TypeKey) | undo | confirm | dismiss | ask(Question) | stray
 
-fn meaning(event: Event) -> Input {
+fn App.meaning(self, event: Event) -> Input {
   match event {
     :key(:char(char), :plain) => if key_for(char) is some(key) { :grain(key) } else { :stray }
     :key(:backspace, _) | :key(:char('h'), :ctrl) => :undo
     :key(:enter, :plain) => :confirm
     :key(:escape, _) => :dismiss
     :key(:char('q' | 'c' | 'd'), :ctrl) => :ask(:quit)
+    :key(:left, :plain) => :ask(:set_precision(tighter(@proposed_precision())))
+    :key(:right, :plain) => :ask(:set_precision(looser(@proposed_precision())))
     else => :stray
   }
+}
+
+fn App.proposed_precision(self) -> Precision {
+  if @mode is :asking(:set_precision(wanted)) { wanted } else { @tally.precision }
 }
 
 pub fn App.handle(edit self, event: Event) -> Feedback {
@@ -44,15 +51,21 @@ pub fn App.handle(edit self, event: Event) -> Feedback {
 
   claim if @mode is :asking(:quit) { event is :key(:char('q' | 'c' | 'd'), :ctrl) }
 
+  // The same goes for a change of precision.
+  claim if @tally.precision != old @tally.precision {
+    old @mode == :asking(:set_precision(@tally.precision)) and event is :key(:enter, :plain)
+  }
+
+  input = @meaning(event)
   previous = replace(edit @mode, :counting)
-  match meaning(event) {
+  match input {
     :grain(key) => return @count(key)
     :undo => @tally.undo()
     :confirm => if previous is :asking(question) { @confirm(question) } else { return :bell }
     :dismiss => {}
     :ask(question) => {
       @mode = :asking(question)
-      return :bell
+      if previous is :counting { return :bell }
     }
     :stray => return :bell
   }
@@ -74,5 +87,6 @@ fn App.count(edit self, key: TypeKey) -> Feedback {
 fn App.confirm(edit self, question: Question) {
   match question {
     :quit => @mode = :ended
+    :set_precision(wanted) => @tally.precision = wanted
   }
 }

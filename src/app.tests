@@ -1,4 +1,4 @@
-import ./helpers { app_after, backspace, ctrl_q, enter, events, spelled }
+import ./helpers { app_after, backspace, ctrl_q, enter, events, left, right, spelled }
 
 test "every printable key counts, even q, and Caps Lock makes no difference" {
   expect spelled(app_after("qQ1?/y ø").tally) == "qq1?/yø"
@@ -30,8 +30,13 @@ test "nor does an arrow, a function key, Delete or a paste" {
   expect spelled(app.tally) == "payq" and app.mode == :counting
 }
 
+test "the arrows propose a precision, which only Enter sets" {
+  expect app_after(left + left + left + right + enter).tally.precision == 40
+  expect app_after(right + "p" + enter).tally.precision == 50
+}
+
 test "the bell rings for a new type and for a key that counts nothing" {
-  var app = App.new()
+  var app = App.new(Tally.new())
   feedback = events("ppa{backspace} \tp").map(event => app.handle(event))
   expect feedback == [:bell, :silent, :bell, :silent, :bell, :bell, :silent]
 }

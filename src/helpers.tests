@@ -4,6 +4,8 @@ import ./tally { Tally, key_for }
 
 pub const backspace = "\x7f"
 pub const enter = "\r"
+pub const left = "\x1b[D"
+pub const right = "\x1b[C"
 pub const ctrl_q = "\x11"
 
 pub fn tally_of(keys: Str) -> Tally {
@@ -28,7 +30,7 @@ pub fn events(keys: Str) -> List<tui.Event> {
 }
 
 pub fn app_after(keys: Str) -> App {
-  var app = App.new()
+  var app = App.new(Tally.new())
   for event in events(keys) { _ = app.handle(event) }
   app
 }

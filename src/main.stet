@@ -7,10 +7,18 @@ import screen_io { ScreenIo }
 import terminal
 import extra/term_ui as ui
 import ./app { App }
+import ./precision { parse_precision }
+import ./tally { Tally }
 import ./view
 
 // Counts pollen grains by touch.
-data Options is cli.Cli {}
+data Options {
+  precision: Text?,  // how far an interval may reach each way, from 0.5 to 50 points (5 at first)
+}
+
+Options is cli.Cli { precision as "-p --precision POINTS" }
+
+const bad_precision = "--precision takes 0.5 to 50 points, with at most one decimal"
 
 // How long the program has to finish after a signal such as SIGTERM.
 const time_to_stop = 5s
@@ -32,8 +40,14 @@ fn run_on_screen(edit app: App) -> ui.Ending {
 }
 
 fn main() -> u8 {
-  _ = cli.read<Options>("pollen-tally") catch e { return cli.report(e) }
-  var app = App.new()
+  options = cli.read<Options>("pollen-tally") catch e { return cli.report(e) }
+  var tally = Tally.new()
+  if options.precision is some(text) {
+    tally.precision =
+      parse_precision(text) else return cli.report(cli.invalid("pollen-tally", bad_precision))
+  }
+
+  var app = App.new(tally)
   ending = run_on_screen(edit app) catch e {
     return io.report(1, "pollen-tally: can't use the terminal: {e}")
   }

@@ -29,3 +29,16 @@ test "it says so if there's no terminal" {
   Terminal.attached = false
   expect main() == 1 and Log.lines.any(line => line.contains("can't use the terminal"))
 }
+
+test "the precision can be given on the command line" {
+  run_as_written()
+  Env.arguments = ["--precision", "2.5"]
+  Stdin.after(1s, "\x11\r")
+  expect main() == 0 and Stdout.out.contains("need ±2.5 points")
+}
+
+test "a precision that's out of range is refused" {
+  Env.arguments = ["--precision", "0"]
+  Stdin.after(1s, "\x11\r")  // A review damages the arguments, and then the count needs an end.
+  expect main() == 2 and Log.lines.any(line => line.contains("0.5 to 50 points"))
+}

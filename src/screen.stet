@@ -1,14 +1,15 @@
 // Draws the whole screen from the app's state.
 import extra/tui { Frame, Run, Style }
-import ./advice { Precision, Summary, quiet_run_needed, summarize }
-import ./app { App }
+import ./advice { Summary, quiet_run_needed, summarize }
+import ./app { App, Question }
 import ./curve
 import ./interval { percent_text }
+import ./precision { Precision }
 import ./styles { faint, met, plain, put_right, strong, unmet }
 import ./tally { Tally }
 import ./type_table
 
-const default_precision: Precision = 50
+const key_help = "Backspace undo · ←→ precision · ^Q quit"
 
 // The rows above and below the table, inside the border.
 const header_rows = 4
@@ -23,14 +24,14 @@ const gap = 3
 const narrowest_tap = 3
 
 pub fn draw(edit frame: Frame, app: App) {
-  summary = summarize(app.tally.grains(), default_precision)
+  summary = summarize(app.tally.grains(), app.tally.precision)
   draw_border(edit frame, summary.can_stop())
 
   var inside = Frame.new((max(frame.columns - 4, 0), max(frame.rows - 2, 0)))
-  draw_advice(edit inside, summary, default_precision)
+  draw_advice(edit inside, summary, app.tally.precision)
 
   var body = Frame.new((inside.columns, max(inside.rows - header_rows - footer_rows, 0)))
-  draw_body(edit body, summary, default_precision)
+  draw_body(edit body, summary, app.tally.precision)
   inside.put_frame(0, header_rows, body)
 
   if inside.rows > header_rows {
@@ -141,8 +142,14 @@ fn draw_prompt(edit frame: Frame, app: App) {
   row = frame.rows - 1
   frame.put(0, row, " ".repeat(frame.columns), plain)
   match app.mode {
-    :counting | :ended => frame.put(0, row, "Backspace undo · ^Q quit", faint)
-    :asking(:quit) =>
-      frame.put(0, row, " Quit? Enter confirms, or just keep counting ", Style { reverse: true })
+    :counting | :ended => frame.put(0, row, key_help, faint)
+    :asking(question) => frame.put(0, row, " {question_text(question)} ", Style { reverse: true })
+  }
+}
+
+fn question_text(question: Question) -> Text {
+  match question {
+    :quit => "Quit? Enter confirms, or just keep counting"
+    :set_precision(wanted) => "Aim for ±{percent_text(wanted)} points? Enter confirms, ←→ adjust"
   }
 }

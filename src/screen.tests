@@ -1,4 +1,4 @@
-import ./helpers { app_after, backspace, trimmed_lines }
+import ./helpers { app_after, backspace, enter, left, trimmed_lines }
 
 fn drawn(keys: Str, size: (Int, Int) = (80, 24)) -> Frame {
   var frame = Frame.new(size)
@@ -23,6 +23,12 @@ test "the border turns green with the advice to stop, and back when that's withd
   expect border_color(enough + "z") == :blue
     and drawn(enough + "z").text().contains("KEEP COUNTING")
   expect border_color(enough + "z" + backspace) == :green
+}
+
+test "a tighter precision withdraws the advice" {
+  keys = "p".repeat(101) + left.repeat(4)
+  expect border_color(keys) == :green and drawn(keys).text().contains("Aim for ±3.0 points?")
+  expect border_color(keys + enter) == :blue
 }
 
 test "the last few entries are shown, the latest first" {

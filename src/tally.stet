@@ -1,4 +1,5 @@
 // The count itself: every grain that was tapped, in order.
+import ./precision { Precision, default_precision }
 
 // The key that stands for a type of pollen. Capitals are left out, so that Caps Lock does no harm.
 pub type TypeKey = Char where is_type_key(it)
@@ -16,7 +17,7 @@ pub data Tap { key: TypeKey, undone_at: Size? = none }
 
 pub fn Tap.counts(self) -> Bool { @undone_at is none }
 
-pub type Tally { pub readonly taps: List<Tap> = [] }
+pub type Tally { pub readonly taps: List<Tap> = [], pub precision: Precision = default_precision }
 
 pub fn Tally.new() -> Tally { Tally {} }
 

@@ -1,7 +1,8 @@
 // The table of counts, percentages and intervals.
 import extra/tui { Frame }
-import ./advice { Precision, Summary, TypeRow }
+import ./advice { Summary, TypeRow }
 import ./interval { percent_text }
+import ./precision { Precision }
 import ./styles { accent, faint, plain, put_right, strong, unmet }
 
 // The columns for a count, a percentage and an interval.

@@ -1,7 +1,8 @@
 import ./helpers { backspace, ctrl_q, enter }
+import ./tally { Tally }
 
 // The app on a terminal of 80 columns and 24 rows.
-type Bench { app: App = App.new(), session: ui.Session = ui.Session.new((80, 24)) }
+type Bench { app: App = App.new(Tally.new()), session: ui.Session = ui.Session.new((80, 24)) }
 
 // Returns the text on the screen after these keys are typed.
 fn Bench.press(edit self, keys: Str) -> Text {
