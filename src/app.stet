@@ -60,7 +60,7 @@ pub fn App.handle(edit self, event: Event) -> Feedback {
   previous = replace(edit @mode, :counting)
   match input {
     :grain(key) => return @count(key)
-    :undo => @tally.undo()
+    :undo => @tally.apply(:undo)
     :confirm => if previous is :asking(question) { @confirm(question) } else { return :bell }
     :dismiss => {}
     :ask(question) => {
@@ -80,13 +80,13 @@ pub fn App.expire_question(edit self) {
 
 fn App.count(edit self, key: TypeKey) -> Feedback {
   is_new = not @tally.has_found(key)
-  @tally.add_grain(key)
+  @tally.apply(:grain(key))
   if is_new { :bell } else { :silent }
 }
 
 fn App.confirm(edit self, question: Question) {
   match question {
     :quit => @mode = :ended
-    :set_precision(wanted) => @tally.precision = wanted
+    :set_precision(wanted) => @tally.apply(:set_precision(wanted))
   }
 }

@@ -11,7 +11,7 @@ pub const ctrl_q = "\x11"
 pub fn tally_of(keys: Str) -> Tally {
   var tally = Tally.new()
   for char in keys.chars {
-    tally.add_grain(key_for(char) else panic("{char} isn't a type's key"))
+    tally.apply(:grain(key_for(char) else panic("{char} isn't a type's key")))
   }
 
   tally

@@ -43,8 +43,9 @@ fn main() -> u8 {
   options = cli.read<Options>("pollen-tally") catch e { return cli.report(e) }
   var tally = Tally.new()
   if options.precision is some(text) {
-    tally.precision =
+    wanted =
       parse_precision(text) else return cli.report(cli.invalid("pollen-tally", bad_precision))
+    tally.apply(:set_precision(wanted))
   }
 
   var app = App.new(tally)

@@ -17,7 +17,12 @@ pub data Tap { key: TypeKey, undone_at: Size? = none }
 
 pub fn Tap.counts(self) -> Bool { @undone_at is none }
 
-pub type Tally { pub readonly taps: List<Tap> = [], pub precision: Precision = default_precision }
+pub type Change = grain(TypeKey) | undo | set_precision(Precision)
+
+pub type Tally {
+  pub readonly taps: List<Tap> = [],
+  pub readonly precision: Precision = default_precision,
+}
 
 pub fn Tally.new() -> Tally { Tally {} }
 
@@ -28,13 +33,22 @@ pub fn Tally.has_found(self, key: TypeKey) -> Bool {
   @taps.any(tap => tap.counts() and tap.key == key)
 }
 
-pub fn Tally.add_grain(edit self, key: TypeKey) {
+// Every change goes through here, so replaying the saved changes gives the same count.
+pub fn Tally.apply(edit self, change: Change) {
+  match change {
+    :grain(key) => @add_grain(key)
+    :undo => @undo()
+    :set_precision(wanted) => @precision = wanted
+  }
+}
+
+fn Tally.add_grain(edit self, key: TypeKey) {
   claim @grains() == (old self).grains() + [key]
 
   @taps.push(Tap { key })
 }
 
-pub fn Tally.undo(edit self) {
+fn Tally.undo(edit self) {
   // Only the latest grain stops counting, and its tap is still on record.
   claim @grains() == (old self).grains().first_items(max((old self).grains().size - 1, 0))
   claim @taps.map(tap => tap.key) == (old @taps).map(tap => tap.key)
