@@ -1,0 +1,41 @@
+// The file that a count is saved in. It stays locked while it's open, so that two sessions can't
+// mix their grains.
+import io
+import ./journal
+import ./tally { Change, Tally }
+
+// `saved` is what the file is known to hold.
+pub type CountFile { log: io.Appender, saved: Text }
+
+pub data Opened { file: CountFile, tally: Tally, had_unfinished_line: Bool }
+
+// Creates the file if it's missing. A file that can't be read as a count is left as it is.
+pub fn open(path: Path) -> Opened {
+  log = io.open_appender(path, wait: 0s)
+  contents = log.file.read_all()
+  found = journal.read(contents)
+  var file = CountFile { log, saved: found.text }
+
+  // Saving nothing writes the header, so a full disk is noticed before the first grain.
+  file.save([])
+  Opened { file, tally: found.tally, had_unfinished_line: contents.size > found.text.size }
+}
+
+// The changes are on the disk when this returns. After a failure, pass them again.
+pub fn CountFile.save(edit self, changes: [Change]) {
+  lines = @lines_to_add(changes)
+
+  // What a crash or a failed save left behind would otherwise be counted twice, or spoil a line.
+  @log.cut_to(@saved.size)
+  @log.add(lines)
+  @log.sync()
+  @saved.add(lines)
+}
+
+// All that the file would hold if these changes were saved.
+pub fn CountFile.text_with(self, changes: [Change]) -> Text { @saved + @lines_to_add(changes) }
+
+fn CountFile.lines_to_add(self, changes: [Change]) -> Text {
+  lines = journal.lines_for(changes)
+  if @saved.is_empty() { "{journal.header}\n{lines}" } else { lines }
+}

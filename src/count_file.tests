@@ -1,0 +1,43 @@
+import sim
+import system { FakeDisk }
+import ./helpers { spelled }
+
+with Fs, Disk, FileInfo, FileControl = FakeDisk.new()
+
+fn grains_on_disk() -> Text { spelled(journal.read(Fs.files.get("count") else []).tally) }
+
+test "a count is resumed, without a line that a crash cut short" {
+  Fs.files["count"] = copy "pollen-tally 1\ngrain p\ngra".bytes
+  var opened = open("count")
+  expect spelled(opened.tally) == "p" and opened.had_unfinished_line
+
+  opened.file.save([:grain('a')])
+  expect Fs.files["count"] == "pollen-tally 1\ngrain p\ngrain a\n"
+}
+
+test "a save that's tried again counts each grain once" {
+  var opened = open("count")
+  if each(true, false) { Fs.free_bytes = 10 } else { Fs.failing_syncs = 1 }
+  expect opened.file.save([:grain('p'), :grain('a')]) fails io.Error { .. }
+
+  Fs.free_bytes = 1000
+  opened.file.save([:grain('p'), :grain('a'), :grain('b')])
+  Disk.restart(each(0..4))
+  expect grains_on_disk() == "pab"
+}
+
+test "whatever the disk does, a saved grain is there once after a power cut" {
+  var opened = open("count"), unsaved = List<Change>(), tapped = "", saved_count = 0
+  simulate(
+    () => for char in "pabpc".chars {
+      unsaved.push(:grain(char))
+      tapped.push_char(char)
+      opened.file.save(unsaved) catch _ { continue }
+      unsaved.clear()
+      saved_count = tapped.size
+    }
+  )
+
+  Disk.restart(Sim.below(9))
+  expect tapped.starts_with(grains_on_disk()) and grains_on_disk().size >= saved_count
+}
