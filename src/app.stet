@@ -4,19 +4,28 @@
 // answers the question, and any other key dismisses it and then does its usual job.
 import extra/tui { Event }
 import ./precision { Precision, looser, tighter }
-import ./tally { Tally, TypeKey, key_for }
+import ./tally { Change, Tally, TypeKey, key_for }
 
 pub type Question = quit | set_precision(Precision)
 
 pub type Mode = counting | asking(Question) | ended
 
 // The bell tells an analyst who isn't looking that a key did something other than count a grain of
-// a known type, or undo one.
+// a known type or undo one, or that grains aren't being saved.
 pub type Feedback = silent | bell
 
-pub type App { pub readonly tally: Tally, pub readonly mode: Mode = :counting }
+pub type App {
+  pub readonly tally: Tally,
+  pub readonly title: Text,
+  pub readonly mode: Mode = :counting,
+  // The changes that are in the tally, but aren't on the disk yet.
+  pub readonly unsaved: List<Change> = [],
+  pub readonly save_failure: Text? = none,
+  // This is shown until the next key.
+  pub notice: Text = "",
+}
 
-pub fn App.new(take tally: Tally) -> App { App { tally } }
+pub fn App.new(take tally: Tally, title: Str = "") -> App { App { tally, title } }
 
 // What an event means while grains are being counted.
 type Input = grain(TypeKey) | undo | confirm | dismiss | ask(Question) | stray
@@ -56,11 +65,12 @@ pub fn App.handle(edit self, event: Event) -> Feedback {
     old @mode == :asking(:set_precision(@tally.precision)) and event is :key(:enter, :plain)
   }
 
+  @notice.clear()
   input = @meaning(event)
   previous = replace(edit @mode, :counting)
   match input {
     :grain(key) => return @count(key)
-    :undo => @tally.apply(:undo)
+    :undo => @record(:undo)
     :confirm => if previous is :asking(question) { @confirm(question) } else { return :bell }
     :dismiss => {}
     :ask(question) => {
@@ -78,15 +88,26 @@ pub fn App.expire_question(edit self) {
   if @mode is :asking(_) { @mode = :counting }
 }
 
+pub fn App.set_precision(edit self, wanted: Precision) { @record(:set_precision(wanted)) }
+
+pub fn App.note_saved(edit self) { (@unsaved, @save_failure) = ([], none) }
+
+pub fn App.note_save_failure(edit self, reason: Str) { @save_failure = reason }
+
+fn App.record(edit self, change: Change) {
+  @tally.apply(change)
+  @unsaved.push(change)
+}
+
 fn App.count(edit self, key: TypeKey) -> Feedback {
   is_new = not @tally.has_found(key)
-  @tally.apply(:grain(key))
-  if is_new { :bell } else { :silent }
+  @record(:grain(key))
+  if is_new or @save_failure is not none { :bell } else { :silent }
 }
 
 fn App.confirm(edit self, question: Question) {
   match question {
     :quit => @mode = :ended
-    :set_precision(wanted) => @tally.apply(:set_precision(wanted))
+    :set_precision(wanted) => @set_precision(wanted)
   }
 }

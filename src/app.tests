@@ -40,3 +40,12 @@ test "the bell rings for a new type and for a key that counts nothing" {
   feedback = events("ppa{backspace} \tp").map(event => app.handle(event))
   expect feedback == [:bell, :silent, :bell, :silent, :bell, :bell, :silent]
 }
+
+test "every grain rings while saving fails" {
+  var app = app_after("p")
+  app.note_save_failure("the disk is full")
+  expect app.handle(:key(:char('p'), :plain)) == :bell
+
+  app.note_saved()
+  expect app.handle(:key(:char('p'), :plain)) == :silent
+}

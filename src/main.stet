@@ -1,4 +1,4 @@
-// pollen-tally
+// pollen-tally FILE
 //
 // Counts pollen grains, one key for each, and says when the sample has been counted far enough.
 import cli
@@ -7,17 +7,20 @@ import screen_io { ScreenIo }
 import terminal
 import extra/term_ui as ui
 import ./app { App }
-import ./precision { parse_precision }
-import ./tally { Tally }
+import ./count_file { CountFile, Opened }
+import ./journal
+import ./precision { Precision, parse_precision }
 import ./view
 
-// Counts pollen grains by touch.
+// Counts pollen grains by touch. Each tap is saved in FILE, and a FILE that exists is resumed.
 data Options {
+  file: cli.File,
   precision: Text?,  // how far an interval may reach each way, from 0.5 to 50 points (5 at first)
 }
 
-Options is cli.Cli { precision as "-p --precision POINTS" }
+Options is cli.Cli { file as "FILE", precision as "-p --precision POINTS" }
 
+const program = "pollen-tally"
 const bad_precision = "--precision takes 0.5 to 50 points, with at most one decimal"
 
 // How long the program has to finish after a signal such as SIGTERM.
@@ -26,35 +29,70 @@ const time_to_stop = 5s
 // Without Alt, a tap that comes just after a stray Esc is still a tap.
 const ui_options = ui.Options { uses_mouse: false, uses_alt: false }
 
+type Failure { message: LogLine }
+
+fn open(path: Path) -> Opened {
+  count_file.open(path) catch e {
+    fail Failure {
+      message: match e {
+        io.Error { reason: :busy, .. } => "{path.display()} is open in another session"
+        io.Error(problem) => "can't open the count: {problem}"
+        journal.Unreadable(problem) => "can't resume {path.display()}: {problem}"
+      },
+    }
+  }
+}
+
+// Counting goes on after a failure, and the view tries the save again.
+fn save(edit app: App, edit file: CountFile) {
+  file.save(app.unsaved) catch e { return app.note_save_failure("{e.reason}") }
+  app.note_saved()
+}
+
 // Takes over the terminal, runs the view until it ends, and then puts the terminal back.
-fn run_on_screen(edit app: App) -> ui.Ending {
-  (ending, received) = terminal.full_screen(time_to_stop, screen => with ScreenIo = screen.io() {
+fn run_on_screen(edit app: App, edit file: CountFile) {
+  (_, received) = terminal.full_screen(time_to_stop, screen => with ScreenIo = screen.io() {
     ui.run_without_undo(ui_options, (edit provider) => with ui.View = edit provider {
+      if view.is_save_due(app) { save(edit app, edit file) }
       if view.show(edit app) is :bell { ScreenIo.write("\x07") }
     })
-  })
+  }) catch e {
+    fail Failure { message: "can't use the terminal: {e}" }
+  }
 
   // If a signal stopped the program, it exits by that signal once main has returned.
   if received is some(signal) { Signals.exit_with_signal(signal) }
-  ending
+}
+
+fn run(path: Path, precision: Precision?) {
+  // This comes first, so that a run that can't begin leaves no file behind.
+  if not Terminal.is_terminal(:output) {
+    fail Failure { message: "can't use the terminal: the output goes somewhere else" }
+  }
+
+  opened = open(path)
+  var app = App.new(opened.tally, title: path.display()), file = take opened.file
+  if opened.had_unfinished_line {
+    app.notice = "The file's last line was cut short, and is left out."
+  }
+
+  if precision is some(wanted) { app.set_precision(wanted) }
+  run_on_screen(edit app, edit file)
+
+  if app.unsaved.is_empty() { return }
+  file.save(app.unsaved) catch e {
+    Console.print(file.text_with(app.unsaved).trim_end())
+    fail Failure { message: "can't save the count, so copy the lines above into a new file: {e}" }
+  }
 }
 
 fn main() -> u8 {
-  options = cli.read<Options>("pollen-tally") catch e { return cli.report(e) }
-  var tally = Tally.new()
-  if options.precision is some(text) {
-    wanted =
-      parse_precision(text) else return cli.report(cli.invalid("pollen-tally", bad_precision))
-    tally.apply(:set_precision(wanted))
+  options = cli.read<Options>(program) catch e { return cli.report(e) }
+  precision = if options.precision is some(text) { parse_precision(text) } else { none }
+  if options.precision is not none and precision is none {
+    return cli.report(cli.invalid(program, bad_precision))
   }
 
-  var app = App.new(tally)
-  ending = run_on_screen(edit app) catch e {
-    return io.report(1, "pollen-tally: can't use the terminal: {e}")
-  }
-
-  match ending {
-    :quit => 0
-    :interrupted => 1
-  }
+  run(options.file.path(), precision) catch e { return io.report(1, "pollen-tally: {e.message}") }
+  0
 }

@@ -1,44 +1,147 @@
-// These tests run the real main on a fake terminal. Time is simulated, so waiting takes no time.
-import sockets { FakeSignals }
-import system { FakeEnv, FakeLog, FakeStdin, FakeStdout }
-import unix { FakeTerminal }
+// These tests run the real main on a simulated machine, so waiting takes no time.
+import extra/tui
+import server/scenarios {
+  HostProcess, becomes_true, power_loss, read_file, run_command, set_disk_fault, start_command,
+  wait, write_file,
+}
+import ./helpers { backspace, ctrl_q, enter }
 
-with Env = FakeEnv.new(),
-  Log = FakeLog.new(),
-  Signals = FakeSignals.new(),
-  Stdin = FakeStdin { input: [], stays_open: true },
-  Stdout, Console = FakeStdout.new(),
-  Terminal = FakeTerminal.new()
-
-test "Ctrl-C, Ctrl-Z and Esc cost no tap, and the terminal is put back after a quit" {
-  run_as_written()  // If a key were lost, the program would rightly keep running.
-  Stdin.after(1s, "p\x03p\x1ap\x1bp")
-  Stdin.after(2s, "\x11\r")
-  expect main() == 0 and Terminal.mode is :normal
-  expect Stdout.out.contains("4 grains") and Stdout.out.contains("\x07")
+fn shows(session: HostProcess, text: Str) -> Bool {
+  becomes_true(3s, () => {
+    var pane = tui.Pane.new(80, 24, 0)
+    _ = pane.push(session.terminal_output().bytes)
+    pane.frame(0).text().contains(text)
+  })
 }
 
-test "the terminal is put back after SIGTERM" {
-  run_as_written()  // If the signal were lost, the program would rightly keep running.
-  Signals.after(1s, :term)
-  _ = main()
-  expect Terminal.mode is :normal and Signals.exit_signal == :term
+fn press(session: HostProcess, keys: Str, expected: Str) {
+  session.type_text(keys)
+  expect shows(session, expected)
 }
 
-test "it says so if there's no terminal" {
-  Terminal.attached = false
-  expect main() == 1 and Log.lines.any(line => line.contains("can't use the terminal"))
+fn begin(arguments: Str = "core.tally") -> HostProcess {
+  session = start_command(arguments, has_terminal: true)
+  expect shows(session, "Pollen tally")
+  session
 }
 
-test "the precision can be given on the command line" {
-  run_as_written()
-  Env.arguments = ["--precision", "2.5"]
-  Stdin.after(1s, "\x11\r")
-  expect main() == 0 and Stdout.out.contains("need ±2.5 points")
+fn quit(session: HostProcess) -> Int? {
+  session.type_text(ctrl_q + enter)
+  session.wait_for_exit(3s)
 }
 
-test "a precision that's out of range is refused" {
-  Env.arguments = ["--precision", "0"]
-  Stdin.after(1s, "\x11\r")  // A review damages the arguments, and then the count needs an end.
-  expect main() == 2 and Log.lines.any(line => line.contains("0.5 to 50 points"))
+test "a count is saved, and resumed with its precision and its undo" with scenarios {
+  scenarios.run(main, autostart: false, () => {
+    first = begin("core.tally --precision 2.5")
+    first.type_text("ppab{backspace}")
+    expect quit(first) == 0
+    expect read_file("core.tally")
+      == "pollen-tally 1\nprecision 2.5\ngrain p\ngrain p\ngrain a\ngrain b\nundo\n"
+
+    second = begin()
+    expect shows(second, "3 grains, 2 types") and shows(second, "need ±2.5 points")
+    press(second, backspace, "2 grains, 1 type")
+  })
+}
+
+test "Ctrl-C, Ctrl-Z and Esc cost no tap, and the terminal is put back after a quit"
+    with scenarios {
+  scenarios.run(main, autostart: false, () => {
+    session = begin()
+    press(session, "p\x03p\x1ap\x1bp", "4 grains")
+    expect session.terminal_output().contains("\x07")
+    expect quit(session) == 0 and session.terminal_output().contains("\x1b[?1049l")
+  })
+}
+
+test "what the screen calls saved survives a kill or a power cut" with scenarios {
+  scenarios.run(main, autostart: false, () => {
+    session = begin()
+    press(session, "pap", "3 grains")
+    expect shows(session, " saved ")
+    if each(true, false) { session.signal(:kill) } else { power_loss() }
+    wait(1s)
+    expect shows(begin(), "3 grains")
+  })
+}
+
+test "a signal or a closed terminal loses no grain" with scenarios {
+  scenarios.run(main, autostart: false, () => {
+    session = begin()
+    set_disk_fault(:full)
+    press(session, "pap", "NOT SAVED")
+
+    // The next try isn't due yet, so it's the save at the end that keeps these.
+    set_disk_fault(:ok)
+    session.signal(each(:term, :hup, :int))
+    expect session.wait_for_exit(3s) is not none
+      and session.terminal_output().contains("\x1b[?1049l")
+    expect read_file("core.tally") == "pollen-tally 1\ngrain p\ngrain a\ngrain p\n"
+  })
+}
+
+test "counting goes on while the disk is full, and is saved once there's room" with scenarios {
+  scenarios.run(main, autostart: false, () => {
+    session = begin()
+    set_disk_fault(:full)
+    press(session, "pa", "NOT SAVED")
+    press(session, "p", "3 grains")
+    set_disk_fault(:ok)
+    expect shows(session, " saved ")
+    expect read_file("core.tally") == "pollen-tally 1\ngrain p\ngrain a\ngrain p\n"
+  })
+}
+
+test "a count that can't be saved is printed at the end" with scenarios {
+  scenarios.run(main, autostart: false, () => {
+    session = begin()
+    set_disk_fault(:full)
+    press(session, "pa", "NOT SAVED")
+    expect quit(session) == 1
+    expect session.terminal_output()
+      .replace("\r", "")
+      .contains("pollen-tally 1\ngrain p\ngrain a\n")
+  })
+}
+
+test "two sessions can't count into one file" with scenarios {
+  scenarios.run(main, autostart: false, () => {
+    first = begin()
+    second = start_command("core.tally", has_terminal: true)
+    first.type_text("p")
+    second.type_text("a")
+    expect second.wait_for_exit(3s) == 1 and shows(second, "open in another session")
+    expect quit(first) == 0 and read_file("core.tally") == "pollen-tally 1\ngrain p\n"
+  })
+}
+
+test "a file that can't be resumed is left alone" with scenarios {
+  scenarios.run(main, autostart: false, () => {
+    (contents, reason) = each(
+      ("shopping list", "isn't a saved count"),
+      ("pollen-tally 1\ngrian p\n", "line 2 is damaged"),
+    )
+    write_file("core.tally", contents)
+    session = start_command("core.tally", has_terminal: true)
+    expect session.wait_for_exit(3s) == 1 and shows(session, reason)
+    expect read_file("core.tally") == contents
+  })
+}
+
+test "it says so if it leaves out an unfinished line" with scenarios {
+  scenarios.run(main, autostart: false, () => {
+    write_file("core.tally", "pollen-tally 1\ngrain p\ngra")
+    expect shows(begin(), "last line was cut short")
+  })
+}
+
+test "no file is made without a terminal, or for a precision that's out of range" with scenarios {
+  scenarios.run(main, autostart: false, () => {
+    piped = run_command("core.tally")
+    expect piped.exit_code == 1 and piped.stderr.contains("can't use the terminal")
+
+    refused = run_command("core.tally --precision 0")
+    expect refused.exit_code == 2 and refused.stderr.contains("0.5 to 50 points")
+    expect read_file("core.tally") is none
+  })
 }

@@ -26,6 +26,7 @@ const narrowest_tap = 3
 pub fn draw(edit frame: Frame, app: App) {
   summary = summarize(app.tally.grains(), app.tally.precision)
   draw_border(edit frame, summary.can_stop())
+  draw_title(edit frame, app)
 
   var inside = Frame.new((max(frame.columns - 4, 0), max(frame.rows - 2, 0)))
   draw_advice(edit inside, summary, app.tally.precision)
@@ -80,7 +81,18 @@ fn draw_border(edit frame: Frame, can_stop: Bool) {
 
   frame.put(0, 0, "{top_left}{top.repeat(span)}{top_right}", style)
   frame.put(0, frame.rows - 1, "{bottom_left}{bottom.repeat(span)}{bottom_right}", style)
-  frame.put(2, 0, " Pollen tally ", Style { ..style, bold: true, reverse: can_stop })
+}
+
+fn draw_title(edit frame: Frame, app: App) {
+  status = if app.save_failure is some(reason) {
+    Run { text: " NOT SAVED: {reason} ", style: Style { color: :red, bold: true, reverse: true } }
+  } else {
+    Run { text: if app.unsaved.is_empty() { " saved " } else { " saving " }, style: faint }
+  }
+
+  room = max(frame.columns - tui.display_width(status.text) - 7, 0)
+  frame.put(2, 0, " {tui.truncate("Pollen tally · {app.title}", room)} ", strong)
+  put_right(edit frame, frame.columns - 2, 0, status.text, status.style)
 }
 
 fn draw_advice(edit frame: Frame, summary: Summary, precision: Precision) {
@@ -142,6 +154,7 @@ fn draw_prompt(edit frame: Frame, app: App) {
   row = frame.rows - 1
   frame.put(0, row, " ".repeat(frame.columns), plain)
   match app.mode {
+    :counting if not app.notice.is_empty() => frame.put(0, row, app.notice, unmet)
     :counting | :ended => frame.put(0, row, key_help, faint)
     :asking(question) => frame.put(0, row, " {question_text(question)} ", Style { reverse: true })
   }

@@ -5,6 +5,15 @@ import ./screen
 
 const question_time = 10s
 
+// Keys that arrive together are saved together, so a slow disk doesn't make them queue up.
+const save_delay = 5ms
+const retry_delay = 1s
+
+pub fn is_save_due(app: App) -> Bool {
+  if app.unsaved.is_empty() { return false }
+  ui.every("save", if app.save_failure is none { save_delay } else { retry_delay })
+}
+
 pub fn show(edit app: App) -> Feedback {
   var feedback = Feedback.silent
   ui.intercept_keys(event => {
