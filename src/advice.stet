@@ -24,6 +24,9 @@ pub fn Summary.are_new_types_rare(self) -> Bool { @quiet_run >= quiet_run_needed
 
 pub fn Summary.can_stop(self) -> Bool { @is_precise and @are_new_types_rare() }
 
+// The commonest first.
+pub fn Summary.ranked(self) -> List<TypeRow> { @types.sorted_by(row => -row.count) }
+
 spec fn is_new_at(grains: [TypeKey], at: Int) -> Bool {
   0 <= at < grains.size and not grains[..at].has(grains[at])
 }

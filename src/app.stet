@@ -1,14 +1,16 @@
 // What each key does. This module knows nothing about the screen.
 //
 // The analyst isn't looking, so a key can only count a grain, undo one, or ask a question. Enter
-// answers the question, and any other key dismisses it and then does its usual job.
+// answers the question, and any other key dismisses it and then does its usual job. Only
+// while a name is being typed do letters mean anything but grains.
 import extra/tui { Event }
+import ./advice { summarize }
 import ./precision { Precision, looser, tighter }
-import ./tally { Change, Tally, TypeKey, key_for }
+import ./tally { Change, Name, Tally, TypeKey, key_for }
 
-pub type Question = quit | set_precision(Precision)
+pub type Question = quit | set_precision(Precision) | name(TypeKey)
 
-pub type Mode = counting | asking(Question) | ended
+pub type Mode = counting | asking(Question) | naming(key: TypeKey, draft: Text) | ended
 
 // The bell tells an analyst who isn't looking that a key did something other than count a grain of
 // a known type or undo one, or that grains aren't being saved.
@@ -39,8 +41,30 @@ fn App.meaning(self, event: Event) -> Input {
     :key(:char('q' | 'c' | 'd'), :ctrl) => :ask(:quit)
     :key(:left, :plain) => :ask(:set_precision(tighter(@proposed_precision())))
     :key(:right, :plain) => :ask(:set_precision(looser(@proposed_precision())))
+    :key(:up, :plain) => @move_selection(-1)
+    :key(:down, :plain) => @move_selection(1)
     else => :stray
   }
+}
+
+// The type that's about to be named, or is being named.
+pub fn App.selection(self) -> TypeKey? {
+  match @mode {
+    :asking(:name(key)) | :naming(key, _) => key
+    else => none
+  }
+}
+
+// It starts at the latest grain's type, which is the likeliest to need a name.
+fn App.move_selection(self, rows: Int) -> Input {
+  claim result is :stray | :ask(:name(_))
+
+  grains = @tally.grains()
+  latest = grains.last() else return :stray
+  selected = @selection() else return :ask(:name(latest))
+  ranked = summarize(grains, @tally.precision).ranked()
+  at = ranked.find_where(row => row.key == selected) else panic("a selected type has grains")
+  :ask(:name(ranked[(at + rows).floor_mod(ranked.size)].key))
 }
 
 fn App.proposed_precision(self) -> Precision {
@@ -49,7 +73,9 @@ fn App.proposed_precision(self) -> Precision {
 
 pub fn App.handle(edit self, event: Event) -> Feedback {
   // A tap counts once, as its own type, whatever question was open.
-  claim if event is :key(:char(char), :plain) and key_for(char) is some(key) {
+  claim if old @mode is not :naming(..)
+      and event is :key(:char(char), :plain)
+      and key_for(char) is some(key) {
     @tally.grains() == (old @tally).grains() + [key] and @mode is :counting
   }
 
@@ -60,18 +86,25 @@ pub fn App.handle(edit self, event: Event) -> Feedback {
 
   claim if @mode is :asking(:quit) { event is :key(:char('q' | 'c' | 'd'), :ctrl) }
 
-  // The same goes for a change of precision.
+  // The same goes for typing a name, and for a change of precision.
+  claim if @mode is :naming(..) and old @mode is not :naming(..) {
+    old @mode is :asking(:name(_)) and event is :key(:enter, :plain)
+  }
+
+  claim if @mode is :asking(:name(_)) { event is :key(:up | :down, :plain) }
   claim if @tally.precision != old @tally.precision {
     old @mode == :asking(:set_precision(@tally.precision)) and event is :key(:enter, :plain)
   }
 
   @notice.clear()
+  if @mode is :naming(key, draft) { return @edit_name(key, draft, event) }
+
   input = @meaning(event)
   previous = replace(edit @mode, :counting)
   match input {
     :grain(key) => return @count(key)
     :undo => @record(:undo)
-    :confirm => if previous is :asking(question) { @confirm(question) } else { return :bell }
+    :confirm => if previous is :asking(question) { return @confirm(question) } else { return :bell }
     :dismiss => {}
     :ask(question) => {
       @mode = :asking(question)
@@ -105,9 +138,45 @@ fn App.count(edit self, key: TypeKey) -> Feedback {
   if is_new or @save_failure is not none { :bell } else { :silent }
 }
 
-fn App.confirm(edit self, question: Question) {
+fn App.confirm(edit self, question: Question) -> Feedback {
   match question {
     :quit => @mode = :ended
     :set_precision(wanted) => @set_precision(wanted)
+    :name(key) => @mode = :naming(key, "")
   }
+
+  if @mode is :naming(..) { :bell } else { :silent }
+}
+
+fn App.edit_name(edit self, key: TypeKey, take draft: Text, event: Event) -> Feedback {
+  match event {
+    :key(:char(char), :plain) => return @extend_name(key, draft + "{char}")
+    :paste(text) => return @extend_name(key, draft + text.trim())
+    :key(:backspace, _) | :key(:char('h'), :ctrl) => {
+      _ = draft.pop()
+      @mode = :naming(key, draft)
+    }
+    :key(:enter, :plain) => {
+      if Name.of(draft.trim()) is some(name) { @record(:name(key, name)) }
+      @mode = :counting
+    }
+    :key(:escape, _) | :key(:char('c'), :ctrl) => @mode = :counting
+
+    // This rescues the taps of an analyst who went back to the microscope with a name still open.
+    :key(:char('t'), :ctrl) => {
+      for char in draft.chars {
+        if key_for(char) is some(tapped) { @record(:grain(tapped)) }
+      }
+
+      @mode = :counting
+    }
+    else => return :bell
+  }
+
+  :silent
+}
+
+fn App.extend_name(edit self, key: TypeKey, draft: Str) -> Feedback {
+  @mode = :naming(key, Name.of(draft) else return :bell)
+  :silent
 }

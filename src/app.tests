@@ -1,4 +1,6 @@
-import ./helpers { app_after, backspace, ctrl_q, enter, events, left, right, spelled }
+import ./helpers {
+  app_after, backspace, ctrl_q, ctrl_t, down, enter, events, left, right, spelled, up,
+}
 
 test "every printable key counts, even q, and Caps Lock makes no difference" {
   expect spelled(app_after("qQ1?/y ø").tally) == "qq1?/yø"
@@ -48,4 +50,27 @@ test "every grain rings while saving fails" {
 
   app.note_saved()
   expect app.handle(:key(:char('p'), :plain)) == :silent
+}
+
+test "the arrows start at the latest type, and go round the table" {
+  expect app_after(up).mode == :counting
+  expect app_after("aapppb{up}").selection() == 'b'
+  expect app_after("aapppb{up}{up}").selection() == 'a'
+  expect app_after("aapppb{down}{down}").selection() == 'p'
+}
+
+test "a name is typed without counting its letters" {
+  app = app_after("p{up}{enter} Pinuz{backspace}s \x1b[200~sp.\n\x1b[201~{enter}p")
+  expect app.tally.label('p') == "p Pinus sp." and spelled(app.tally) == "pp"
+}
+
+test "a name that's canceled, blank or not one line leaves the old one" {
+  ending = each("Picea\x1b", " {enter}", "\x1b[200~a\nundo\x1b[201~{enter}", "{backspace}{enter}")
+  app = app_after("p{up}{enter}Pinus{enter}{up}{enter}" + ending)
+  expect app.tally.label('p') == "p Pinus" and spelled(app.tally) == "p" and app.mode == :counting
+}
+
+test "grains that were typed into a name can still be counted" {
+  app = app_after("p{up}{enter}aPb{backspace} c{ctrl_t}")
+  expect spelled(app.tally) == "papc" and app.tally.label('p') == "p" and app.mode == :counting
 }

@@ -4,9 +4,12 @@ import ./tally { Tally, key_for }
 
 pub const backspace = "\x7f"
 pub const enter = "\r"
+pub const up = "\x1b[A"
+pub const down = "\x1b[B"
 pub const left = "\x1b[D"
 pub const right = "\x1b[C"
 pub const ctrl_q = "\x11"
+pub const ctrl_t = "\x14"
 
 pub fn tally_of(keys: Str) -> Tally {
   var tally = Tally.new()

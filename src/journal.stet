@@ -2,7 +2,7 @@
 // ever added, so a crash can spoil nothing but the end.
 import ./interval { percent_text }
 import ./precision { parse_precision }
-import ./tally { Change, Tally, TypeKey }
+import ./tally { Change, Name, Tally, TypeKey }
 
 pub const header = "pollen-tally 1"
 
@@ -29,6 +29,7 @@ fn line_for(change: Change) -> Text {
     :grain(key) => "grain {key}"
     :undo => "undo"
     :set_precision(wanted) => "precision {percent_text(wanted)}"
+    :name(key, name) => "name {key} {name}"
   }
 }
 
@@ -37,6 +38,10 @@ fn parse_line(line: [u8]) -> Change? {
     ("grain", some(key)) => :grain(try parse_key(key))
     ("undo", none) => :undo
     ("precision", some(points)) => :set_precision(try parse_precision(points))
+    ("name", some(rest)) => {
+      (key, name) = rest.cut(' ')
+      :name(try parse_key(key), try Name.of(try name))
+    }
     else => none
   }
 }

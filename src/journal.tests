@@ -1,10 +1,11 @@
 import ./helpers { spelled }
 
-const sample = "pollen-tally 1\ngrain p\ngrain ø\nundo\nprecision 2.5\ngrain a\n"
+const sample = "pollen-tally 1\ngrain p\ngrain ø\nundo\nprecision 2.5\nname p Pinus sp.\ngrain a\n"
 
 test "a saved count is read back" {
   journal = read(sample)
   expect spelled(journal.tally) == "pa" and journal.tally.precision == 25 and journal.text == sample
+  expect journal.tally.label('p') == "p Pinus sp."
   expect read(sample.replace("\n", "\r\n")).tally == journal.tally
 }
 
@@ -25,6 +26,16 @@ test "anything else is refused" {
     each("shopping list", "shopping\nlist\n", "\n", "pollen-tally 2\n")
   ) fails :not_a_count
 
-  line = each("", "grain", "grain pp", "grain P", "undo 2", "precision 0", "\0\0in p")
+  line = each(
+    "",
+    "grain",
+    "grain pp",
+    "grain P",
+    "undo 2",
+    "name p",
+    "name p ",
+    "precision 0",
+    "\0\0in p",
+  )
   expect read("{header}\ngrain p\n{line}\ngrain p\n") fails :damaged(3)
 }

@@ -6,10 +6,10 @@ import ./curve
 import ./interval { percent_text }
 import ./precision { Precision }
 import ./styles { faint, met, plain, put_right, strong, unmet }
-import ./tally { Tally }
+import ./tally { Tally, TypeKey }
 import ./type_table
 
-const key_help = "Backspace undo · ←→ precision · ^Q quit"
+const key_help = "Backspace undo · ↑↓ name a type · ←→ precision · ^Q quit"
 
 // The rows above and below the table, inside the border.
 const header_rows = 4
@@ -22,6 +22,7 @@ const gap = 3
 
 // Nothing in the list of recent taps is narrower than this, so no more than this could fit.
 const narrowest_tap = 3
+const widest_tap = 12
 
 pub fn draw(edit frame: Frame, app: App) {
   summary = summarize(app.tally.grains(), app.tally.precision)
@@ -32,7 +33,7 @@ pub fn draw(edit frame: Frame, app: App) {
   draw_advice(edit inside, summary, app.tally.precision)
 
   var body = Frame.new((inside.columns, max(inside.rows - header_rows - footer_rows, 0)))
-  draw_body(edit body, summary, app.tally.precision)
+  draw_body(edit body, summary, app)
   inside.put_frame(0, header_rows, body)
 
   if inside.rows > header_rows {
@@ -44,7 +45,7 @@ pub fn draw(edit frame: Frame, app: App) {
 }
 
 // The curve goes beside the table if there's room, and otherwise below it.
-fn draw_body(edit frame: Frame, summary: Summary, precision: Precision) {
+fn draw_body(edit frame: Frame, summary: Summary, app: App) {
   (columns, rows) = (frame.columns, frame.rows)
   is_wide = columns >= table_width + gap + curve_width
   (table_columns, table_rows) = if is_wide {
@@ -56,7 +57,7 @@ fn draw_body(edit frame: Frame, summary: Summary, precision: Precision) {
   (curve_left, curve_top) = if is_wide { (table_columns + gap, 0) } else { (0, table_rows) }
 
   var table_frame = Frame.new((table_columns, table_rows))
-  type_table.draw(edit table_frame, summary, precision)
+  type_table.draw(edit table_frame, summary, app.tally, app.selection())
   frame.put_frame(0, 0, table_frame)
 
   var curve_frame = Frame.new((columns - curve_left, rows - curve_top))
@@ -139,11 +140,12 @@ fn recent_taps(tally: Tally, width: Size) -> List<Run> {
   var runs: List<Run> = [Run { text: "Latest", style: faint }], is_next_to_undo = true
   for tap in reverse tally.taps.last_items(width / narrowest_tap) {
     runs.push(Run { text: " ‹ ", style: faint })
+    label = tui.truncate(tally.label(tap.key), widest_tap)
     if tap.counts() {
-      runs.push(Run { text: "{tap.key}", style: Style { reverse: is_next_to_undo } })
+      runs.push(Run { text: label, style: Style { reverse: is_next_to_undo } })
       is_next_to_undo = false
     } else {
-      runs.push(Run { text: "undid {tap.key}", style: Style { dim: true, strike: true } })
+      runs.push(Run { text: "undid {label}", style: Style { dim: true, strike: true } })
     }
   }
 
@@ -155,14 +157,32 @@ fn draw_prompt(edit frame: Frame, app: App) {
   frame.put(0, row, " ".repeat(frame.columns), plain)
   match app.mode {
     :counting if not app.notice.is_empty() => frame.put(0, row, app.notice, unmet)
+    :naming(key, draft) => draw_name_entry(edit frame, key, draft)
     :counting | :ended => frame.put(0, row, key_help, faint)
-    :asking(question) => frame.put(0, row, " {question_text(question)} ", Style { reverse: true })
+    :asking(question) =>
+      frame.put(0, row, " {question_text(question, app.tally)} ", Style { reverse: true })
   }
 }
 
-fn question_text(question: Question) -> Text {
+// This covers the latest taps too, since it has to be noticed at a glance.
+fn draw_name_entry(edit frame: Frame, key: TypeKey, draft: Str) {
+  banner = " NOT COUNTING. Enter saves the name · Esc cancels · ^T counts it as grains"
+  frame.put(0, frame.rows - 2, banner + " ".repeat(frame.columns), Style {
+    color: :magenta,
+    bold: true,
+    reverse: true,
+  })
+
+  // A long name scrolls, so that its end is always in sight.
+  entry = "Name for {key}: {draft}█"
+  frame.put(min(frame.columns - tui.display_width(entry), 0), frame.rows - 1, entry, strong)
+}
+
+fn question_text(question: Question, tally: Tally) -> Text {
   match question {
     :quit => "Quit? Enter confirms, or just keep counting"
     :set_precision(wanted) => "Aim for ±{percent_text(wanted)} points? Enter confirms, ←→ adjust"
+    :name(key) =>
+      "Name {tui.truncate(tally.label(key), widest_tap)}? Enter confirms, ↑↓ choose another"
   }
 }

@@ -1,4 +1,4 @@
-import ./helpers { app_after, backspace, enter, left, trimmed_lines }
+import ./helpers { app_after, backspace, enter, left, trimmed_lines, up }
 
 fn drawn(keys: Str, size: (Int, Int) = (80, 24)) -> Frame {
   var frame = Frame.new(size)
@@ -35,6 +35,15 @@ test "the last few entries are shown, the latest first" {
   expect drawn("pab{backspace}c").text().contains("Latest ‹ c ‹ undid b ‹ a ‹ p ")
 }
 
+test "a name shows in the table and among the last entries" {
+  typing = "ap{up}{enter}Pinus"
+  expect drawn(typing).text().contains("NOT COUNTING")
+    and drawn(typing).text().contains("Name for p: Pinus")
+
+  lines = trimmed_lines(drawn(typing + enter))
+  expect lines[7].starts_with("│ p Pinus  ") and lines[21].contains("Latest ‹ p Pinus ‹ a ")
+}
+
 test "a narrow terminal has both the table and the curve" {
   text = drawn("ppa", (each(50, 80), 24)).text()
   expect text.contains("66.7") and text.contains("Clopper–Pearson") and text.contains("Types found")
@@ -42,6 +51,6 @@ test "a narrow terminal has both the table and the curve" {
 
 test "it draws on a terminal of any size" {
   size = (each(0, 1, 4, 5, 12, 40, 70, 300), each(0, 1, 2, 3, 7, 9, 10, 11, 14, 60))
-  frame = drawn(each("", "ppabcdefg"), size)
+  frame = drawn(each("", "ppabcdefg", "ppabcdefg{up}{enter}Betula"), size)
   expect (frame.columns, frame.rows) == size
 }

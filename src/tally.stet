@@ -17,17 +17,28 @@ pub data Tap { key: TypeKey, undone_at: Size? = none }
 
 pub fn Tap.counts(self) -> Bool { @undone_at is none }
 
-pub type Change = grain(TypeKey) | undo | set_precision(Precision)
+// What a type is called. It fits on one line.
+pub type Name = Text
+  where not it.is_empty()
+    and not it.chars.any(char => char.is_unsafe_to_print() or char is '\n' | '\r' | '\t')
+
+pub type Change = grain(TypeKey) | undo | set_precision(Precision) | name(TypeKey, Name)
 
 pub type Tally {
   pub readonly taps: List<Tap> = [],
   pub readonly precision: Precision = default_precision,
+  pub readonly names: Map<TypeKey, Name> = Map(),
 }
 
 pub fn Tally.new() -> Tally { Tally {} }
 
 // The grains that count, from the first to the latest.
 pub fn Tally.grains(self) -> List<TypeKey> { @taps.filter(tap => tap.counts()).map(tap => tap.key) }
+
+// As in "p Pinus", or "p" until the type has a name.
+pub fn Tally.label(self, key: TypeKey) -> Text {
+  if @names.get(key) is some(name) { "{key} {name}" } else { "{key}" }
+}
 
 pub fn Tally.has_found(self, key: TypeKey) -> Bool {
   @taps.any(tap => tap.counts() and tap.key == key)
@@ -39,6 +50,7 @@ pub fn Tally.apply(edit self, change: Change) {
     :grain(key) => @add_grain(key)
     :undo => @undo()
     :set_precision(wanted) => @precision = wanted
+    :name(key, name) => @names[key] = name
   }
 }
 

@@ -1,9 +1,9 @@
 // The table of counts, percentages and intervals.
-import extra/tui { Frame }
+import extra/tui { Frame, Style }
 import ./advice { Summary, TypeRow }
 import ./interval { percent_text }
-import ./precision { Precision }
-import ./styles { accent, faint, plain, put_right, strong, unmet }
+import ./styles { accent, faint, plain, put_right, unmet }
+import ./tally { Tally, TypeKey }
 
 // The columns for a count, a percentage and an interval.
 const numbers_width = 27
@@ -11,10 +11,7 @@ const numbers_width = 27
 // A wider table has room to draw each interval as a bar.
 const width_for_bars = 62
 
-// The commonest first.
-pub fn ranked(types: [TypeRow]) -> List<TypeRow> { types.sorted_by(row => -row.count) }
-
-pub fn draw(edit frame: Frame, summary: Summary, precision: Precision) {
+pub fn draw(edit frame: Frame, summary: Summary, tally: Tally, selection: TypeKey?) {
   bar_width = if frame.columns >= width_for_bars {
     (frame.columns - numbers_width) * 2 / 5
   } else {
@@ -29,25 +26,32 @@ pub fn draw(edit frame: Frame, summary: Summary, precision: Precision) {
     return frame.put(0, 2, "Tap any letter for the first grain.", plain)
   }
 
-  rows = ranked(summary.types)
+  rows = summary.ranked()
   room = max(frame.rows - 2, 0)
-  shown = rows.first_items(if rows.size > room { max(room - 1, 0) } else { room })
+  shown_count = if rows.size > room { max(room - 1, 0) } else { rows.size }
+
+  // The table scrolls just far enough to show the selection.
+  selected_at = rows.find_where(row => row.key == selection)
+  first = if selected_at is some(at) { max(at + 1 - shown_count, 0) } else { 0 }
   scale = rows[0].interval.high
-  for at, row in shown {
-    style = if row.margin > precision { unmet } else { plain }
-    frame.put(0, at + 1, "{row.key}", strong)
+  for at, row in rows[first..].first_items(shown_count) {
+    label = tui.truncate(tally.label(row.key), max(end - numbers_width, 1))
+    frame.put(0, at + 1, label, Style { reverse: row.key == selection })
+    frame.put(0, at + 1, "{row.key}", Style { bold: true, reverse: row.key == selection })
+
+    style = if row.margin > tally.precision { unmet } else { plain }
     put_numbers(edit frame, end, at + 1, numbers(row, summary.total), style)
     if bar_width > 2 {
       frame.put(end + 2, at + 1, bar(row, summary.total, scale, bar_width - 2), accent)
     }
   }
 
-  if shown.size < rows.size and room > 0 {
-    frame.put(0, room, "… and {rows.size - shown.size} more", faint)
+  if shown_count < rows.size and room > 0 {
+    frame.put(0, room, "… and {rows.size - shown_count} more (↑↓)", faint)
   }
 }
 
-fn put_numbers(edit frame: Frame, end: Int, line: Int, cells: [Text; 3], style: tui.Style) {
+fn put_numbers(edit frame: Frame, end: Int, line: Int, cells: [Text; 3], style: Style) {
   put_right(edit frame, end - 19, line, cells[0], style)
   put_right(edit frame, end - 12, line, cells[1], style)
   put_right(edit frame, end, line, cells[2], style)

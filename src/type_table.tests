@@ -1,9 +1,10 @@
 import ./advice { summarize }
 import ./helpers { tally_of, trimmed_lines }
 
-fn drawn(keys: Str, size: (Int, Int)) -> List<Text> {
+fn drawn(keys: Str, size: (Int, Int), selection: TypeKey? = none) -> List<Text> {
   var frame = Frame.new(size)
-  draw(edit frame, summarize(tally_of(keys).grains(), 50), 50)
+  tally = tally_of(keys)
+  draw(edit frame, summarize(tally.grains(), 50), tally, selection)
   trimmed_lines(frame)
 }
 
@@ -20,7 +21,11 @@ test "a wide table draws the intervals" {
   expect drawn("a" + "p".repeat(19), (62, 4))[1].ends_with("99.9          ──●─")
 }
 
-test "it says how many types don't fit" { expect drawn("abcde", (40, 5))[3] == "… and 3 more" }
+test "it says how many types don't fit" { expect drawn("abcde", (40, 5))[3] == "… and 3 more (↑↓)" }
+
+test "it scrolls to the selection" {
+  expect drawn("abcde", (40, 5), 'd')[1..3].map(line => copy line[..1]) == ["c", "d"]
+}
 
 test share_text {
   1, 3       => "33.3"
