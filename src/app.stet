@@ -8,7 +8,7 @@ import ./advice { summarize }
 import ./precision { Precision, looser, tighter }
 import ./tally { Change, Name, Tally, TypeKey, key_for }
 
-pub type Question = quit | set_precision(Precision) | name(TypeKey)
+pub type Question = quit | set_precision(Precision) | name(TypeKey) | put_back(run: Size)
 
 pub type Mode = counting | asking(Question) | naming(key: TypeKey, draft: Text) | ended
 
@@ -41,6 +41,11 @@ fn App.meaning(self, event: Event) -> Input {
     :key(:char('q' | 'c' | 'd'), :ctrl) => :ask(:quit)
     :key(:left, :plain) => :ask(:set_precision(tighter(@proposed_precision())))
     :key(:right, :plain) => :ask(:set_precision(looser(@proposed_precision())))
+    :key(:char('r'), :ctrl) => if @next_undone_run() is some(run) {
+      :ask(:put_back(run))
+    } else {
+      :stray
+    }
     :key(:up, :plain) => @move_selection(-1)
     :key(:down, :plain) => @move_selection(1)
     else => :stray
@@ -65,6 +70,13 @@ fn App.move_selection(self, rows: Int) -> Input {
   ranked = summarize(grains, @tally.precision).ranked()
   at = ranked.find_where(row => row.key == selected) else panic("a selected type has grains")
   :ask(:name(ranked[(at + rows).floor_mod(ranked.size)].key))
+}
+
+// The latest run is offered first, and each request after that offers the one before.
+fn App.next_undone_run(self) -> Size? {
+  runs = @tally.undone_runs()
+  :asking(:put_back(offered)) = @mode else return runs.last()
+  runs.last_where(run => run < offered) else runs.last()
 }
 
 fn App.proposed_precision(self) -> Precision {
@@ -142,6 +154,7 @@ fn App.confirm(edit self, question: Question) -> Feedback {
   match question {
     :quit => @mode = :ended
     :set_precision(wanted) => @set_precision(wanted)
+    :put_back(run) => @record(:put_back(run))
     :name(key) => @mode = :naming(key, "")
   }
 

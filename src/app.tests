@@ -1,5 +1,6 @@
+import ./journal
 import ./helpers {
-  app_after, backspace, ctrl_q, ctrl_t, down, enter, events, left, right, spelled, up,
+  app_after, backspace, ctrl_q, ctrl_r, ctrl_t, down, enter, events, left, right, spelled, up,
 }
 
 test "every printable key counts, even q, and Caps Lock makes no difference" {
@@ -73,4 +74,58 @@ test "a name that's canceled, blank or not one line leaves the old one" {
 test "grains that were typed into a name can still be counted" {
   app = app_after("p{up}{enter}aPb{backspace} c{ctrl_t}")
   expect spelled(app.tally) == "papc" and app.tally.label('p') == "p" and app.mode == :counting
+}
+
+test "a Backspace that was leaned on can be made good, even after more taps and slips" {
+  accident = "pax{backspace}b" + backspace.repeat(30) + "cy{backspace}d"
+  expect spelled(app_after(accident).tally) == "cd"
+
+  // The slips, x and y, stay undone.
+  expect spelled(app_after(accident + ctrl_r + ctrl_r + enter).tally) == "pabcd"
+}
+
+test "the offer to put grains back goes round, and does nothing without Enter" {
+  slips = "a{backspace}b{backspace}"
+  expect spelled(app_after(slips + ctrl_r.repeat(3) + enter).tally) == "b"
+  expect spelled(app_after(slips + ctrl_r + "p" + enter).tally) == "p"
+}
+
+type Press = p | a | b | undo | enter | escape | up | down | left | ctrl_q | ctrl_r | ctrl_t
+
+table bytes_of(press: Press) -> Str {
+  :p      => "p"
+  :a      => "A"
+  :b      => "b"
+  :undo   => backspace
+  :enter  => enter
+  :escape => "\x1b"
+  :up     => up
+  :down   => down
+  :left   => left
+  :ctrl_q => ctrl_q
+  :ctrl_r => ctrl_r
+  :ctrl_t => ctrl_t
+}
+
+test "without Enter, the count is just a stack of the taps" (presses: List<Press>) {
+  var app = App.new(Tally.new()), stack = ""
+  for press in presses.filter(press => press is not :enter) {
+    _ = app.handle(events(bytes_of(press))[0])
+    if press is :p | :a | :b { stack.add(press.name) }
+    if press is :undo { _ = stack.pop() }
+    expect spelled(app.tally) == stack and app.mode is :counting | :asking(_)
+  }
+}
+
+test "whatever is pressed, what's saved reads back as the same count" (
+  presses: List<(Press, Bool)>,
+) {
+  var app = App.new(Tally.new())
+  for (press, is_confirmed) in presses {
+    for event in events(bytes_of(press) + if is_confirmed { enter } else { "" }) {
+      _ = app.handle(event)
+    }
+  }
+
+  expect journal.read("{journal.header}\n{journal.lines_for(app.unsaved)}").tally == app.tally
 }

@@ -28,6 +28,7 @@ fn line_for(change: Change) -> Text {
   match change {
     :grain(key) => "grain {key}"
     :undo => "undo"
+    :put_back(run) => "put-back {run}"
     :set_precision(wanted) => "precision {percent_text(wanted)}"
     :name(key, name) => "name {key} {name}"
   }
@@ -37,6 +38,7 @@ fn parse_line(line: [u8]) -> Change? {
   match (try line.utf8()).cut(' ') {
     ("grain", some(key)) => :grain(try parse_key(key))
     ("undo", none) => :undo
+    ("put-back", some(run)) => :put_back(try Size.of(try run.to_int()))
     ("precision", some(points)) => :set_precision(try parse_precision(points))
     ("name", some(rest)) => {
       (key, name) = rest.cut(' ')

@@ -1,6 +1,6 @@
 import ./helpers { spelled }
 
-const sample = "pollen-tally 1\ngrain p\ngrain ø\nundo\nprecision 2.5\nname p Pinus sp.\ngrain a\n"
+const sample = "pollen-tally 1\ngrain p\ngrain ø\nundo\nput-back 2\nundo\nprecision 2.5\nname p Pinus sp.\ngrain a\n"
 
 test "a saved count is read back" {
   journal = read(sample)

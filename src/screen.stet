@@ -9,7 +9,7 @@ import ./styles { faint, met, plain, put_right, strong, unmet }
 import ./tally { Tally, TypeKey }
 import ./type_table
 
-const key_help = "Backspace undo · ↑↓ name a type · ←→ precision · ^Q quit"
+const key_help = "Backspace undo · ^R put back · ↑↓ name a type · ←→ precision · ^Q quit"
 
 // The rows above and below the table, inside the border.
 const header_rows = 4
@@ -182,6 +182,11 @@ fn question_text(question: Question, tally: Tally) -> Text {
   match question {
     :quit => "Quit? Enter confirms, or just keep counting"
     :set_precision(wanted) => "Aim for ±{percent_text(wanted)} points? Enter confirms, ←→ adjust"
+    :put_back(run) => {
+      undone = tally.taps.filter(tap => tap.undone_at == run)
+      keys = tui.truncate(undone.map(tap => "{tap.key}").join(""), widest_tap)
+      "Put back {undone.size.with_noun("grain", "grains")} ({keys})? Enter confirms, ^R for older ones"
+    }
     :name(key) =>
       "Name {tui.truncate(tally.label(key), widest_tap)}? Enter confirms, ↑↓ choose another"
   }

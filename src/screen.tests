@@ -1,4 +1,4 @@
-import ./helpers { app_after, backspace, enter, left, trimmed_lines, up }
+import ./helpers { app_after, backspace, ctrl_r, enter, left, trimmed_lines, up }
 
 fn drawn(keys: Str, size: (Int, Int) = (80, 24)) -> Frame {
   var frame = Frame.new(size)
@@ -33,6 +33,10 @@ test "a tighter precision withdraws the advice" {
 
 test "the last few entries are shown, the latest first" {
   expect drawn("pab{backspace}c").text().contains("Latest ‹ c ‹ undid b ‹ a ‹ p ")
+}
+
+test "it says which grains would be put back" {
+  expect drawn("pab{backspace}{backspace}c{ctrl_r}").text().contains("Put back 2 grains (ab)?")
 }
 
 test "a name shows in the table and among the last entries" {

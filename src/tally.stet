@@ -22,7 +22,12 @@ pub type Name = Text
   where not it.is_empty()
     and not it.chars.any(char => char.is_unsafe_to_print() or char is '\n' | '\r' | '\t')
 
-pub type Change = grain(TypeKey) | undo | set_precision(Precision) | name(TypeKey, Name)
+pub type Change =
+  | grain(TypeKey)
+  | undo
+  | set_precision(Precision)
+  | put_back(run: Size)
+  | name(TypeKey, Name)
 
 pub type Tally {
   pub readonly taps: List<Tap> = [],
@@ -44,12 +49,18 @@ pub fn Tally.has_found(self, key: TypeKey) -> Bool {
   @taps.any(tap => tap.counts() and tap.key == key)
 }
 
+// Each run of undos that can be put back, the earliest first.
+pub fn Tally.undone_runs(self) -> List<Size> {
+  Set.of(@taps.filter_map(tap => tap.undone_at)).keys().sorted()
+}
+
 // Every change goes through here, so replaying the saved changes gives the same count.
 pub fn Tally.apply(edit self, change: Change) {
   match change {
     :grain(key) => @add_grain(key)
     :undo => @undo()
     :set_precision(wanted) => @precision = wanted
+    :put_back(run) => @put_back(run)
     :name(key, name) => @names[key] = name
   }
 }
@@ -67,4 +78,16 @@ fn Tally.undo(edit self) {
 
   latest = @taps.find_last_where(tap => tap.counts()) else return
   @taps[latest].undone_at = @taps.size
+}
+
+fn Tally.put_back(edit self, run: Size) {
+  // The grains of that run count again, in their old places, and nothing else changes.
+  claim @taps.size == old @taps.size
+  claim every at, tap in old @taps {
+    @taps[at] == if tap.undone_at == run { Tap { key: tap.key } } else { tap }
+  }
+
+  for edit tap in @taps {
+    if tap.undone_at == run { tap.undone_at = none }
+  }
 }
