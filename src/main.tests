@@ -39,7 +39,7 @@ test "a count is saved, and resumed with its precision and its undo" with scenar
       == "pollen-tally 1\nprecision 2.5\ngrain p\ngrain p\ngrain a\ngrain b\nundo\n"
 
     second = begin()
-    expect shows(second, "3 grains, 2 types") and shows(second, "need ±2.5 points")
+    expect shows(second, "3 grains, 2 types") and shows(second, "need ±2.5")
     press(second, backspace, "2 grains, 1 type")
   })
 }

@@ -9,7 +9,7 @@ import ./styles { faint, met, plain, put_right, strong, unmet }
 import ./tally { Tally, TypeKey }
 import ./type_table
 
-const key_help = "Backspace undo · ^R put back · ↑↓ name a type · ←→ precision · ^Q quit"
+const key_help = "Backspace undo · ^Q quit · ↑↓ name a type · ←→ precision · ^R put back"
 
 // The rows above and below the table, inside the border.
 const header_rows = 4
@@ -20,8 +20,7 @@ const table_width = 46
 const curve_width = 22
 const gap = 3
 
-// Nothing in the list of recent taps is narrower than this, so no more than this could fit.
-const narrowest_tap = 3
+// A longer name is cut short in the list of recent taps, and in questions.
 const widest_tap = 12
 
 pub fn draw(edit frame: Frame, app: App) {
@@ -109,7 +108,7 @@ fn draw_advice(edit frame: Frame, summary: Summary, precision: Precision) {
 
   widest = summary.types.map(row => row.margin).max()
   reached = if widest is some(margin) {
-    "widest interval ±{percent_text(margin)}"
+    "±{percent_text(margin)} points at worst"
   } else {
     "no intervals yet"
   }
@@ -118,10 +117,10 @@ fn draw_advice(edit frame: Frame, summary: Summary, precision: Precision) {
     edit frame,
     1,
     summary.is_precise,
-    "Precision: {reached}, need ±{percent_text(precision)} points",
+    "Precision: {reached}, need ±{percent_text(precision)}",
   )
 
-  quiet = "{summary.quiet_run.with_noun("grain", "grains")} since the last one"
+  quiet = "none for {summary.quiet_run.with_noun("grain", "grains")}"
   put_condition(
     edit frame,
     2,
@@ -135,18 +134,21 @@ fn put_condition(edit frame: Frame, row: Int, is_met: Bool, text: Str) {
   frame.put_row(0, row, [mark, Run { text }])
 }
 
-// The latest comes first. The one that Backspace would undo is highlighted.
+// As many whole entries as fit, the latest first. The one that Backspace would undo is highlighted.
 fn recent_taps(tally: Tally, width: Size) -> List<Run> {
   var runs: List<Run> = [Run { text: "Latest", style: faint }], is_next_to_undo = true
-  for tap in reverse tally.taps.last_items(width / narrowest_tap) {
-    runs.push(Run { text: " ‹ ", style: faint })
+  for tap in reverse tally.taps {
     label = tui.truncate(tally.label(tap.key), widest_tap)
-    if tap.counts() {
-      runs.push(Run { text: label, style: Style { reverse: is_next_to_undo } })
-      is_next_to_undo = false
+    entry = if tap.counts() {
+      Run { text: label, style: Style { reverse: is_next_to_undo } }
     } else {
-      runs.push(Run { text: "undid {label}", style: Style { dim: true, strike: true } })
+      Run { text: "undid {label}", style: Style { dim: true, strike: true } }
     }
+
+    longer = runs + [Run { text: " ‹ ", style: faint }, entry]
+    if tui.row_width(longer) > width { break }
+    runs = longer
+    if tap.counts() { is_next_to_undo = false }
   }
 
   runs

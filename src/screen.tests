@@ -11,8 +11,8 @@ fn border_color(keys: Str) -> tui.Color { drawn(keys).runs()[10][0].style.color 
 test "twenty identical grains don't look finished" {
   lines = trimmed_lines(drawn("p".repeat(20)))
   expect lines[1].contains("20 grains, 1 type   KEEP COUNTING")
-  expect lines[2].contains("✗ Precision: widest interval ±16.9, need ±5.0 points")
-  expect lines[3].contains("✗ New types: 19 grains since the last one, need 100")
+  expect lines[2].contains("✗ Precision: ±16.9 points at worst, need ±5.0")
+  expect lines[3].contains("✗ New types: none for 19 grains, need 100")
   expect lines[6].contains("20  100.0  83.1–100.0")
 }
 
@@ -33,6 +33,7 @@ test "a tighter precision withdraws the advice" {
 
 test "the last few entries are shown, the latest first" {
   expect drawn("pab{backspace}c").text().contains("Latest ‹ c ‹ undid b ‹ a ‹ p ")
+  expect drawn("abcde", (20, 24)).text().contains("│ Latest ‹ e ‹ d   │")
 }
 
 test "it says which grains would be put back" {
@@ -50,6 +51,7 @@ test "a name shows in the table and among the last entries" {
 
 test "a narrow terminal has both the table and the curve" {
   text = drawn("ppa", (each(50, 80), 24)).text()
+  expect text.contains("need ±5.0") and text.contains("need 100") and text.contains("^Q quit")
   expect text.contains("66.7") and text.contains("Clopper–Pearson") and text.contains("Types found")
 }
 
