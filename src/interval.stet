@@ -74,3 +74,11 @@ pub fn Interval.margin(self, count: Size, total: Size) -> Int {
 
 // As in "12.5".
 pub fn percent_text(permille: Int) -> Text { "{permille / 10}.{permille % 10}" }
+
+// Rounding mustn't make a type look absent, or look like the only one.
+pub fn share_text(count: Size, total: Size) -> Text {
+  permille = (2000 * count + total) / (2 * total)
+  if permille == 0 { return "<0.1" }
+  if permille == 1000 and count < total { return ">99.9" }
+  percent_text(permille)
+}

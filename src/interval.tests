@@ -72,3 +72,11 @@ test "the margin is the longer side" {
   expect clopper_pearson(1, 20).margin(1, 20) == 199
   expect clopper_pearson(1, 3).margin(1, 3) == 573
 }
+
+test share_text {
+  1, 3       => "33.3"
+  2, 3       => "66.7"
+  20, 20     => "100.0"
+  1, 5000    => "<0.1"
+  4999, 5000 => ">99.9"
+}

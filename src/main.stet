@@ -10,6 +10,7 @@ import ./app { App }
 import ./count_file { CountFile, Opened }
 import ./journal
 import ./precision { Precision, parse_precision }
+import ./report { report }
 import ./view
 
 // Counts pollen grains by touch. Each tap is saved in FILE, and a FILE that exists is resumed.
@@ -78,7 +79,11 @@ fn run(path: Path, precision: Precision?) {
 
   if precision is some(wanted) { app.set_precision(wanted) }
   run_on_screen(edit app, edit file)
+  save_at_end(app, edit file)
+  if app.mode is :ended { Console.print(report(app.tally)) }
+}
 
+fn save_at_end(app: App, edit file: CountFile) {
   if app.unsaved.is_empty() { return }
   file.save(app.unsaved) catch e {
     Console.print(file.text_with(app.unsaved).trim_end())

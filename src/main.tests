@@ -34,7 +34,7 @@ test "a count is saved, and resumed with its precision and its undo" with scenar
   scenarios.run(main, autostart: false, () => {
     first = begin("core.tally --precision 2.5")
     first.type_text("ppab{backspace}")
-    expect quit(first) == 0
+    expect quit(first) == 0 and first.terminal_output().contains("p\t2\t66.7\t9.4\t99.2")
     expect read_file("core.tally")
       == "pollen-tally 1\nprecision 2.5\ngrain p\ngrain p\ngrain a\ngrain b\nundo\n"
 

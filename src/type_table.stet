@@ -1,7 +1,7 @@
 // The table of counts, percentages and intervals.
 import extra/tui { Frame, Style }
 import ./advice { Summary, TypeRow }
-import ./interval { percent_text }
+import ./interval { percent_text, share_text }
 import ./styles { accent, faint, plain, put_right, unmet }
 import ./tally { Tally, TypeKey }
 
@@ -60,14 +60,6 @@ fn put_numbers(edit frame: Frame, end: Int, line: Int, cells: [Text; 3], style: 
 fn numbers(row: TypeRow, total: Size) -> [Text; 3] {
   ends = "{percent_text(row.interval.low)}–{percent_text(row.interval.high)}"
   ["{row.count}", share_text(row.count, total), ends]
-}
-
-// Rounding mustn't make a type look absent, or look like the only one.
-fn share_text(count: Size, total: Size) -> Text {
-  permille = (2000 * count + total) / (2 * total)
-  if permille == 0 { return "<0.1" }
-  if permille == 1000 and count < total { return ">99.9" }
-  percent_text(permille)
 }
 
 // Draws the interval on an axis from 0 to `scale`, with a dot at the share that was seen.

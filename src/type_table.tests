@@ -26,11 +26,3 @@ test "it says how many types don't fit" { expect drawn("abcde", (40, 5))[3] == "
 test "it scrolls to the selection" {
   expect drawn("abcde", (40, 5), 'd')[1..3].map(line => copy line[..1]) == ["c", "d"]
 }
-
-test share_text {
-  1, 3       => "33.3"
-  2, 3       => "66.7"
-  20, 20     => "100.0"
-  1, 5000    => "<0.1"
-  4999, 5000 => ">99.9"
-}
