@@ -1,0 +1,92 @@
+#!/usr/bin/env python3
+"""Types into the built program, PROGRAM, on a real pseudo-terminal."""
+import fcntl
+import os
+import pty
+import random
+import signal
+import struct
+import termios
+import threading
+import time
+
+KEYS = "abcdefghijklmnopqrstuvwxyz0123456789`-=[]\\;',./"
+# Ctrl with C, D, Q, S, Z and \, and then Tab, Space, Up, Left and Delete.
+STRAYS = ["\x03", "\x04", "\x11", "\x13", "\x1a", "\x1c", "\t", " ", "\x1b[A", "\x1b[D", "\x1b[3~"]
+
+
+class Session:
+    def __init__(self, path):
+        self.output = bytearray()
+        self.pid, self.terminal = pty.fork()
+        if self.pid == 0:
+            fcntl.ioctl(0, termios.TIOCSWINSZ, struct.pack("HHHH", 24, 80, 0, 0))
+            program = os.environ["PROGRAM"]
+            os.execve(program, [program, path], {**os.environ, "TERM": "xterm"})
+        self.reader = threading.Thread(target=self.read, daemon=True)
+        self.reader.start()
+        self.wait_for("Pollen tally")
+
+    def read(self):
+        try:
+            while piece := os.read(self.terminal, 65536):
+                self.output.extend(piece)
+        except OSError:  # This is how Linux says that the program has ended.
+            pass
+
+    def wait_for(self, text):
+        wait_until(lambda: text.encode() in self.output, f"the screen shows {text}")
+
+    def type(self, keys):
+        rest = keys.encode()
+        while rest:
+            rest = rest[os.write(self.terminal, rest):]
+
+    def exit_code(self):
+        _, status = os.waitpid(self.pid, 0)
+        self.reader.join()
+        return os.waitstatus_to_exitcode(status)
+
+
+def wait_until(condition, what):
+    deadline = time.monotonic() + 60
+    while not condition():
+        assert time.monotonic() < deadline, f"gave up waiting until {what}"
+        time.sleep(0.02)
+
+
+def saved_grains(path):
+    with open(path) as file:
+        return "".join(line[6] for line in file if line.startswith("grain ") and line.endswith("\n"))
+
+
+def a_burst_counts_once_and_survives_a_kill():
+    rng = random.Random(1)
+    taps = "".join(rng.choices(KEYS, k=5000))
+    session = Session("burst.tally")
+    session.type("".join(tap + (rng.choice(STRAYS) if rng.random() < 0.1 else "") for tap in taps))
+    session.wait_for("5,000 grains")
+    wait_until(lambda: saved_grains("burst.tally") == taps, "every tap is saved, in order")
+    os.kill(session.pid, signal.SIGKILL)
+    assert session.exit_code() == -signal.SIGKILL
+
+    resumed = Session("burst.tally")
+    resumed.type("pp\x7f\x11\r")
+    assert resumed.exit_code() == 0 and b"Total\t5001" in resumed.output
+
+
+def a_million_grains_can_be_resumed():
+    with open("large.tally", "w") as file:
+        file.write("pollen-tally 1\n")
+        file.writelines(f"grain {key}\n" for key in random.Random(2).choices(KEYS, k=1_000_000))
+
+    session = Session("large.tally")
+    session.wait_for("YOU CAN STOP")
+    session.type("?")
+    session.wait_for("KEEP COUNTING")
+    session.type("\x11\r")
+    assert session.exit_code() == 0 and b"Total\t1000001" in session.output
+
+
+a_burst_counts_once_and_survives_a_kill()
+a_million_grains_can_be_resumed()
