@@ -34,7 +34,12 @@ type Input = grain(TypeKey) | undo | confirm | dismiss | ask(Question) | stray
 
 fn App.meaning(self, event: Event) -> Input {
   match event {
-    :key(:char(char), :plain) => if key_for(char) is some(key) { :grain(key) } else { :stray }
+    // A stray Esc just before a [ makes the two look like Alt-[.
+    :key(:char(char), :plain | :alt) => if key_for(char) is some(key) {
+      :grain(key)
+    } else {
+      :stray
+    }
     :key(:backspace, _) | :key(:char('h'), :ctrl) => :undo
     :key(:enter, :plain) => :confirm
     :key(:escape, _) => :dismiss
@@ -86,7 +91,7 @@ fn App.proposed_precision(self) -> Precision {
 pub fn App.handle(edit self, event: Event) -> Feedback {
   // A tap counts once, as its own type, whatever question was open.
   claim if old @mode is not :naming(..)
-      and event is :key(:char(char), :plain)
+      and event is :key(:char(char), :plain | :alt)
       and key_for(char) is some(key) {
     @tally.grains() == (old @tally).grains() + [key] and @mode is :counting
   }

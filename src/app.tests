@@ -38,6 +38,11 @@ test "the arrows propose a precision, which only Enter sets" {
   expect app_after(right + "p" + enter).tally.precision == 50
 }
 
+test "a tap still counts if it comes with Alt, or just after Esc" {
+  key = each("a", "[", "]", "O", "P")
+  expect spelled(app_after("p\x1b{key}").tally) == "p{key.lower_ascii()}"
+}
+
 test "the bell rings for a new type and for a key that counts nothing" {
   var app = App.new(Tally.new())
   feedback = events("ppa{backspace} \tp").map(event => app.handle(event))
