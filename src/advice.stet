@@ -41,6 +41,10 @@ pub fn summarize(grains: [TypeKey], precision: Precision) -> Summary {
 
   // Each type has one row, which has the right count.
   claim every key in grains { result.types.any(row => row.key == key) }
+  claim every i in 0..result.types.size {
+    every j in i + 1..result.types.size { result.types[i].key != result.types[j].key }
+  }
+
   claim every row in result.types { row.count == grains.count(key => key == row.key) }
   claim every row in result.types { row.interval == clopper_pearson(row.count, grains.size) }
 

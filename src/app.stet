@@ -1,8 +1,8 @@
 // What each key does. This module knows nothing about the screen.
 //
 // The analyst isn't looking, so a key can only count a grain, undo one, or ask a question. Enter
-// answers the question, and any other key dismisses it and then does its usual job. Only
-// while a name is being typed do letters mean anything but grains.
+// answers the question, and any other key dismisses it and then does its usual job. Only while a
+// name is being typed do letters mean anything but grains.
 import extra/tui { Event }
 import ./advice { summarize }
 import ./precision { Precision, looser, tighter }
@@ -88,6 +88,11 @@ fn App.proposed_precision(self) -> Precision {
   if @mode is :asking(:set_precision(wanted)) { wanted } else { @tally.precision }
 }
 
+spec fn keeps_taps(before: Tally, after: Tally) -> Bool {
+  before.taps.size <= after.taps.size
+    and every at, tap in before.taps { after.taps[at].key == tap.key }
+}
+
 pub fn App.handle(edit self, event: Event) -> Feedback {
   // A tap counts once, as its own type, whatever question was open.
   claim if old @mode is not :naming(..)
@@ -95,6 +100,21 @@ pub fn App.handle(edit self, event: Event) -> Feedback {
       and key_for(char) is some(key) {
     @tally.grains() == (old @tally).grains() + [key] and @mode is :counting
   }
+
+  // Backspace takes back the latest grain, and apart from those two, a key changes the grains only
+  // by confirming a put-back or by counting a name's letters.
+  claim if old @mode is not :naming(..) and event is :key(:backspace, _) {
+    @tally.grains() == (old @tally).grains().first_items(max((old @tally).grains().size - 1, 0))
+  }
+
+  claim @tally.taps == old @tally.taps or match old @mode {
+    :naming(..) => event is :key(:char('t'), :ctrl)
+    :asking(:put_back(_)) if event is :key(:enter, :plain) => true
+    else => event is :key(:char(_), :plain | :alt) | :key(:backspace, _) | :key(:char('h'), :ctrl)
+  }
+
+  // No key removes a tap from the record, or changes its type.
+  claim keeps_taps(old @tally, @tally)
 
   // It takes a request and then Enter to end the session.
   claim if @mode is :ended {
@@ -145,6 +165,8 @@ pub fn App.note_saved(edit self) { (@unsaved, @save_failure) = ([], none) }
 pub fn App.note_save_failure(edit self, reason: Str) { @save_failure = reason }
 
 fn App.record(edit self, change: Change) {
+  claim keeps_taps(old @tally, @tally)
+
   @tally.apply(change)
   @unsaved.push(change)
 }
@@ -183,6 +205,8 @@ fn App.edit_name(edit self, key: TypeKey, take draft: Text, event: Event) -> Fee
     // This rescues the taps of an analyst who went back to the microscope with a name still open.
     :key(:char('t'), :ctrl) => {
       for char in draft.chars {
+        invariant keeps_taps(old @tally, @tally)
+
         if key_for(char) is some(tapped) { @record(:grain(tapped)) }
       }
 

@@ -9,7 +9,12 @@ fn is_type_key(char: Char) -> Bool {
 }
 
 // Returns the type that a typed character counts as, if it counts.
-pub fn key_for(char: Char) -> TypeKey? { TypeKey.of(char.lower_ascii()) }
+pub fn key_for(char: Char) -> TypeKey? {
+  // Every visible ASCII character counts, as itself or as its small letter.
+  claim if char is '!'..='~' { result is some(key) and key == char.lower_ascii() }
+
+  TypeKey.of(char.lower_ascii())
+}
 
 // A grain that's undone stays in the list, so that no key can erase it. `undone_at` is how many
 // taps there had been by then, which is the same for a whole run of undos.
