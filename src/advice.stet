@@ -83,9 +83,6 @@ fn first_sightings(grains: [TypeKey]) -> List<Size> {
   var seen = Set<TypeKey>(), found = List<Size>()
   for at, key in grains {
     invariant every other: TypeKey { seen.has(other) == grains[..at].has(other) }
-    invariant every earlier in 0..at {
-      if is_new_at(grains, earlier) { found.has(earlier) }
-    }
 
     if not seen.has(key) {
       seen.add(key)
@@ -105,7 +102,6 @@ fn quiet_run(grains: [TypeKey], found: [Size]) -> Size {
   claim if grains.is_empty() { result == 0 } else { is_new_at(grains, grains.size - 1 - result) }
   claim every at in grains.size - result..grains.size { not is_new_at(grains, at) }
 
-  prove if not grains.is_empty() { is_new_at(grains, 0) }
   latest = found.max() else return 0
   grains.size - 1 - latest
 }

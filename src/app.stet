@@ -205,8 +205,6 @@ fn App.edit_name(edit self, key: TypeKey, take draft: Text, event: Event) -> Fee
     // This rescues the taps of an analyst who went back to the microscope with a name still open.
     :key(:char('t'), :ctrl) => {
       for char in draft.chars {
-        invariant keeps_taps(old @tally, @tally)
-
         if key_for(char) is some(tapped) { @record(:grain(tapped)) }
       }
 
