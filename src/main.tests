@@ -44,11 +44,11 @@ test "a count is saved, and resumed with its precision and its undo" with scenar
   })
 }
 
-test "Ctrl-C, Ctrl-Z and Esc cost no tap, and the terminal is put back after a quit"
+test "Ctrl-C, Ctrl-Z, Ctrl-L and Esc cost no tap, and a quit puts the terminal back"
     with scenarios {
   scenarios.run(main, autostart: false, () => {
     session = begin()
-    press(session, "p\x03p\x1ap\x1bp", "4 grains")
+    press(session, "p\x03p\x1ap\x0cp\x1bp", "5 grains")
     expect session.terminal_output().contains("\x07")
     expect quit(session) == 0 and session.terminal_output().contains("\x1b[?1049l")
   })
@@ -125,6 +125,13 @@ test "a file that can't be resumed is left alone" with scenarios {
     session = start_command("core.tally", has_terminal: true)
     expect session.wait_for_exit(3s) == 1 and shows(session, reason)
     expect read_file("core.tally") == contents
+  })
+}
+
+test "it says so if the file can't be made" with scenarios {
+  scenarios.run(main, autostart: false, () => {
+    session = start_command("missing/core.tally", has_terminal: true)
+    expect session.wait_for_exit(3s) == 1 and shows(session, "can't open the count")
   })
 }
 

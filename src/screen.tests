@@ -41,6 +41,8 @@ test "it says which grains would be put back" {
 }
 
 test "a name shows in the table and among the last entries" {
+  expect drawn("ap{up}").text().contains("Name p? Enter confirms")
+
   typing = "ap{up}{enter}Pinus"
   expect drawn(typing).text().contains("NOT COUNTING")
     and drawn(typing).text().contains("Name for p: Pinus")
