@@ -11,3 +11,16 @@
 4. The intervals are honest: each holds the true percentage at least 95% of the time, even for a rare type or a small total.
 5. I'm told to stop only while my precision is reached and new types are rare. Twenty identical grains are never enough, and later grains can withdraw the advice.
 6. A count that the screen calls saved comes back just as I left it, even after a crash.
+
+## Other rules
+- Space counts nothing, and nor does a paste. Alt and a letter counts as that letter. Ctrl-Z doesn't suspend the program.
+- A mistyped key can't be told from a new type, so it counts, rings the bell and can be undone.
+- A question closes by itself after 10 seconds. A name that's being typed stays open, under a "NOT COUNTING" banner, until Enter, Esc, Ctrl-C or Ctrl-T.
+- An empty name keeps the old one. Two keys with the same name are still two types.
+- A type whose grains are all undone leaves the table and the curve. It keeps its name if it comes back.
+- Undo and put-back reach into earlier sessions. They don't apply to names or to the precision.
+- The precision is from ±0.5 to ±50 points, and is saved with the count. `--precision` replaces the saved one.
+- A terminal sends its special keys as Esc and then `[`, `O`, `]` or `P`. So a real Esc, one of those and more taps, each within 50 ms of the last, are read as one special key, and those taps are lost. It takes all three: Esc and one tap is safe.
+- The file is text, with a line for each change. A last line with no line break is taken for one that a crash cut short, and is dropped with a notice. Any other damage is refused by its line number, and the file is left alone.
+- Only one session can have a file open.
+- If a save fails, counting goes on under "NOT SAVED", and it's tried again each second. If it still fails at the end, the whole file's text is printed, and the exit code is 1.

@@ -1,3 +1,68 @@
 # Pollen Tally Counter
 
-Counts pollen grains by touch, in a full-screen terminal.
+Count pollen grains by touch, one key for each grain. The terminal shows counts, percentages with
+confidence intervals, the latest taps and a curve of types found against grains counted. Its border
+turns from a thin blue line to solid green when the sample has been counted far enough.
+
+    stet release -o out/pollen-tally
+    out/pollen-tally core7.tally
+    out/pollen-tally core7.tally --precision 2.5
+
+Each tap is saved in the file as it comes, and the same command resumes the count later. Quitting
+prints the table, with tabs between its columns. The screen is at its best from 80 by 24 up.
+
+## Keys
+
+| Key | What it does |
+|-|-|
+| A letter, digit or symbol | Counts a grain. A key that's new starts a new type, with no question asked. |
+| Backspace | Undoes the latest grain. |
+| ↑ or ↓, then Enter | Names a type. If you typed grains into the name by mistake, Ctrl-T counts them. |
+| ← or →, then Enter | Changes the precision. |
+| Ctrl-R, then Enter | Puts back a run of undone grains. Press Ctrl-R again for an older run. |
+| Ctrl-Q, then Enter | Quits. Ctrl-C and Ctrl-D ask the same question. |
+
+If you hit one of the last four by accident, just keep counting: your next tap counts, and dismisses
+the question. The bell rings for a new type, a question or a key that has no job, and for each grain
+while the file can't be saved.
+
+## When it says to stop
+
+Both of these have to hold, and the advice is withdrawn as soon as one doesn't.
+
+- **Your precision is reached.** No type's interval reaches further from its percentage than that,
+  on either side. It starts at ±5 points, which takes up to about 400 grains. The types that fall
+  short are yellow.
+- **New types are rare.** None of the last 100 grains was the first of its type. So no count of 100
+  or fewer is ever enough.
+
+The intervals are 95% Clopper–Pearson exact intervals, rounded outward. Twenty identical grains give
+83.1–100%. The 95% is for each type by itself, not for all of them at once, and it assumes that the
+grains are a random sample of the slide.
+
+## What's proved, and what's tested
+
+Proved, for each key that reaches the program's rules:
+
+- Unless a name is being typed, a tap adds exactly one grain of its type, and Backspace takes back
+  just the latest. Nothing else changes the grains, apart from a confirmed put-back and Ctrl-T in a
+  name.
+- No key removes a tap from the record or changes its type. A put-back restores just the grains of
+  its run, in their old places.
+- Quitting takes its own key and then Enter, with no tap between them, and so does starting a name.
+  The precision changes only when Enter confirms it.
+
+Proved, for any list of grains:
+
+- Each type has one row, with the right count, and its interval contains the percentage seen.
+- The advice is to stop exactly when the two conditions above hold, for the intervals as computed.
+
+Only tested:
+
+- That the intervals are Clopper–Pearson's and hold the truth 95% of the time. They're compared with
+  values from exact arithmetic, their worst-case coverage is summed for totals up to 300, and a
+  simulated analyst follows the advice.
+- Reading keys from the terminal, including a burst of 5,000 taps mixed with stray keys.
+- Saving and resuming, through kills, power cuts, a failing disk and a second session, and with a
+  count of a million grains.
+- All that's drawn or printed, including the border's color.
