@@ -3,6 +3,7 @@
 ## Open questions
 - **How rare is "rare"?** The spec gives no number. Here new types are rare once 100 grains in a row have brought none, so one new type withdraws the advice for the next 100.
 - **Should a capital be a key of its own?** Here A to Z count as a to z, so that a brushed Caps Lock can't split every type in two. That leaves 68 types on a US keyboard.
+- **Is Ctrl-N an acceptable key for starting a name?** It used to be Enter, but Enter lies beside the arrows, and brushing both sent the next taps into a name, against rules 1 and 2. Now, as with quitting, it takes a key with Ctrl.
 
 ## Rules that must always hold
 1. Every tap counts exactly once, however fast I type, and even if its key is new.

@@ -17,7 +17,7 @@ prints the table, with tabs between its columns. The screen is at its best from 
 |-|-|
 | A letter, digit or symbol | Counts a grain. A key that's new starts a new type, with no question asked. |
 | Backspace | Undoes the latest grain. |
-| ↑ or ↓, then Enter | Names a type. If you typed grains into the name by mistake, Ctrl-T counts them. |
+| ↑ or ↓, then Ctrl-N | Names a type, and Enter saves the name. If you typed grains into the name by mistake, Ctrl-T counts them. |
 | ← or →, then Enter | Changes the precision. |
 | Ctrl-R, then Enter | Puts back a run of undone grains. Press Ctrl-R again for an older run. |
 | Ctrl-Q, then Enter | Quits. Ctrl-C and Ctrl-D ask the same question. |
@@ -49,8 +49,8 @@ Proved, for each key that reaches the program's rules:
   name.
 - No key removes a tap from the record or changes its type. A put-back restores just the grains of
   its run, in their old places.
-- Quitting takes its own key and then Enter, with no tap between them, and so does starting a name.
-  The precision changes only when Enter confirms it.
+- Quitting takes its own key and then Enter, with no tap between them. Starting a name takes an arrow
+  and then Ctrl-N. The precision changes only when Enter confirms it.
 
 Proved, for any list of grains:
 

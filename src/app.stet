@@ -1,8 +1,8 @@
 // What each key does. This module knows nothing about the screen.
 //
-// The analyst isn't looking, so a key can only count a grain, undo one, or ask a question. Enter
-// answers the question, and any other key dismisses it and then does its usual job. Only while a
-// name is being typed do letters mean anything but grains.
+// The analyst isn't looking, so a key can only count a grain, undo one, or ask a question. One key
+// answers the question, and any other dismisses it and then does its usual job. Only while a name
+// is being typed do letters mean anything but grains.
 import extra/tui { Event }
 import ./advice { summarize }
 import ./precision { Precision, looser, tighter }
@@ -41,7 +41,10 @@ fn App.meaning(self, event: Event) -> Input {
       :stray
     }
     :key(:backspace, _) | :key(:char('h'), :ctrl) => :undo
-    :key(:enter, :plain) => :confirm
+    :key(:enter, :plain) if @mode is not :asking(:name(_)) => :confirm
+
+    // A name stops the counting, and one hand can brush both an arrow and Enter.
+    :key(:char('n'), :ctrl) if @mode is :asking(:name(_)) => :confirm
     :key(:escape, _) => :dismiss
     :key(:char('q' | 'c' | 'd'), :ctrl) => :ask(:quit)
     :key(:left, :plain) => :ask(:set_precision(tighter(@proposed_precision())))
@@ -93,6 +96,11 @@ spec fn keeps_taps(before: Tally, after: Tally) -> Bool {
     and every at, tap in before.taps { after.taps[at].key == tap.key }
 }
 
+// Taps count in these modes, and Enter can't end the session.
+spec fn is_safe_from_brushes(mode: Mode) -> Bool {
+  mode is not :naming(..) | :ended | :asking(:quit)
+}
+
 pub fn App.handle(edit self, event: Event) -> Feedback {
   // A tap counts once, as its own type, whatever question was open.
   claim if old @mode is not :naming(..)
@@ -123,14 +131,19 @@ pub fn App.handle(edit self, event: Event) -> Feedback {
 
   claim if @mode is :asking(:quit) { event is :key(:char('q' | 'c' | 'd'), :ctrl) }
 
-  // The same goes for typing a name, and for a change of precision.
+  // Typing a name and changing the precision take two keys as well.
   claim if @mode is :naming(..) and old @mode is not :naming(..) {
-    old @mode is :asking(:name(_)) and event is :key(:enter, :plain)
+    old @mode is :asking(:name(_)) and event is :key(:char('n'), :ctrl)
   }
 
   claim if @mode is :asking(:name(_)) { event is :key(:up | :down, :plain) }
   claim if @tally.precision != old @tally.precision {
     old @mode == :asking(:set_precision(@tally.precision)) and event is :key(:enter, :plain)
+  }
+
+  // However many keys are brushed, the counting can't stop unless one of them came with Ctrl.
+  claim if is_safe_from_brushes(old @mode) and event is not :key(_, :ctrl) {
+    is_safe_from_brushes(@mode)
   }
 
   @notice.clear()

@@ -1,6 +1,7 @@
 import ./journal
 import ./helpers {
-  app_after, backspace, ctrl_q, ctrl_r, ctrl_t, down, enter, events, left, right, spelled, up,
+  app_after, backspace, ctrl_n, ctrl_q, ctrl_r, ctrl_t, down, enter, events, left, right, spelled,
+  up,
 }
 
 test "every printable key counts, even q, and Caps Lock makes no difference" {
@@ -65,19 +66,32 @@ test "the arrows start at the latest type, and go round the table" {
   expect app_after("aapppb{down}{down}").selection() == 'p'
 }
 
+test "no three brushed keys stop the next taps from counting" {
+  neighbors = [up, down, left, right, enter, " ", "\t", "\x1b[3~"]
+  brushed = List.filled_by(3, _ => copy neighbors[each(0..8)]).join("")
+  expect spelled(app_after("ppp{brushed}pbqpbqppp").tally) == "ppppbqpbqppp"
+}
+
+test "Ctrl-N starts a name, and answers no other question" {
+  expect app_after("p{up}{ctrl_n}").mode == :naming('p', "")
+
+  app = app_after("pa{backspace}{each("", ctrl_q, ctrl_r, left)}{ctrl_n}")
+  expect app.mode == :counting and app.tally == app_after("pa{backspace}").tally
+}
+
 test "a name is typed without counting its letters" {
-  app = app_after("p{up}{enter} Pinuz{backspace}s \x1b[200~sp.\n\x1b[201~{enter}p")
+  app = app_after("p{up}{ctrl_n} Pinuz{backspace}s \x1b[200~sp.\n\x1b[201~{enter}p")
   expect app.tally.label('p') == "p Pinus sp." and spelled(app.tally) == "pp"
 }
 
 test "a name that's canceled, blank or not one line leaves the old one" {
   ending = each("Picea\x1b", " {enter}", "\x1b[200~a\nundo\x1b[201~{enter}", "{backspace}{enter}")
-  app = app_after("p{up}{enter}Pinus{enter}{up}{enter}" + ending)
+  app = app_after("p{up}{ctrl_n}Pinus{enter}{up}{ctrl_n}" + ending)
   expect app.tally.label('p') == "p Pinus" and spelled(app.tally) == "p" and app.mode == :counting
 }
 
 test "grains that were typed into a name can still be counted" {
-  app = app_after("p{up}{enter}aPb{backspace} c{ctrl_t}")
+  app = app_after("p{up}{ctrl_n}aPb{backspace} c{ctrl_t}")
   expect spelled(app.tally) == "papc" and app.tally.label('p') == "p" and app.mode == :counting
 }
 
@@ -95,7 +109,20 @@ test "the offer to put grains back goes round, and does nothing without Enter" {
   expect spelled(app_after(slips + ctrl_r + "p" + enter).tally) == "p"
 }
 
-type Press = p | a | b | undo | enter | escape | up | down | left | ctrl_q | ctrl_r | ctrl_t
+type Press =
+  | p
+  | a
+  | b
+  | undo
+  | enter
+  | escape
+  | up
+  | down
+  | left
+  | ctrl_n
+  | ctrl_q
+  | ctrl_r
+  | ctrl_t
 
 table bytes_of(press: Press) -> Str {
   :p      => "p"
@@ -107,14 +134,15 @@ table bytes_of(press: Press) -> Str {
   :up     => up
   :down   => down
   :left   => left
+  :ctrl_n => ctrl_n
   :ctrl_q => ctrl_q
   :ctrl_r => ctrl_r
   :ctrl_t => ctrl_t
 }
 
-test "without Enter, the count is just a stack of the taps" (presses: List<Press>) {
+test "without Enter or Ctrl-N, the count is just a stack of the taps" (presses: List<Press>) {
   var app = App.new(Tally.new()), stack = ""
-  for press in presses.filter(press => press is not :enter) {
+  for press in presses.filter(press => press is not :enter | :ctrl_n) {
     _ = app.handle(events(bytes_of(press))[0])
     if press is :p | :a | :b { stack.add(press.name) }
     if press is :undo { _ = stack.pop() }
@@ -127,7 +155,8 @@ test "whatever is pressed, what's saved reads back as the same count" (
 ) {
   var app = App.new(Tally.new())
   for (press, is_confirmed) in presses {
-    for event in events(bytes_of(press) + if is_confirmed { enter } else { "" }) {
+    answer = if press is :up | :down { ctrl_n } else { enter }
+    for event in events(bytes_of(press) + if is_confirmed { answer } else { "" }) {
       _ = app.handle(event)
     }
   }

@@ -4,7 +4,7 @@ import server/scenarios {
   HostProcess, becomes_true, power_loss, read_file, run_command, set_disk_fault, start_command,
   wait, write_file,
 }
-import ./helpers { backspace, ctrl_q, enter }
+import ./helpers { backspace, ctrl_q, down, enter, up }
 
 fn shows(session: HostProcess, text: Str) -> Bool {
   becomes_true(3s, () => {
@@ -62,6 +62,16 @@ test "what the screen calls saved survives a kill or a power cut" with scenarios
     if each(true, false) { session.signal(:kill) } else { power_loss() }
     wait(1s)
     expect shows(begin(), "3 grains")
+  })
+}
+
+test "the taps after a brushed arrow and Enter count, and are saved" with scenarios {
+  scenarios.run(main, autostart: false, () => {
+    session = begin()
+    press(session, "ppp{each(up, down)}{enter}pbqpbqppp", "12 grains")
+    session.signal(:hup)
+    expect session.wait_for_exit(3s) is not none
+    expect shows(begin(), "12 grains, 3 types")
   })
 }
 

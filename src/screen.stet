@@ -190,6 +190,6 @@ fn question_text(question: Question, tally: Tally) -> Text {
       "Put back {undone.size.with_noun("grain", "grains")} ({keys})? Enter confirms, ^R for older ones"
     }
     :name(key) =>
-      "Name {tui.truncate(tally.label(key), widest_tap)}? Enter confirms, ↑↓ choose another"
+      "Name {tui.truncate(tally.label(key), widest_tap)}? ^N confirms, ↑↓ choose another"
   }
 }

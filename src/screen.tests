@@ -1,4 +1,4 @@
-import ./helpers { app_after, backspace, ctrl_r, enter, left, trimmed_lines, up }
+import ./helpers { app_after, backspace, ctrl_n, ctrl_r, enter, left, trimmed_lines, up }
 
 fn drawn(keys: Str, size: (Int, Int) = (80, 24)) -> Frame {
   var frame = Frame.new(size)
@@ -41,9 +41,9 @@ test "it says which grains would be put back" {
 }
 
 test "a name shows in the table and among the last entries" {
-  expect drawn("ap{up}").text().contains("Name p? Enter confirms")
+  expect drawn("ap{up}").text().contains("Name p? ^N confirms")
 
-  typing = "ap{up}{enter}Pinus"
+  typing = "ap{up}{ctrl_n}Pinus"
   expect drawn(typing).text().contains("NOT COUNTING")
     and drawn(typing).text().contains("Name for p: Pinus")
 
@@ -59,6 +59,6 @@ test "a narrow terminal has both the table and the curve" {
 
 test "it draws on a terminal of any size" {
   size = (each(0, 1, 4, 5, 12, 40, 70, 300), each(0, 1, 2, 3, 7, 9, 10, 11, 14, 60))
-  frame = drawn(each("", "ppabcdefg", "ppabcdefg{up}{enter}Betula"), size)
+  frame = drawn(each("", "ppabcdefg", "ppabcdefg{up}{ctrl_n}Betula"), size)
   expect (frame.columns, frame.rows) == size
 }
