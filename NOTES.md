@@ -16,7 +16,7 @@
 ## Other rules
 - Space counts nothing, and nor does a paste. Alt and a letter counts as that letter. Ctrl-Z doesn't suspend the program.
 - A mistyped key can't be told from a new type, so it counts, rings the bell and can be undone.
-- A question closes by itself after 10 seconds. A name that's being typed stays open, under a "NOT COUNTING" banner, until Enter, Esc, Ctrl-C or Ctrl-T.
+- A question closes by itself after 10 seconds. A name that's being typed stays open, under a "NOT COUNTING" banner, until Enter, Esc, Ctrl-C or Ctrl-T. Meanwhile the title says "NAME NOT SAVED", and what's typed is dropped by Esc, by Ctrl-C or if the terminal closes.
 - An empty name keeps the old one. Two keys with the same name are still two types.
 - A type whose grains are all undone leaves the table and the curve. It keeps its name if it comes back.
 - Undo and put-back reach into earlier sessions. They don't apply to names or to the precision.

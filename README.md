@@ -23,8 +23,8 @@ prints the table, with tabs between its columns. The screen is at its best from 
 | Ctrl-Q, then Enter | Quits. Ctrl-C and Ctrl-D ask the same question. |
 
 If you hit one of the last four by accident, just keep counting: your next tap counts, and dismisses
-the question. The bell rings for a new type, a question or a key that has no job, and for each grain
-while the file can't be saved.
+the question. The bell rings for a new type, a question or a key that has no job, for each key
+while a name is open, and for each grain while the file can't be saved.
 
 ## When it says to stop
 

@@ -29,6 +29,10 @@ pub type App {
 
 pub fn App.new(take tally: Tally, title: Str = "") -> App { App { tally, title } }
 
+// Whether a crash now would lose nothing. What's typed in a name may be taps, and isn't on the
+// disk.
+pub fn App.is_saved(self) -> Bool { @unsaved.is_empty() and @mode is not :naming(..) }
+
 // What an event means while grains are being counted.
 type Input = grain(TypeKey) | undo | confirm | dismiss | ask(Question) | stray
 
@@ -146,8 +150,14 @@ pub fn App.handle(edit self, event: Event) -> Feedback {
     is_safe_from_brushes(@mode)
   }
 
+  // An analyst who has left a name open hears about it at every key.
+  claim if @mode is :naming(..) { result == :bell }
+
   @notice.clear()
-  if @mode is :naming(key, draft) { return @edit_name(key, draft, event) }
+  if @mode is :naming(key, draft) {
+    @edit_name(key, draft, event)
+    return if @mode is :naming(..) { :bell } else { :silent }
+  }
 
   input = @meaning(event)
   previous = replace(edit @mode, :counting)
@@ -201,10 +211,10 @@ fn App.confirm(edit self, question: Question) -> Feedback {
   if @mode is :naming(..) { :bell } else { :silent }
 }
 
-fn App.edit_name(edit self, key: TypeKey, take draft: Text, event: Event) -> Feedback {
+fn App.edit_name(edit self, key: TypeKey, take draft: Text, event: Event) {
   match event {
-    :key(:char(char), :plain) => return @extend_name(key, draft + "{char}")
-    :paste(text) => return @extend_name(key, draft + text.trim())
+    :key(:char(char), :plain) => @extend_name(key, draft + "{char}")
+    :paste(text) => @extend_name(key, draft + text.trim())
     :key(:backspace, _) | :key(:char('h'), :ctrl) => {
       _ = draft.pop()
       @mode = :naming(key, draft)
@@ -223,13 +233,10 @@ fn App.edit_name(edit self, key: TypeKey, take draft: Text, event: Event) -> Fee
 
       @mode = :counting
     }
-    else => return :bell
+    else => {}
   }
-
-  :silent
 }
 
-fn App.extend_name(edit self, key: TypeKey, draft: Str) -> Feedback {
-  @mode = :naming(key, Name.of(draft) else return :bell)
-  :silent
+fn App.extend_name(edit self, key: TypeKey, draft: Str) {
+  if Name.of(draft) is some(name) { @mode = :naming(key, name) }
 }

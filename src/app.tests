@@ -84,6 +84,12 @@ test "a name is typed without counting its letters" {
   expect app.tally.label('p') == "p Pinus sp." and spelled(app.tally) == "pp"
 }
 
+test "every key rings until the name is closed" {
+  var app = app_after("p{up}")
+  feedback = events("{ctrl_n}pb{backspace}{enter}p").map(event => app.handle(event))
+  expect feedback == [:bell, :bell, :bell, :bell, :silent, :silent]
+}
+
 test "a name that's canceled, blank or not one line leaves the old one" {
   ending = each("Picea\x1b", " {enter}", "\x1b[200~a\nundo\x1b[201~{enter}", "{backspace}{enter}")
   app = app_after("p{up}{ctrl_n}Pinus{enter}{up}{ctrl_n}" + ending)

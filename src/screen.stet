@@ -86,8 +86,12 @@ fn draw_border(edit frame: Frame, can_stop: Bool) {
 fn draw_title(edit frame: Frame, app: App) {
   status = if app.save_failure is some(reason) {
     Run { text: " NOT SAVED: {reason} ", style: Style { color: :red, bold: true, reverse: true } }
+  } else if app.is_saved() {
+    Run { text: " saved ", style: faint }
+  } else if app.mode is :naming(..) {
+    Run { text: " NAME NOT SAVED ", style: unmet }
   } else {
-    Run { text: if app.unsaved.is_empty() { " saved " } else { " saving " }, style: faint }
+    Run { text: " saving ", style: faint }
   }
 
   room = max(frame.columns - tui.display_width(status.text) - 7, 0)

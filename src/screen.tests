@@ -51,6 +51,27 @@ test "a name shows in the table and among the last entries" {
   expect lines[7].starts_with("│ p Pinus  ") and lines[21].contains("Latest ‹ p Pinus ‹ a ")
 }
 
+fn title_of(app: App) -> Text {
+  var frame = Frame.new((80, 24))
+  draw(edit frame, app)
+  copy trimmed_lines(frame)[0]
+}
+
+test "the title says saved only while nothing would be lost" {
+  var app = app_after("ppp")
+  expect title_of(app).ends_with("─ saving ─╮")
+
+  app.note_save_failure("the disk is full")
+  expect title_of(app).ends_with("─ NOT SAVED: the disk is full ─╮")
+
+  app.note_saved()
+  expect title_of(app).ends_with("─ saved ─╮")
+
+  var naming = app_after("ppp{up}{ctrl_n}pbq")
+  naming.note_saved()
+  expect title_of(naming).ends_with("─ NAME NOT SAVED ─╮")
+}
+
 test "a narrow terminal has both the table and the curve" {
   text = drawn("ppa", (each(50, 80), 24)).text()
   expect text.contains("need ±5.0") and text.contains("need 100") and text.contains("^Q quit")
