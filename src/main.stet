@@ -9,6 +9,7 @@ import extra/term_ui as ui
 import ./app { App }
 import ./count_file { CountFile, Opened }
 import ./journal
+import ./keyboard { Escapes, Filter, Keyboard }
 import ./precision { Precision, parse_precision }
 import ./report { report }
 import ./view
@@ -53,10 +54,12 @@ fn save(edit app: App, edit file: CountFile) {
 // Takes over the terminal, runs the view until it ends, and then puts the terminal back.
 fn run_on_screen(edit app: App, edit file: CountFile) {
   (_, received) = terminal.full_screen(time_to_stop, screen => with ScreenIo = screen.io() {
-    ui.run_without_undo(ui_options, (edit provider) => with ui.View = edit provider {
-      if view.is_save_due(app) { save(edit app, edit file) }
-      if view.show(edit app) is :bell { ScreenIo.write("\x07") }
-    })
+    with Escapes = Filter.new(), ScreenIo = Keyboard {} {
+      ui.run_without_undo(ui_options, (edit provider) => with ui.View = edit provider {
+        if view.is_save_due(app) { save(edit app, edit file) }
+        if view.show(edit app) is :bell { ScreenIo.write("\x07") }
+      })
+    }
   }) catch e {
     fail Failure { message: "can't use the terminal: {e}" }
   }

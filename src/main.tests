@@ -4,7 +4,7 @@ import server/scenarios {
   HostProcess, becomes_true, power_loss, read_file, run_command, set_disk_fault, start_command,
   wait, write_file,
 }
-import ./helpers { backspace, ctrl_q, down, enter, up }
+import ./helpers { backspace, ctrl_q, down, enter, spelled, up }
 
 fn shows(session: HostProcess, text: Str) -> Bool {
   becomes_true(3s, () => {
@@ -30,6 +30,8 @@ fn quit(session: HostProcess) -> Int? {
   session.wait_for_exit(3s)
 }
 
+fn saved_grains() -> Text { spelled(journal.read(read_file("core.tally") else "").tally) }
+
 test "a count is saved, and resumed with its precision and its undo" with scenarios {
   scenarios.run(main, autostart: false, () => {
     first = begin("core.tally --precision 2.5")
@@ -51,6 +53,36 @@ test "Ctrl-C, Ctrl-Z, Ctrl-L and Esc cost no tap, and a quit puts the terminal b
     press(session, "p\x03p\x1ap\x0cp\x1bp", "5 grains")
     expect session.terminal_output().contains("\x07")
     expect quit(session) == 0 and session.terminal_output().contains("\x1b[?1049l")
+  })
+}
+
+test "the taps after a stray Esc count, even if they spell a special key" with scenarios {
+  scenarios.run(main, autostart: false, () => {
+    session = begin()
+    keys = each("[b", "Ob", "[A", "[pq", "]1pq", "P1pq", "_Gpq", "[200~p")
+    gap = each(20ms, 40ms, 60ms)
+    for char in "\x1b{keys}".chars {
+      session.type_text("{char}")
+      wait(gap)
+    }
+
+    expect quit(session) == 0 and saved_grains() == keys.lower_ascii()
+  })
+}
+
+test "an arrow or a paste that arrives in pieces counts nothing" with scenarios {
+  scenarios.run(main, autostart: false, () => {
+    session = begin()
+    (front, gap, rest) = each(
+      ("\x1b", 2ms, "[A"),
+      ("\x1b[", 2ms, "A"),
+      ("\x1b[3", 500ms, "~"),
+      ("\x1b[200~x\x1b", 500ms, "[201~"),
+    )
+    session.type_text("p{front}")
+    wait(gap)
+    session.type_text("{rest}q")
+    expect quit(session) == 0 and saved_grains() == "pq"
   })
 }
 

@@ -1,0 +1,94 @@
+// Tells the Esc key from the start of a special key, before the terminal library reads either.
+//
+// A terminal sends an arrow as Esc, [ and a letter. The library waits 50 ms for each part, and a
+// second for the rest of a longer sequence, so it would swallow quick taps after a stray Esc. But a
+// terminal sends the parts together, and fingers can't. So an Esc that's followed by a short pause
+// is passed on in a form that can't begin anything.
+import screen_io { ScreenIo }
+import tasks
+import extra/tui { InputParser }
+
+const escape = "\x1b"
+
+// The Esc key in kitty's keyboard protocol, which the library reads from any terminal.
+const whole_escape = "\x1b[27u"
+
+// What can come after Esc in a sequence.
+const openers = ascii_set("[O]P_")
+
+// Longer than a gap inside a terminal's sequence, and shorter than the one between two taps.
+const pause = 10ms
+
+// `held` is an Esc, perhaps with an opener, that has just arrived. `parser` follows what the
+// library has been given, to know when that's inside a paste.
+pub type Filter { held: List<u8> = [], parser: InputParser = InputParser.new(1 << 16) }
+
+// A provider that waits can't change itself, so its state is behind a port.
+pub shared port Escapes = Filter { receive, is_holding, settle }
+
+pub data Keyboard {}
+
+pub Keyboard is ScreenIo {
+  forward size, palette, is_full_screen, hold, release, draw, write, wait_for_resize, suspend
+
+  fn read(self, max_bytes: Size) -> ScreenIo.read {
+    loop {
+      limit = if Escapes.is_holding() { pause } else { forever }
+      answer = tasks.limit_waits(limit, () => ScreenIo.read(max_bytes))
+      if answer is :bytes(bytes) {
+        ready = Escapes.receive(bytes)
+        if not ready.is_empty() { return :bytes(ready) }
+      } else if Escapes.is_holding() and not tasks.is_canceled() {
+        return :bytes(Escapes.settle())
+      } else {
+        return answer
+      }
+    }
+  }
+}
+
+pub fn Filter.new() -> Filter { Filter {} }
+
+fn Filter.is_holding(self) -> Bool { not @held.is_empty() }
+
+// Returns the bytes that can be passed on now.
+fn Filter.receive(edit self, bytes: [u8]) -> List<u8> {
+  // No byte is lost, repeated or moved.
+  claim result + @held == old @held + bytes
+
+  var ready = @held + bytes
+  @held = ready.split_off(ready.size - undecided_size(ready))
+  @follow(ready)
+
+  // A paste whose end marker was rewritten would never end.
+  if @parser.bytes_to_end_paste() is not none { ready.append(@release()) }
+  ready
+}
+
+fn undecided_size(bytes: [u8]) -> Size {
+  if bytes.ends_with(escape) { return 1 }
+  if bytes.last() is some(last)
+      and openers.has(last)
+      and bytes[..bytes.size - 1].ends_with(escape) {
+    return 2
+  }
+
+  0
+}
+
+// Nothing more has come, so what's held was typed.
+fn Filter.settle(edit self) -> List<u8> {
+  if @held.strip_prefix(escape) is some(rest) { @held = concat([whole_escape, rest]) }
+  @release()
+}
+
+fn Filter.release(edit self) -> List<u8> {
+  released = replace(edit @held, [])
+  @follow(released)
+  released
+}
+
+fn Filter.follow(edit self, bytes: [u8]) {
+  @parser.push(bytes)
+  while @parser.next() is not none {}
+}
