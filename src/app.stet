@@ -95,6 +95,15 @@ fn App.proposed_precision(self) -> Precision {
   if @mode is :asking(:set_precision(wanted)) { wanted } else { @tally.precision }
 }
 
+spec fn tapped_key(event: Event) -> TypeKey? {
+  if event is :key(:char(char), :plain | :alt) { key_for(char) } else { none }
+}
+
+// Some terminals send Ctrl-H for Backspace.
+spec fn is_backspace(event: Event) -> Bool {
+  event is :key(:backspace, _) | :key(:char('h'), :ctrl)
+}
+
 spec fn keeps_taps(before: Tally, after: Tally) -> Bool {
   before.taps.size <= after.taps.size
     and every at, tap in before.taps { after.taps[at].key == tap.key }
@@ -107,22 +116,31 @@ spec fn is_safe_from_brushes(mode: Mode) -> Bool {
 
 pub fn App.handle(edit self, event: Event) -> Feedback {
   // A tap counts once, as its own type, whatever question was open.
-  claim if old @mode is not :naming(..)
-      and event is :key(:char(char), :plain | :alt)
-      and key_for(char) is some(key) {
+  claim if old @mode is not :naming(..) and tapped_key(event) is some(key) {
     @tally.grains() == (old @tally).grains() + [key] and @mode is :counting
   }
 
-  // Backspace takes back the latest grain, and apart from those two, a key changes the grains only
-  // by confirming a put-back or by counting a name's letters.
-  claim if old @mode is not :naming(..) and event is :key(:backspace, _) {
+  // Backspace takes back the latest grain.
+  claim if old @mode is not :naming(..) and is_backspace(event) {
     @tally.grains() == (old @tally).grains().first_items(max((old @tally).grains().size - 1, 0))
   }
 
+  // Apart from those two, a key changes the taps only by confirming a put-back or by counting a
+  // name's letters.
   claim @tally.taps == old @tally.taps or match old @mode {
     :naming(..) => event is :key(:char('t'), :ctrl)
     :asking(:put_back(_)) if event is :key(:enter, :plain) => true
-    else => event is :key(:char(_), :plain | :alt) | :key(:backspace, _) | :key(:char('h'), :ctrl)
+    else => tapped_key(event) is not none or is_backspace(event)
+  }
+
+  // A key is silent while counting only if it's a tap, Backspace or Esc. No tap is silent while
+  // saving fails.
+  claim if old @mode is :counting and result is :silent {
+    if tapped_key(event) is none {
+      is_backspace(event) or event is :key(:escape, _)
+    } else {
+      @save_failure is none
+    }
   }
 
   // No key removes a tap from the record, or changes its type.

@@ -12,6 +12,11 @@ test "Backspace undoes one grain, whichever code the terminal sends for it" {
   expect spelled(app_after("pab" + each(backspace, "\x08")).tally) == "pa"
 }
 
+test "a character that has no type changes nothing" {
+  app = app_after("pa" + each(" ", "\u{a0}", "\u{3000}", "\u{85}", "\u{202e}"))
+  expect app.tally == app_after("pa").tally and app.unsaved.size == 2
+}
+
 test "quitting takes a request and then Enter" {
   request = each(ctrl_q, "\x03", "\x04")
   expect app_after(request).mode == :asking(:quit)

@@ -13,6 +13,10 @@ pub fn key_for(char: Char) -> TypeKey? {
   // Every visible ASCII character counts, as itself or as its small letter.
   claim if char is '!'..='~' { result is some(key) and key == char.lower_ascii() }
 
+  // Space and the control characters don't, and no character counts as some other one.
+  claim if char <= ' ' or char == '\x7f' { result is none }
+  claim if result is some(key) { key == char.lower_ascii() }
+
   TypeKey.of(char.lower_ascii())
 }
 
