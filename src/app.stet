@@ -6,11 +6,13 @@
 import extra/tui { Event }
 import ./advice { summarize }
 import ./precision { Precision, looser, tighter }
-import ./tally { Change, Name, Tally, TypeKey, key_for }
+import ./tally { Change, Name, Tally, TypeKey, is_one_line, key_for, restored }
 
 pub type Question = quit | set_precision(Precision) | name(TypeKey) | put_back(run: Size)
 
-pub type Mode = counting | asking(Question) | naming(key: TypeKey, draft: Text) | ended
+pub type Draft = Text where is_one_line(it)
+
+pub type Mode = counting | asking(Question) | naming(key: TypeKey, draft: Draft) | ended
 
 // The bell tells an analyst who isn't looking that a key did something other than count a grain of
 // a known type or undo one, or that grains aren't being saved.
@@ -86,6 +88,12 @@ fn App.move_selection(self, rows: Int) -> Input {
 
 // The latest run is offered first, and each request after that offers the one before.
 fn App.next_undone_run(self) -> Size? {
+  claim if result is some(run) {
+    is_next_offer(@tally, @mode, run)
+  } else {
+    every tap in @tally.taps { tap.undone_at is none }
+  }
+
   runs = @tally.undone_runs()
   :asking(:put_back(offered)) = @mode else return runs.last()
   runs.last_where(run => run < offered) else runs.last()
@@ -102,6 +110,19 @@ spec fn tapped_key(event: Event) -> TypeKey? {
 // Some terminals send Ctrl-H for Backspace.
 spec fn is_backspace(event: Event) -> Bool {
   event is :key(:backspace, _) | :key(:char('h'), :ctrl)
+}
+
+// It's the latest run that's older than the one on offer, or failing that, the latest of all.
+spec fn is_next_offer(tally: Tally, mode: Mode, run: Int) -> Bool {
+  limit = match mode {
+    :asking(:put_back(offered))
+      if any tap in tally.taps { tap.undone_at is some(other) and other < offered } => offered
+    else => Size.largest() + 1
+  }
+
+  run < limit and (any tap in tally.taps { tap.undone_at == run }) and every tap in tally.taps {
+    if tap.undone_at is some(other) { other <= run or other >= limit }
+  }
 }
 
 spec fn keeps_taps(before: Tally, after: Tally) -> Bool {
@@ -125,8 +146,36 @@ pub fn App.handle(edit self, event: Event) -> Feedback {
     @tally.grains() == (old @tally).grains().first_items(max((old @tally).grains().size - 1, 0))
   }
 
-  // Apart from those two, a key changes the taps only by confirming a put-back or by counting a
-  // name's letters.
+  // Ctrl-R offers a run of undone grains if there is one, and skips none on its way back.
+  claim if old @mode is not :naming(..) and event is :key(:char('r'), :ctrl) {
+    if @mode is :asking(:put_back(run)) {
+      is_next_offer(old @tally, old @mode, run)
+    } else {
+      every tap in old @tally.taps { tap.undone_at is none }
+    }
+  }
+
+  claim if @mode is :asking(:put_back(_)) { event is :key(:char('r'), :ctrl) }
+
+  // Enter then restores the run that was offered, and no other.
+  claim if old @mode is :asking(:put_back(run)) and event is :key(:enter, :plain) {
+    @tally.taps == (old @tally.taps).map(tap => restored(tap, run)) and @mode is :counting
+  }
+
+  // A name starts empty, each tap is added to it, and Ctrl-T counts each of them once, in order.
+  claim if @mode is :naming(_, draft) and old @mode is not :naming(..) { draft.is_empty() }
+  claim if old @mode is :naming(key, draft) and event is :key(:char(char), :plain) {
+    if key_for(char) is not none {
+      @mode is :naming(same, longer) and same == key and longer == "{draft}{char}"
+    }
+  }
+
+  claim if old @mode is :naming(_, draft) and event is :key(:char('t'), :ctrl) {
+    @tally.grains() == (old @tally).grains() + draft.char_list().filter_map(key_for)
+      and @mode is :counting
+  }
+
+  // No other key changes the taps.
   claim @tally.taps == old @tally.taps or match old @mode {
     :naming(..) => event is :key(:char('t'), :ctrl)
     :asking(:put_back(_)) if event is :key(:enter, :plain) => true
@@ -218,6 +267,16 @@ fn App.count(edit self, key: TypeKey) -> Feedback {
   if is_new or @save_failure is not none { :bell } else { :silent }
 }
 
+fn App.count_all(edit self, keys: [TypeKey]) {
+  claim @tally.grains() == (old @tally).grains() + keys
+
+  for at, key in keys {
+    invariant @tally.grains() == (old @tally).grains() + keys[..at]
+
+    @record(:grain(key))
+  }
+}
+
 fn App.confirm(edit self, question: Question) -> Feedback {
   match question {
     :quit => @mode = :ended
@@ -245,10 +304,7 @@ fn App.edit_name(edit self, key: TypeKey, take draft: Text, event: Event) {
 
     // This rescues the taps of an analyst who went back to the microscope with a name still open.
     :key(:char('t'), :ctrl) => {
-      for char in draft.chars {
-        if key_for(char) is some(tapped) { @record(:grain(tapped)) }
-      }
-
+      @count_all(draft.char_list().filter_map(key_for))
       @mode = :counting
     }
     else => {}
@@ -256,5 +312,5 @@ fn App.edit_name(edit self, key: TypeKey, take draft: Text, event: Event) {
 }
 
 fn App.extend_name(edit self, key: TypeKey, draft: Str) {
-  if Name.of(draft) is some(name) { @mode = :naming(key, name) }
+  if Draft.of(draft) is some(longer) { @mode = :naming(key, longer) }
 }

@@ -26,10 +26,17 @@ pub data Tap { key: TypeKey, undone_at: Size? = none }
 
 pub fn Tap.counts(self) -> Bool { @undone_at is none }
 
+// The tap once this run has been put back.
+pub spec fn restored(tap: Tap, run: Size) -> Tap {
+  if tap.undone_at == run { Tap { key: tap.key } } else { tap }
+}
+
 // What a type is called. It fits on one line.
-pub type Name = Text
-  where not it.is_empty()
-    and not it.chars.any(char => char.is_unsafe_to_print() or char is '\n' | '\r' | '\t')
+pub type Name = Text where not it.is_empty() and is_one_line(it)
+
+pub fn is_one_line(text: Str) -> Bool {
+  not text.chars.any(char => char.is_unsafe_to_print() or char is '\n' | '\r' | '\t')
+}
 
 pub type Change =
   | grain(TypeKey)
@@ -60,6 +67,15 @@ pub fn Tally.has_found(self, key: TypeKey) -> Bool {
 
 // Each run of undos that can be put back, the earliest first.
 pub fn Tally.undone_runs(self) -> List<Size> {
+  claim result.is_sorted()
+  claim every run in result {
+    any tap in @taps { tap.undone_at == run }
+  }
+
+  claim every tap in @taps {
+    if tap.undone_at is some(run) { result.has(run) }
+  }
+
   Set.of(@taps.filter_map(tap => tap.undone_at)).keys().sorted()
 }
 
@@ -91,10 +107,7 @@ fn Tally.undo(edit self) {
 
 fn Tally.put_back(edit self, run: Size) {
   // The grains of that run count again, in their old places, and nothing else changes.
-  claim @taps.size == old @taps.size
-  claim every at, tap in old @taps {
-    @taps[at] == if tap.undone_at == run { Tap { key: tap.key } } else { tap }
-  }
+  claim @taps == (old @taps).map(tap => restored(tap, run))
 
   for edit tap in @taps {
     if tap.undone_at == run { tap.undone_at = none }
