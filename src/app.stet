@@ -6,7 +6,7 @@
 import extra/tui { Event }
 import ./advice { summarize }
 import ./precision { Precision, looser, tighter }
-import ./tally { Change, Name, Tally, TypeKey, is_one_line, key_for, restored }
+import ./tally { Change, Name, Tally, TypeKey, is_one_line, key_for, replayed, restored }
 
 pub type Question = quit | set_precision(Precision) | name(TypeKey) | put_back(run: Size)
 
@@ -22,18 +22,35 @@ pub type App {
   pub readonly tally: Tally,
   pub readonly title: Text,
   pub readonly mode: Mode = :counting,
+  // The tally as it was when it was read from the disk, or last saved.
+  pub readonly saved: ProofOnly<Tally>,
   // The changes that are in the tally, but aren't on the disk yet.
   pub readonly unsaved: List<Change> = [],
   pub readonly save_failure: Text? = none,
   // This is shown until the next key.
   pub notice: Text = "",
 }
+  // Saving `unsaved` brings the saved count up to the one on the screen.
+  claim identical(@tally, replayed(@saved, @unsaved))
 
-pub fn App.new(take tally: Tally, title: Str = "") -> App { App { tally, title } }
+  // Only a save takes a change off that list.
+  claim every method except [note_saved] {
+    identical(@saved, old @saved) and (old @unsaved).is_prefix_of(@unsaved)
+  }
+
+pub fn App.new(take tally: Tally, title: Str = "") -> App {
+  claim identical(result.tally, tally) and result.unsaved.is_empty() and result.mode is :counting
+
+  App { saved: proof_only(tally), tally, title }
+}
 
 // Whether a crash now would lose nothing. What's typed in a name may be taps, and isn't on the
 // disk.
-pub fn App.is_saved(self) -> Bool { @unsaved.is_empty() and @mode is not :naming(..) }
+pub fn App.is_saved(self) -> Bool {
+  claim if result { identical(@tally, @saved) and @mode is not :naming(..) }
+
+  @unsaved.is_empty() and @mode is not :naming(..)
+}
 
 // What an event means while grains are being counted.
 type Input = grain(TypeKey) | undo | confirm | dismiss | ask(Question) | stray
@@ -125,6 +142,28 @@ spec fn is_next_offer(tally: Tally, mode: Mode, run: Int) -> Bool {
   }
 }
 
+spec fn changes_for(mode: Mode, event: Event) -> [Change] {
+  is_enter = event is :key(:enter, :plain)
+  match mode {
+    :naming(_, draft) if event is :key(:char('t'), :ctrl) =>
+      draft.char_list().filter_map(key_for).map(key => Change.grain(key))
+    :naming(key, draft) => if is_enter and Name.of(draft.trim()) is some(name) {
+      [:name(key, name)]
+    } else {
+      []
+    }
+    :asking(:put_back(run)) if is_enter => [:put_back(run)]
+    :asking(:set_precision(wanted)) if is_enter => [:set_precision(wanted)]
+    else => if tapped_key(event) is some(key) {
+      [:grain(key)]
+    } else if is_backspace(event) {
+      [:undo]
+    } else {
+      []
+    }
+  }
+}
+
 spec fn keeps_taps(before: Tally, after: Tally) -> Bool {
   before.taps.size <= after.taps.size
     and every at, tap in before.taps { after.taps[at].key == tap.key }
@@ -192,6 +231,9 @@ pub fn App.handle(edit self, event: Event) -> Feedback {
     }
   }
 
+  // Each change that the key makes waits to be saved, once and in order.
+  claim @unsaved == old @unsaved + changes_for(old @mode, event)
+
   // No key removes a tap from the record, or changes its type.
   claim keeps_taps(old @tally, @tally)
 
@@ -245,12 +287,19 @@ pub fn App.handle(edit self, event: Event) -> Feedback {
 
 // Closes a question that has gone unanswered, so that a later Enter can't answer it by accident.
 pub fn App.expire_question(edit self) {
+  claim @mode == if old @mode is :asking(_) { :counting } else { old @mode }
+  claim identical(@tally, old @tally)
+
   if @mode is :asking(_) { @mode = :counting }
 }
 
 pub fn App.set_precision(edit self, wanted: Precision) { @record(:set_precision(wanted)) }
 
-pub fn App.note_saved(edit self) { (@unsaved, @save_failure) = ([], none) }
+pub fn App.note_saved(edit self) {
+  claim identical(@tally, old @tally) and @mode == old @mode and @unsaved.is_empty()
+
+  (@saved, @unsaved, @save_failure) = (proof_only(@tally), [], none)
+}
 
 pub fn App.note_save_failure(edit self, reason: Str) { @save_failure = reason }
 
@@ -269,6 +318,7 @@ fn App.count(edit self, key: TypeKey) -> Feedback {
 
 fn App.count_all(edit self, keys: [TypeKey]) {
   claim @tally.grains() == (old @tally).grains() + keys
+  claim @unsaved == old @unsaved + keys.map(key => Change.grain(key))
 
   for at, key in keys {
     invariant @tally.grains() == (old @tally).grains() + keys[..at]

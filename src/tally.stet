@@ -90,6 +90,18 @@ pub fn Tally.apply(edit self, change: Change) {
   }
 }
 
+fn Tally.applied(self, change: Change) -> Tally {
+  var tally = self
+  tally.apply(change)
+  tally
+}
+
+// The count after each of these changes in turn.
+pub spec fn replayed(start: Tally, changes: [Change]) -> Tally {
+  last = changes.last() else return start
+  replayed(start, changes[..changes.size - 1]).applied(last)
+}
+
 fn Tally.add_grain(edit self, key: TypeKey) {
   claim @grains() == (old self).grains() + [key]
 
