@@ -5,7 +5,7 @@ import ./journal
 import ./tally { Change, Tally }
 
 // `saved` is what the file is known to hold.
-pub type CountFile { log: io.Appender, saved: Text }
+pub type CountFile { log: io.Appender, pub readonly saved: Text }
 
 pub data Opened { file: CountFile, tally: Tally, had_unfinished_line: Bool }
 
@@ -23,6 +23,16 @@ pub fn open(path: Path) -> Opened {
 
 // The changes are on the disk when this returns. After a failure, pass them again.
 pub fn CountFile.save(edit self, changes: [Change]) {
+  claim @saved == if succeeds { (old self).text_with(changes) } else { old @saved }
+
+  // The new lines go just after the saved ones, which are never cut, and then all are synced.
+  claim before io.Appender.cut_to(_, size) { size == (old @saved).size }
+  claim before io.Appender.add(log, bytes) {
+    log.size == (old @saved).size and bytes == (old self).lines_to_add(changes).bytes
+  }
+
+  claim if succeeds { @log.size == @saved.size and @log.synced_size == @saved.size }
+
   lines = @lines_to_add(changes)
 
   // What a crash or a failed save left behind would otherwise be counted twice, or spoil a line.

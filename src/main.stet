@@ -31,6 +31,14 @@ const time_to_stop = 5s
 // Without Alt, a tap that comes just after a stray Esc is still a tap.
 const ui_options = ui.Options { uses_mouse: false, uses_alt: false }
 
+// A count is only called saved once the very changes that were waiting have reached the disk.
+claim before App.note_saved(app) {
+  last CountFile.save(_, changes) returned _ and changes == app.unsaved
+}
+
+// Nothing else writes to the file.
+claim never uses files except [count_file.open, CountFile.save]
+
 type Failure { message: LogLine }
 
 fn open(path: Path) -> Opened {
@@ -47,6 +55,16 @@ fn open(path: Path) -> Opened {
 
 // Counting goes on after a failure, and the view tries the save again.
 fn save(edit app: App, edit file: CountFile) {
+  // Each change is either in the file or still waiting, and never both.
+  claim file.text_with(app.unsaved) == (old file).text_with((old app).unsaved)
+  claim if CountFile.save returned _ {
+    app.unsaved.is_empty() and file.saved == (old file).text_with((old app).unsaved)
+  } else {
+    app.unsaved == (old app).unsaved
+      and file.saved == (old file).saved
+      and app.save_failure is not none
+  }
+
   file.save(app.unsaved) catch e { return app.note_save_failure("{e.reason}") }
   app.note_saved()
 }
@@ -87,6 +105,10 @@ fn run(path: Path, precision: Precision?) {
 }
 
 fn save_at_end(app: App, edit file: CountFile) {
+  claim if succeeds and not app.unsaved.is_empty() {
+    file.saved == (old file).text_with(app.unsaved)
+  }
+
   if app.unsaved.is_empty() { return }
   file.save(app.unsaved) catch e {
     Console.print(file.text_with(app.unsaved).trim_end())
