@@ -4,14 +4,16 @@ import server/scenarios {
   HostProcess, becomes_true, power_loss, read_file, run_command, set_disk_fault, start_command,
   wait, write_file,
 }
-import ./helpers { backspace, ctrl_q, down, enter, spelled, up }
+import ./helpers { backspace, ctrl_q, down, enter, left, spelled, up }
+
+fn screen_of(session: HostProcess) -> Text {
+  var pane = tui.Pane.new(80, 24, 0)
+  _ = pane.push(session.terminal_output().bytes)
+  pane.frame(0).text()
+}
 
 fn shows(session: HostProcess, text: Str) -> Bool {
-  becomes_true(3s, () => {
-    var pane = tui.Pane.new(80, 24, 0)
-    _ = pane.push(session.terminal_output().bytes)
-    pane.frame(0).text().contains(text)
-  })
+  becomes_true(3s, () => screen_of(session).contains(text))
 }
 
 fn press(session: HostProcess, keys: Str, expected: Str) {
@@ -53,6 +55,44 @@ test "Ctrl-C, Ctrl-Z, Ctrl-L and Esc cost no tap, and a quit puts the terminal b
     press(session, "p\x03p\x1ap\x0cp\x1bp", "5 grains")
     expect session.terminal_output().contains("\x07")
     expect quit(session) == 0 and session.terminal_output().contains("\x1b[?1049l")
+  })
+}
+
+type Stroke = p | q | bracket | digit | undo | escape | enter | space | up | left | ctrl_z | ctrl_l
+type Strokes = List<(Stroke, Gap)> where it.size <= 30
+type Gap = Int where 15 <= it <= 70
+
+table bytes_of(stroke: Stroke) -> Str {
+  :p       => "P"
+  :q       => "q"
+  :bracket => "["
+  :digit   => "1"
+  :undo    => backspace
+  :escape  => "\x1b"
+  :enter   => enter
+  :space   => " "
+  :up      => up
+  :left    => left
+  :ctrl_z  => "\x1a"
+  :ctrl_l  => "\x0c"
+}
+
+test "among stray keys and at any pace, the file is just a stack of the taps" (strokes: Strokes)
+    with scenarios {
+  set_time_limit(120s)
+  scenarios.run(main, autostart: false, () => {
+    session = begin()
+    var stack = ""
+    for (stroke, gap) in strokes {
+      session.type_text(bytes_of(stroke))
+      wait(1ms * gap)
+      if stroke is :p | :q | :bracket | :digit { stack.add(bytes_of(stroke).lower_ascii()) }
+      if stroke is :undo { _ = stack.pop() }
+    }
+
+    expect shows(session, " {stack.size} grain") and shows(session, " saved ")
+    power_loss()
+    expect saved_grains() == stack
   })
 }
 
@@ -104,6 +144,31 @@ test "the taps after a brushed arrow and Enter count, and are saved" with scenar
     session.signal(:hup)
     expect session.wait_for_exit(3s) is not none
     expect shows(begin(), "12 grains, 3 types")
+  })
+}
+
+test "whatever fails during a save, the count resumes with all that was called saved"
+    with scenarios {
+  set_time_limit(120s)
+  scenarios.run(main, autostart: false, () => {
+    session = begin()
+    var tapped = "", called_saved = ""
+    simulate(
+      () => for burst in ["pa", "b", "øp".repeat(30), "c"] {
+        if session.exit_code() is not none { break }
+        session.type_text(burst)
+        tapped.add(burst)
+        wait(1.5s)
+        screen = screen_of(session)
+        if screen.contains(" saved ") and screen.contains(" {tapped.char_count()} grains") {
+          called_saved = tapped
+        }
+      }
+    )
+
+    power_loss()
+    expect quit(begin()) == 0
+    expect saved_grains().starts_with(called_saved) and tapped.starts_with(saved_grains())
   })
 }
 
