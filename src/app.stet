@@ -33,6 +33,9 @@ pub type App {
   // Saving `unsaved` brings the saved count up to the one on the screen.
   claim identical(@tally, replayed(@saved, @unsaved))
 
+  // The type that's selected is in the table.
+  claim if @mode is :asking(:name(key)) | :naming(key, _) { @tally.grains().has(key) }
+
   // Only a save takes a change off that list.
   claim every method except [note_saved] {
     identical(@saved, old @saved) and (old @unsaved).is_prefix_of(@unsaved)
@@ -175,6 +178,9 @@ spec fn is_safe_from_brushes(mode: Mode) -> Bool {
 }
 
 pub fn App.handle(edit self, event: Event) -> Feedback {
+  // A panic would end the session.
+  claim never panics
+
   // A tap counts once, as its own type, whatever question was open.
   claim if old @mode is not :naming(..) and tapped_key(event) is some(key) {
     @tally.grains() == (old @tally).grains() + [key] and @mode is :counting
@@ -304,6 +310,7 @@ pub fn App.note_saved(edit self) {
 pub fn App.note_save_failure(edit self, reason: Str) { @save_failure = reason }
 
 fn App.record(edit self, change: Change) {
+  proved require change is not :undo | :put_back(_) or @mode is :counting
   claim keeps_taps(old @tally, @tally)
 
   @tally.apply(change)
@@ -328,6 +335,9 @@ fn App.count_all(edit self, keys: [TypeKey]) {
 }
 
 fn App.confirm(edit self, question: Question) -> Feedback {
+  proved require @mode is :counting
+  proved require if question is :name(key) { @tally.grains().has(key) }
+
   match question {
     :quit => @mode = :ended
     :set_precision(wanted) => @set_precision(wanted)
@@ -339,6 +349,8 @@ fn App.confirm(edit self, question: Question) -> Feedback {
 }
 
 fn App.edit_name(edit self, key: TypeKey, take draft: Text, event: Event) {
+  proved require @mode is :naming(named, typed) and named == key and typed == draft
+
   match event {
     :key(:char(char), :plain) => @extend_name(key, draft + "{char}")
     :paste(text) => @extend_name(key, draft + text.trim())
@@ -362,5 +374,7 @@ fn App.edit_name(edit self, key: TypeKey, take draft: Text, event: Event) {
 }
 
 fn App.extend_name(edit self, key: TypeKey, draft: Str) {
+  proved require @mode is :naming(named, _) and named == key
+
   if Draft.of(draft) is some(longer) { @mode = :naming(key, longer) }
 }

@@ -17,7 +17,9 @@ pub type Permille = Int where 0 <= it <= 1000
 pub data Interval { low: Permille, high: Permille }
 
 pub fn clopper_pearson(count: Size, total: Size) -> Interval {
-  require count <= total
+  require count <= total <= Size.max_items()
+  claim never panics
+  claim terminates
 
   // The interval holds the share that was seen.
   claim result.low * total <= 1000 * count <= result.high * total
