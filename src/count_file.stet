@@ -2,7 +2,7 @@
 // mix their grains.
 import io
 import ./journal
-import ./tally { Change, Tally }
+import ./tally { Change, Tally, replayed }
 
 // `saved` is what the file is known to hold.
 pub type CountFile { log: io.Appender, pub readonly saved: Text }
@@ -11,6 +11,15 @@ pub data Opened { file: CountFile, tally: Tally, had_unfinished_line: Bool }
 
 // Creates the file if it's missing. A file that can't be read as a count is left as it is.
 pub fn open(path: Path) -> Opened {
+  claim every changes: List<Change> {
+    if succeeds and any io.File.read_all(_, _) returned contents {
+      journal.is_journal_of(contents, changes)
+    } {
+      identical(result.tally, replayed(Tally.new(), changes))
+        and result.file.saved == journal.journal_of(changes)
+    }
+  }
+
   log = io.open_appender(path, wait: 0s)
   contents = log.file.read_all()
   found = journal.read(contents)
@@ -43,7 +52,14 @@ pub fn CountFile.save(edit self, changes: [Change]) {
 }
 
 // All that the file would hold if these changes were saved.
-pub fn CountFile.text_with(self, changes: [Change]) -> Text { @saved + @lines_to_add(changes) }
+pub fn CountFile.text_with(self, changes: [Change]) -> Text {
+  claim if @saved.is_empty() { result == journal.journal_of(changes) }
+  claim every earlier: List<Change> {
+    if @saved == journal.journal_of(earlier) { result == journal.journal_of(earlier + changes) }
+  }
+
+  @saved + @lines_to_add(changes)
+}
 
 fn CountFile.lines_to_add(self, changes: [Change]) -> Text {
   lines = journal.lines_for(changes)

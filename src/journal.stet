@@ -1,8 +1,10 @@
 // The text of a saved count: a header, and then a line for each change, in order. Lines are only
 // ever added, so a crash can spoil nothing but the end.
+part proofs/journal
+
 import ./interval { percent_text }
-import ./precision { parse_precision }
-import ./tally { Change, Name, Tally, TypeKey }
+import ./precision { Precision, parse_precision }
+import ./tally { Change, Name, Tally, TypeKey, replayed }
 
 pub const header = "pollen-tally 1"
 
@@ -20,11 +22,35 @@ pub Unreadable is Shown {
 // `text` is the whole lines that were read. It's empty for a count that hasn't begun.
 pub data Journal { tally: Tally, text: Text }
 
+// The format itself. The writer is proved to produce it, and the reader to take it back.
+pub spec fn journal_of(changes: [Change]) -> [u8] { header.bytes + ['\n'] + lines_of(changes) }
+
+// The contents are that journal, and at most an unfinished line.
+pub spec fn is_journal_of(contents: [u8], changes: [Change]) -> Bool {
+  journal_of(changes).is_prefix_of(contents) and not contents[journal_of(changes).size..].has('\n')
+}
+
+spec fn lines_of(changes: [Change]) -> [u8] { changes.flat_map(change => line_of(change) + ['\n']) }
+
+spec fn line_of(change: Change) -> [u8] {
+  match change {
+    :grain(key) => "grain {key}"
+    :undo => "undo"
+    :put_back(run) => "put-back {run}"
+    :set_precision(wanted) => "precision {wanted / 10}.{wanted % 10}"
+    :name(key, name) => "name {key} {name}"
+  }
+}
+
 pub fn lines_for(changes: [Change]) -> Text {
+  claim result == lines_of(changes)
+
   changes.map(change => "{line_for(change)}\n").join("")
 }
 
 fn line_for(change: Change) -> Text {
+  claim result == line_of(change)
+
   match change {
     :grain(key) => "grain {key}"
     :undo => "undo"
@@ -55,15 +81,70 @@ fn parse_key(text: Str) -> TypeKey? {
 
 // A last line with no line break was being written at a crash, and is left out.
 pub fn read(contents: [u8]) -> Journal {
-  var tally = Tally.new()
+  // Whatever was saved comes back, even if a crash left part of a line after it.
+  claim every changes: List<Change> {
+    if is_journal_of(contents, changes) {
+      succeeds
+        and identical(result.tally, replayed(Tally.new(), changes))
+        and result.text == journal_of(changes)
+    }
+  }
+
+  prove every changes: List<Change> { journal_of(changes) == whole_lines_of(changes) + ['\n'] } by {
+    a_journal_splits_into_lines(changes)
+  }
+
   (whole_lines, some(_)) = contents.cut_last('\n') else {
     // A power cut can leave zeros in place of what was being written.
     if not header.bytes.starts_with(contents.trim_chars("\0")) { fail Unreadable.not_a_count }
-    return Journal { tally, text: "" }
+    return Journal { tally: Tally.new(), text: "" }
   }
 
-  var line_number = 0
+  prove every changes: List<Change> {
+    if is_journal_of(contents, changes) { whole_lines == whole_lines_of(changes) }
+  }
+
+  tally = replay(whole_lines)
+  Journal { tally, text: "{whole_lines.utf8() else panic("each line was UTF-8")}\n" }
+}
+
+fn replay(whole_lines: [u8]) -> Tally {
+  claim every changes: List<Change> {
+    if whole_lines == whole_lines_of(changes) {
+      succeeds and identical(result, replayed(Tally.new(), changes))
+    }
+  }
+
+  spec lines = whole_lines.parts('\n')
+  prove every changes: List<Change> {
+    if whole_lines == whole_lines_of(changes) {
+      lines == [header.bytes] + changes.map(change => line_of(change))
+    }
+  } by {
+    a_journal_splits_into_lines(changes)
+  }
+
+  var tally = Tally.new(), line_number = 0
   for raw_line in whole_lines.split('\n') {
+    invariant 0 <= line_number <= lines.size and _rest.remaining() == lines[line_number..]
+    invariant every changes: List<Change> {
+      if whole_lines == whole_lines_of(changes) {
+        identical(tally, replayed(Tally.new(), changes[..max(line_number - 1, 0)]))
+      }
+    }
+
+    prove raw_line == lines[line_number]
+    prove every changes: List<Change> {
+      if whole_lines == whole_lines_of(changes) and line_number > 0 {
+        not raw_line.has('\r') and parse_line(raw_line) == changes[line_number - 1]
+      }
+    } by {
+      if whole_lines == whole_lines_of(changes) and line_number > 0 {
+        a_change_takes_one_line(changes[line_number - 1])
+        a_line_reads_back(raw_line, changes[line_number - 1])
+      }
+    }
+
     line = raw_line.strip_suffix("\r") else raw_line
     line_number += 1
     if line_number == 1 {
@@ -73,5 +154,5 @@ pub fn read(contents: [u8]) -> Journal {
     }
   }
 
-  Journal { tally, text: "{whole_lines.utf8() else panic("each line was UTF-8")}\n" }
+  tally
 }

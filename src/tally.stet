@@ -102,6 +102,13 @@ pub spec fn replayed(start: Tally, changes: [Change]) -> Tally {
   replayed(start, changes[..changes.size - 1]).applied(last)
 }
 
+// So it makes no difference how the changes were split among saves and sessions.
+pub proof fn replays_join(start: Tally, earlier: [Change], later: [Change]) {
+  claim identical(replayed(replayed(start, earlier), later), replayed(start, earlier + later))
+
+  if not later.is_empty() { replays_join(start, earlier, later[..later.size - 1]) }
+}
+
 fn Tally.add_grain(edit self, key: TypeKey) {
   claim @grains() == (old self).grains() + [key]
 

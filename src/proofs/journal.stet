@@ -1,0 +1,84 @@
+// Why a journal reads back as it was written: each change takes one line, and each line parses.
+part of journal
+
+proof fn a_line_reads_back(line: [u8], change: Change) {
+  require line == line_of(change)
+  claim parse_line(line) == change
+
+  match change {
+    :grain(key) => a_grain_reads_back(line, key)
+    :set_precision(wanted) => a_precision_reads_back(line, wanted)
+    :name(key, name) => a_name_reads_back(line, key, name)
+    :undo | :put_back(_) => {}
+  }
+}
+
+proof fn a_grain_reads_back(line: [u8], key: TypeKey) {
+  require line == line_of(:grain(key))
+  claim parse_line(line) == :grain(key)
+}
+
+proof fn a_precision_reads_back(line: [u8], wanted: Precision) {
+  require line == line_of(:set_precision(wanted))
+  claim parse_line(line) == :set_precision(wanted)
+
+  prove line == "precision ".bytes + fixed_point_text(wanted, 1)
+}
+
+proof fn a_name_reads_back(line: [u8], key: TypeKey, name: Name) {
+  require line == line_of(:name(key, name))
+  claim parse_line(line) == :name(key, name)
+
+  utf8_one(Int(key))
+  utf8_ascii("name ")
+  utf8_ascii(" ")
+  utf8_join("name ", utf8_of(Int(key)))
+  utf8_join("name ".bytes + utf8_of(Int(key)), " ")
+  utf8_join("name ".bytes + utf8_of(Int(key)) + " ".bytes, name.bytes)
+  prove line == "name ".bytes + utf8_of(Int(key)) + " ".bytes + name.bytes
+  prove is_utf8(line)
+}
+
+proof fn a_byte_is_a_char(text: Str, byte: u8) {
+  require byte < 128, text.bytes.has(byte)
+  claim utf8_chars(text).has(Int(byte))
+
+  at = text.bytes.find(byte) else return
+  utf8_chars_cut(text.bytes, at)
+}
+
+proof fn a_name_has_no_break(name: Name) {
+  claim not name.bytes.has('\n') and not name.bytes.has('\r')
+
+  prove name.char_list().map(char => Int(u32(char))) == utf8_chars(name)
+  prove every char in name.char_list() { char != '\n' and char != '\r' }
+
+  if name.bytes.has('\n') { a_byte_is_a_char(name, '\n') }
+  if name.bytes.has('\r') { a_byte_is_a_char(name, '\r') }
+}
+
+proof fn a_change_takes_one_line(change: Change) {
+  claim not line_of(change).has('\n') and not line_of(change).has('\r')
+
+  if change is :name(_, name) { a_name_has_no_break(name) }
+}
+
+// The journal without its last line break.
+spec fn whole_lines_of(changes: [Change]) -> [u8] {
+  last = changes.last() else return header.bytes
+  whole_lines_of(changes[..changes.size - 1]) + ['\n'] + line_of(last)
+}
+
+proof fn a_journal_splits_into_lines(changes: [Change]) {
+  claim journal_of(changes) == whole_lines_of(changes) + ['\n']
+  claim whole_lines_of(changes).parts('\n')
+    == [header.bytes] + changes.map(change => line_of(change))
+
+  if changes.last() is some(last) {
+    earlier = changes[..changes.size - 1]
+    a_journal_splits_into_lines(earlier)
+    a_change_takes_one_line(last)
+    parts_join(whole_lines_of(earlier), '\n', line_of(last))
+    prove changes == earlier + [last]
+  }
+}
