@@ -39,10 +39,14 @@ spec fn is_within(row: TypeRow, total: Int, precision: Int) -> Bool {
 pub fn summarize(grains: [TypeKey], precision: Precision) -> Summary {
   claim result.total == grains.size
 
-  // Each type has one row, which has the right count.
+  // Each type has one row, with the right count and first grain, and there are no other rows.
   claim every key in grains { result.types.any(row => row.key == key) }
   claim every i in 0..result.types.size {
     every j in i + 1..result.types.size { result.types[i].key != result.types[j].key }
+  }
+
+  claim every row in result.types {
+    is_new_at(grains, row.found_at) and grains[row.found_at] == row.key
   }
 
   claim every row in result.types { row.count == grains.count(key => key == row.key) }

@@ -62,6 +62,37 @@ test "an interval is no wider than it has to be" {
   }
 }
 
+// The chance of `count` or more. It weighs each count against the likeliest one, so it shares no
+// factorial or logarithm with the code.
+fn upper_tail(count: Size, total: Size, permille: Int) -> F64 {
+  odds = F64(permille) / F64(1000 - permille)
+  likeliest = total * permille / 1000
+  var weights = List.filled(total + 1, 0.0)
+  weights[likeliest] = 1.0
+  for seen in likeliest..total {
+    weights[seen + 1] = weights[seen] * F64(total - seen) / F64(seen + 1) * odds
+  }
+
+  for seen in reverse 0..likeliest {
+    weights[seen] = weights[seen + 1] * F64(seen + 1) / F64(total - seen) / odds
+  }
+
+  weights[count..].sum() / weights.sum()
+}
+
+// The advice comes at about 400 grains for ±5 points, and at up to about 40,000 for ±0.5.
+test "the ends are exact at the totals where the advice is given" {
+  set_time_limit(120s)
+  (total, step) = each((402, 1), (1000, 7), (9999, 313), (40_000, 3999))
+  for count in 1..=total {
+    if count % step != 0 and 5 < count < total - 5 { continue }
+    low = clopper_pearson(count, total).low
+    expect upper_tail(count, total, low) <= 0.025
+    expect low == 999 or upper_tail(count, total, low + 1) > 0.025
+    expect clopper_pearson(total - count, total).high == 1000 - low
+  }
+}
+
 test "a very large count still has an interval of some width" {
   expect ends(5_000_000, 10_000_000) == (499, 501)
   expect ends(10_000_000, 10_000_000) == (999, 1000)
