@@ -1,4 +1,6 @@
-import ./helpers { app_after, backspace, ctrl_n, ctrl_r, enter, left, trimmed_lines, up }
+import ./helpers { app_after, backspace, ctrl_n, ctrl_r, enter, events, left, trimmed_lines, up }
+import ./report { report }
+import ./tally { Change }
 
 fn drawn(keys: Str, size: (Int, Int) = (80, 24)) -> Frame {
   var frame = Frame.new(size)
@@ -23,6 +25,36 @@ test "the border turns green with the advice to stop, and back when that's withd
   expect border_color(enough + "z") == :blue
     and drawn(enough + "z").text().contains("KEEP COUNTING")
   expect border_color(enough + "z" + backspace) == :green
+}
+
+type Stretch = common | second | rare | undone
+type Stretches = List<(Stretch, u8)> where it.size <= 6
+
+test "the border, the verdict and the report follow the advice, whatever is open" (
+  stretches: Stretches,
+  precision: Precision,
+) {
+  var keys = "p".repeat(100)
+  for (stretch, length) in stretches {
+    keys.add(match stretch {
+      :common => "p".repeat(length)
+      :second => "a".repeat(length)
+      :rare => "z"
+      :undone => backspace.repeat(length % 8)
+    })
+  }
+
+  for opened in ["", left, up, up + ctrl_n + "Pinus"] {
+    var app = App.new(app_after(keys).tally), frame = Frame.new((80, 24))
+    app.set_precision(precision)
+    for event in events(opened) { _ = app.handle(event) }
+    draw(edit frame, app)
+
+    can_stop = summarize(app.tally.grains(), precision).can_stop()
+    expect frame.runs()[10][0].style.color == if can_stop { :green } else { :blue }
+    expect frame.text().contains("YOU CAN STOP") == can_stop
+    expect report(app.tally).contains("\nEnough for") == can_stop
+  }
 }
 
 test "a tighter precision withdraws the advice" {
@@ -82,4 +114,18 @@ test "it draws on a terminal of any size" {
   size = (each(0, 1, 4, 5, 12, 40, 70, 300), each(0, 1, 2, 3, 7, 9, 10, 11, 14, 60))
   frame = drawn(each("", "ppabcdefg", "ppabcdefg{up}{ctrl_n}Betula"), size)
   expect (frame.columns, frame.rows) == size
+}
+
+// A panic while drawing would end the session, and again each time that the count was resumed.
+test "it draws any count, with any keys and names" (changes: List<Change>, columns: u8, rows: u8) {
+  var tally = Tally.new()
+  for change in changes { tally.apply(change) }
+
+  var app = App.new(tally)
+  for event in events("{ctrl_r}{up}{up}{ctrl_n}界\u{301}\x1b") {
+    _ = app.handle(event)
+    var frame = Frame.new((columns, rows % 64))
+    draw(edit frame, app)
+    expect frame.columns == columns
+  }
 }

@@ -11,8 +11,9 @@ import threading
 import time
 
 KEYS = "abcdefghijklmnopqrstuvwxyz0123456789`-=[]\\;',./"
-# Ctrl with C, D, Q, S, Z and \, and then Tab, Space, Up, Left and Delete.
-STRAYS = ["\x03", "\x04", "\x11", "\x13", "\x1a", "\x1c", "\t", " ", "\x1b[A", "\x1b[D", "\x1b[3~"]
+# Ctrl with C, D, Q, S, Z and \, and then Tab, Space, Up, Left, Delete and Up with Enter.
+STRAYS = ["\x03", "\x04", "\x11", "\x13", "\x1a", "\x1c", "\t", " ", "\x1b[A", "\x1b[D", "\x1b[3~",
+          "\x1b[A\r"]
 
 
 class Session:
