@@ -327,11 +327,7 @@ fn App.count_all(edit self, keys: [TypeKey]) {
   claim @tally.grains() == (old @tally).grains() + keys
   claim @unsaved == old @unsaved + keys.map(key => Change.grain(key))
 
-  for at, key in keys {
-    invariant @tally.grains() == (old @tally).grains() + keys[..at]
-
-    @record(:grain(key))
-  }
+  for key in keys { @record(:grain(key)) }
 }
 
 fn App.confirm(edit self, question: Question) -> Feedback {

@@ -100,10 +100,6 @@ pub fn read(contents: [u8]) -> Journal {
     return Journal { tally: Tally.new(), text: "" }
   }
 
-  prove every changes: List<Change> {
-    if is_journal_of(contents, changes) { whole_lines == whole_lines_of(changes) }
-  }
-
   tally = replay(whole_lines)
   Journal { tally, text: "{whole_lines.utf8() else panic("each line was UTF-8")}\n" }
 }

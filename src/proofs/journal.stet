@@ -39,22 +39,10 @@ proof fn a_name_reads_back(line: [u8], key: TypeKey, name: Name) {
   prove is_utf8(line)
 }
 
-proof fn a_byte_is_a_char(text: Str, byte: u8) {
-  require byte < 128, text.bytes.has(byte)
-  claim utf8_chars(text).has(Int(byte))
-
-  at = text.bytes.find(byte) else return
-  utf8_chars_cut(text.bytes, at)
-}
-
 proof fn a_name_has_no_break(name: Name) {
   claim not name.bytes.has('\n') and not name.bytes.has('\r')
 
   prove name.char_list().map(char => Int(u32(char))) == utf8_chars(name)
-  prove every char in name.char_list() { char != '\n' and char != '\r' }
-
-  if name.bytes.has('\n') { a_byte_is_a_char(name, '\n') }
-  if name.bytes.has('\r') { a_byte_is_a_char(name, '\r') }
 }
 
 proof fn a_change_takes_one_line(change: Change) {
@@ -78,7 +66,5 @@ proof fn a_journal_splits_into_lines(changes: [Change]) {
     earlier = changes[..changes.size - 1]
     a_journal_splits_into_lines(earlier)
     a_change_takes_one_line(last)
-    parts_join(whole_lines_of(earlier), '\n', line_of(last))
-    prove changes == earlier + [last]
   }
 }
