@@ -20,6 +20,7 @@
 - An empty name keeps the old one. Two keys with the same name are still two types.
 - A type whose grains are all undone leaves the table and the curve. It keeps its name if it comes back.
 - Undo and put-back reach into earlier sessions. They don't apply to names or to the precision.
+- An arrow to the side and then Enter changes the precision by up to half a point, even if both were brushed. The arrow rings the bell, and no tap is lost.
 - The precision is from ±0.5 to ±50 points, and is saved with the count. `--precision` replaces the saved one.
 - An Esc that's followed by 10 ms of quiet, at once or after one more key, is the Esc key. So on a link that splits an arrow's bytes by longer than that, the arrow counts as `[` and a letter.
 - The file is text, with a line for each change. A last line with no line break is taken for one that a crash cut short, and is dropped with a notice. Any other damage is refused by its line number, and the file is left alone.

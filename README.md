@@ -49,25 +49,42 @@ grains are a random sample of the slide.
 
 Proved, for each key that reaches the program's rules:
 
-- Unless a name is being typed, a tap adds exactly one grain of its type, and Backspace takes back
-  just the latest. Nothing else changes the grains, apart from a confirmed put-back and Ctrl-T in a
-  name.
-- No key removes a tap from the record or changes its type. A put-back restores just the grains of
-  its run, in their old places.
-- Quitting takes its own key and then Enter, with no tap between them. Starting a name takes an arrow
-  and then Ctrl-N. The precision changes only when Enter confirms it.
+- Unless a name is being typed, a tap adds exactly one grain of its type, and Backspace or Ctrl-H
+  takes back just the latest. No other key changes the grains, not even Space, apart from a confirmed
+  put-back and Ctrl-T in a name.
+- No key removes a tap from the record or changes its type. Ctrl-R offers each run of undone grains
+  in turn, and Enter restores just the run on offer, in its old places.
+- No run of keys without Ctrl can start a name or end the session. Quitting takes its own key and
+  then Enter, and starting a name takes an arrow and then Ctrl-N, each with no tap between them. The
+  precision changes only when Enter confirms it.
+- While a name stays open, every key asks for the bell. Each tap is added to the name, and Ctrl-T
+  counts each of the name's letters once, in order.
+- No key makes these rules panic.
+
+Proved, about saving:
+
+- Each change that a key makes waits to be saved, once and in order. It stops waiting only after
+  it has been added to the file, just behind what was saved before, and the file has been synced.
+- The count is held to be saved only when no change is waiting and no name is open.
+- A file that the program wrote reads back as the same count, even with an unfinished line at its
+  end. This takes it on trust that the disk keeps what was synced.
 
 Proved, for any list of grains:
 
-- Each type has one row, with the right count, and its interval contains the percentage seen.
+- Each type has one row, with the right count, and its interval contains the percentage seen. There
+  are no other rows.
 - The advice is to stop exactly when the two conditions above hold, for the intervals as computed.
 
 Only tested:
 
 - That the intervals are Clopper–Pearson's and hold the truth 95% of the time. They're compared with
-  values from exact arithmetic, their worst-case coverage is summed for totals up to 300, and a
-  simulated analyst follows the advice.
-- Reading keys from the terminal, including a burst of 5,000 taps mixed with stray keys.
-- Saving and resuming, through kills, power cuts, a failing disk and a second session, and with a
-  count of a million grains.
-- All that's drawn or printed, including the border's color.
+  values from exact arithmetic, and with a second method at totals up to 40,000. Their worst-case
+  coverage is summed for totals up to 300, and a simulated analyst follows the advice.
+- Reading keys from the terminal and passing them to the rules, including taps just after an Esc and
+  a burst of 5,000 taps mixed with stray keys.
+- That a save comes soon after each tap and at the end, and that a session starts from the count
+  that was read. The tests have kills, power cuts and a failing disk in the middle of a save, a
+  second session, and a count of a million grains.
+- Refusing a damaged file, and reading one whose line endings an editor has changed.
+- All that's drawn, printed or rung, including the border's color and the title's "saved", and that
+  drawing doesn't panic.
