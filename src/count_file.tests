@@ -41,3 +41,14 @@ test "whatever the disk does, a saved grain is there once after a power cut" {
   Disk.restart(Sim.below(9))
   expect tapped.starts_with(grains_on_disk()) and grains_on_disk().size >= saved_count
 }
+
+test "a power cut in a line that crosses into a new sector leaves a count that resumes" {
+  var opened = open("count")
+  opened.file.save(List.filled(62, Change.grain('p')))
+  expect Fs.files["count"].size == 511
+
+  Disk.power_loss_after = each(0..4)
+  opened.file.save([:grain('a')]) catch _ {}
+  Disk.restart(each(0..30))
+  expect spelled(open("count").tally).trim_suffix("a") == "p".repeat(62)
+}
