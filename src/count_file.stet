@@ -4,6 +4,9 @@ import io
 import ./journal
 import ./tally { Change, Tally, replayed }
 
+// A power cut keeps or loses each sector of a write by itself.
+const sector_size = 512
+
 // `saved` is what the file is known to hold.
 pub type CountFile { log: io.Appender, pub readonly saved: Text }
 
@@ -38,6 +41,11 @@ pub fn CountFile.save(edit self, changes: [Change]) {
   claim before io.Appender.cut_to(_, size) { size == (old @saved).size }
   claim before io.Appender.add(log, bytes) {
     log.size == (old @saved).size and bytes == (old self).lines_to_add(changes).bytes
+  }
+
+  // All that's unsynced is in one sector, so a power cut can't keep a line and lose an earlier one.
+  claim before io.Appender.add(log, bytes) {
+    log.synced_size % sector_size + log.size - log.synced_size + bytes.size <= sector_size
   }
 
   claim if succeeds { @log.size == @saved.size and @log.synced_size == @saved.size }

@@ -52,3 +52,26 @@ test "a power cut in a line that crosses into a new sector leaves a count that r
   Disk.restart(each(0..30))
   expect spelled(open("count").tally).trim_suffix("a") == "p".repeat(62)
 }
+
+test "wherever the power fails, in a save or its retry, the count resumes with all that was saved" (
+  saved_count: u8,
+  added_count: u8,
+  fails_after: u8,
+  power_lasts: u8,
+  seed: u8,
+) {
+  var opened = open("count")
+  opened.file.save(List.filled(3 * Int(saved_count), Change.grain('p')))
+  added = List.filled(Int(added_count), Change.grain('ø'))
+  Fs.failing_changes = [Int(fails_after % 8)]
+  Disk.power_loss_after = Int(power_lasts % 16)
+  opened.file.save(added) catch _ {
+    opened.file.save(added) catch _ {}
+  }
+
+  Fs.failing_changes = []
+  Disk.restart(Int(seed))
+  resumed = spelled(open("count").tally)
+  expect resumed.starts_with("p".repeat(3 * Int(saved_count)))
+  expect ("p".repeat(3 * Int(saved_count)) + "ø".repeat(added.size)).starts_with(resumed)
+}
