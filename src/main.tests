@@ -1,8 +1,8 @@
 // These tests run the real main on a simulated machine, so waiting takes no time.
 import extra/tui
 import server/scenarios {
-  HostProcess, becomes_true, power_loss, read_file, run_command, set_disk_fault, start_command,
-  wait, write_file,
+  HostProcess, becomes_true, power_loss, read_file, remove_file, run_command, set_disk_fault,
+  start_command, wait, write_file,
 }
 import ./helpers { backspace, ctrl_q, down, enter, left, spelled, up }
 
@@ -208,6 +208,30 @@ test "a count that can't be saved is printed at the end" with scenarios {
     expect session.terminal_output()
       .replace("\r", "")
       .contains("pollen-tally 1\ngrain p\ngrain a\n")
+  })
+}
+
+test "saving goes on after the file is replaced by a copy, as a sync tool does" with scenarios {
+  scenarios.run(main, autostart: false, () => {
+    session = begin()
+    press(session, "ppp", "3 grains")
+    expect shows(session, " saved ")
+    remove_file("core.tally")
+    write_file("core.tally", "pollen-tally 1\ngrain p\ngrain p\ngrain p\n")
+    press(session, "ab", "5 grains")
+    wait(3s)
+    session.signal(:hup)
+    expect session.wait_for_exit(3s) is not none and saved_grains() == "pppab"
+  })
+}
+
+test "a count whose file is removed after the last tap isn't lost at a quit" with scenarios {
+  scenarios.run(main, autostart: false, () => {
+    session = begin()
+    press(session, "ppp", "3 grains")
+    expect shows(session, " saved ")
+    remove_file("core.tally")
+    expect quit(session) == 0 and saved_grains() == "ppp"
   })
 }
 
