@@ -235,6 +235,47 @@ test "a count whose file is removed after the last tap isn't lost at a quit" wit
   })
 }
 
+type Meddling = tap | remove | copy_over | cut_short | other_count | edit_grains | add_line
+type Meddlings = List<Meddling> where it.size <= 6
+
+test "whatever is done to the file, it's called saved just when it holds the count" (
+  steps: Meddlings,
+) with scenarios {
+  set_time_limit(120s)
+  scenarios.run(main, autostart: false, () => {
+    session = begin()
+    press(session, "p", "1 grain")
+    wait(1s)
+    var count = "pollen-tally 1\ngrain p\n"
+    for step in steps {
+      held = read_file("core.tally") else ""
+      if step is :remove | :copy_over | :other_count { remove_file("core.tally") }
+      match step {
+        :tap => count.add("grain p\n")
+        :remove => {}
+        :copy_over => write_file("core.tally", held)
+        :cut_short => write_file("core.tally", held.first_bytes(held.size / 2))
+        :other_count => write_file("core.tally", "pollen-tally 1\ngrain z\n")
+        :edit_grains => write_file("core.tally", held.replace("grain p", "grain z"))
+        :add_line => write_file("core.tally", held + "grain z\n")
+      }
+
+      left_there = read_file("core.tally") else ""
+      if step is :tap { session.type_text("p") }
+      wait(2.5s)
+
+      // What someone else wrote is never lost either.
+      can_save = count.starts_with(left_there)
+      expect screen_of(session).contains(if can_save { " saved " } else { "NOT SAVED" })
+      expect read_file("core.tally") == if can_save { count } else { left_there }
+    }
+
+    is_saved = read_file("core.tally") == count
+    expect quit(session) == if is_saved { 0 } else { 1 }
+    expect is_saved or session.terminal_output().replace("\r", "").contains(count)
+  })
+}
+
 test "two sessions can't count into one file" with scenarios {
   scenarios.run(main, autostart: false, () => {
     first = begin()
