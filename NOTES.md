@@ -25,4 +25,5 @@
 - An Esc that's followed by 10 ms of quiet, at once or after one more key, is the Esc key. So on a link that splits an arrow's bytes by longer than that, the arrow counts as `[` and a letter.
 - The file is text, with a line for each change. A last line with no line break is taken for one that a crash cut short, and is dropped with a notice. Any other damage is refused by its line number, and the file is left alone.
 - Only one session can have a file open.
+- The file is looked at before each save, each second and at the end. If it's been removed, moved, cut short or replaced by an earlier copy, the whole count is written under its name again. If it holds anything else, it's left alone, and saving fails until it's moved out of the way.
 - If a save fails, counting goes on under "NOT SAVED", and it's tried again each second. If it still fails at the end, the whole file's text is printed, and the exit code is 1.

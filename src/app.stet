@@ -52,7 +52,7 @@ pub fn App.new(take tally: Tally, title: Str = "") -> App {
 pub fn App.is_saved(self) -> Bool {
   claim if result { identical(@tally, @saved) and @mode is not :naming(..) }
 
-  @unsaved.is_empty() and @mode is not :naming(..)
+  @unsaved.is_empty() and @save_failure is none and @mode is not :naming(..)
 }
 
 // What an event means while grains are being counted.

@@ -37,7 +37,7 @@ claim before App.note_saved(app) {
 }
 
 // Nothing else writes to the file.
-claim never uses files except [count_file.open, CountFile.save]
+claim never uses files except [count_file.open, CountFile.save, files.read]
 
 type Failure { message: LogLine }
 
@@ -51,6 +51,11 @@ fn open(path: Path) -> Opened {
       },
     }
   }
+}
+
+// Another program may have removed or changed the file since the last tap.
+fn needs_saving(app: App, file: CountFile) -> Bool {
+  not app.unsaved.is_empty() or app.save_failure is not none or not file.is_intact()
 }
 
 // Counting goes on after a failure, and the view tries the save again.
@@ -74,7 +79,7 @@ fn run_on_screen(edit app: App, edit file: CountFile) {
   (_, received) = terminal.full_screen(time_to_stop, screen => with ScreenIo = screen.io() {
     with Escapes = Filter.new(), ScreenIo = Keyboard {} {
       ui.run_without_undo(ui_options, (edit provider) => with ui.View = edit provider {
-        if view.is_save_due(app) { save(edit app, edit file) }
+        if view.is_save_due(app) and needs_saving(app, file) { save(edit app, edit file) }
         if view.show(edit app) is :bell { ScreenIo.write("\x07") }
       })
     }
@@ -109,7 +114,7 @@ fn save_at_end(app: App, edit file: CountFile) {
     file.saved == (old file).text_with(app.unsaved)
   }
 
-  if app.unsaved.is_empty() { return }
+  if not needs_saving(app, file) { return }
   file.save(app.unsaved) catch e {
     Console.print(file.text_with(app.unsaved).trim_end())
     fail Failure { message: "can't save the count, so copy the lines above into a new file: {e}" }
