@@ -1,4 +1,6 @@
-import ./helpers { app_after, backspace, ctrl_n, ctrl_r, enter, events, left, trimmed_lines, up }
+import ./helpers {
+  app_after, backspace, ctrl_n, ctrl_r, enter, events, left, right, trimmed_lines, up,
+}
 import ./report { report }
 import ./tally { Change }
 
@@ -61,6 +63,12 @@ test "a tighter precision withdraws the advice" {
   keys = "p".repeat(101) + left.repeat(4)
   expect border_color(keys) == :green and drawn(keys).text().contains("Aim for ±3.0 points?")
   expect border_color(keys + enter) == :blue
+}
+
+test "leaning on an arrow and Enter doesn't bring the advice to stop" {
+  counted = "pa".repeat(55)
+  expect border_color(counted) == :blue
+    and border_color(counted + right.repeat(12) + enter) == :blue
 }
 
 test "the last few entries are shown, the latest first" {
