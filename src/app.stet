@@ -265,6 +265,11 @@ pub fn App.handle(edit self, event: Event) -> Feedback {
     is_safe_from_brushes(@mode)
   }
 
+  // Nor can they change anything but the grains, so the advice rests on what the analyst chose.
+  claim if is_safe_from_brushes(old @mode) and event is not :key(_, :ctrl) {
+    @tally.precision == old @tally.precision and @tally.names == old @tally.names
+  }
+
   // An analyst who has left a name open hears about it at every key.
   claim if @mode is :naming(..) { result == :bell }
 
