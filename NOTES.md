@@ -3,7 +3,7 @@
 ## Open questions
 - **How rare is "rare"?** The spec gives no number. Here new types are rare once 100 grains in a row have brought none, so one new type withdraws the advice for the next 100.
 - **Should a capital be a key of its own?** Here A to Z count as a to z, so that a brushed Caps Lock can't split every type in two. That leaves 68 types on a US keyboard.
-- **Is Ctrl-N an acceptable key for starting a name?** It used to be Enter, but Enter lies beside the arrows, and brushing both sent the next taps into a name, against rules 1 and 2. Now, as with quitting, it takes a key with Ctrl.
+- **Are Ctrl-N and Ctrl-P acceptable keys for starting a name and setting the precision?** Enter would be easier to remember, but it lies beside the arrows, and brushing both would send taps into a name or loosen the precision, against rules 2 and 5.
 
 ## Rules that must always hold
 1. Every tap counts exactly once, however fast I type, and even if its key is new.
@@ -20,7 +20,6 @@
 - An empty name keeps the old one. Two keys with the same name are still two types.
 - A type whose grains are all undone leaves the table and the curve. It keeps its name if it comes back.
 - Undo and put-back reach into earlier sessions. They don't apply to names or to the precision.
-- An arrow to the side and then Enter changes the precision by up to half a point, even if both were brushed. The arrow rings the bell, and no tap is lost.
 - The precision is from ±0.5 to ±50 points, and is saved with the count. `--precision` replaces the saved one.
 - An Esc that's followed by 10 ms of quiet, at once or after one more key, is the Esc key. So on a link that splits an arrow's bytes by longer than that, the arrow counts as `[` and a letter.
 - The file is text, with a line for each change. A last line with no line break is taken for one that a crash cut short, and is dropped with a notice. Any other damage is refused by its line number, and the file is left alone.

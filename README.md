@@ -18,7 +18,7 @@ prints the table, with tabs between its columns. The screen is at its best from 
 | A letter, digit or symbol | Counts a grain. A key that's new starts a new type, with no question asked. |
 | Backspace | Undoes the latest grain. |
 | ↑ or ↓, then Ctrl-N | Names a type, and Enter saves the name. If you typed grains into the name by mistake, Ctrl-T counts them. |
-| ← or →, then Enter | Changes the precision. |
+| ← or →, then Ctrl-P | Changes the precision. |
 | Ctrl-R, then Enter | Puts back a run of undone grains. Press Ctrl-R again for an older run. |
 | Ctrl-Q, then Enter | Quits. Ctrl-C and Ctrl-D ask the same question. |
 
@@ -54,9 +54,9 @@ Proved, for each key that reaches the program's rules:
   put-back and Ctrl-T in a name.
 - No key removes a tap from the record or changes its type. Ctrl-R offers each run of undone grains
   in turn, and Enter restores just the run on offer, in its old places.
-- No run of keys without Ctrl can start a name or end the session. Quitting takes its own key and
-  then Enter, and starting a name takes an arrow and then Ctrl-N, each with no tap between them. The
-  precision changes only when Enter confirms it.
+- No run of keys without Ctrl can start a name, change the precision or end the session. Quitting
+  takes its own key and then Enter, and starting a name takes an arrow and then Ctrl-N, each with no
+  tap between them. The precision changes only when Ctrl-P confirms it.
 - While a name stays open, every key asks for the bell. Each tap is added to the name, and Ctrl-T
   counts each of the name's letters once, in order.
 - No key makes these rules panic.

@@ -67,10 +67,11 @@ fn App.meaning(self, event: Event) -> Input {
       :stray
     }
     :key(:backspace, _) | :key(:char('h'), :ctrl) => :undo
-    :key(:enter, :plain) if @mode is not :asking(:name(_)) => :confirm
+    :key(:enter, :plain) if @mode is :asking(:quit | :put_back(_)) => :confirm
 
-    // A name stops the counting, and one hand can brush both an arrow and Enter.
+    // Enter doesn't answer an arrow's question, since one hand can brush both.
     :key(:char('n'), :ctrl) if @mode is :asking(:name(_)) => :confirm
+    :key(:char('p'), :ctrl) if @mode is :asking(:set_precision(_)) => :confirm
     :key(:escape, _) => :dismiss
     :key(:char('q' | 'c' | 'd'), :ctrl) => :ask(:quit)
     :key(:left, :plain) => :ask(:set_precision(tighter(@proposed_precision())))
@@ -156,7 +157,7 @@ spec fn changes_for(mode: Mode, event: Event) -> [Change] {
       []
     }
     :asking(:put_back(run)) if is_enter => [:put_back(run)]
-    :asking(:set_precision(wanted)) if is_enter => [:set_precision(wanted)]
+    :asking(:set_precision(wanted)) if event is :key(:char('p'), :ctrl) => [:set_precision(wanted)]
     else => if tapped_key(event) is some(key) {
       [:grain(key)]
     } else if is_backspace(event) {
@@ -257,7 +258,7 @@ pub fn App.handle(edit self, event: Event) -> Feedback {
 
   claim if @mode is :asking(:name(_)) { event is :key(:up | :down, :plain) }
   claim if @tally.precision != old @tally.precision {
-    old @mode == :asking(:set_precision(@tally.precision)) and event is :key(:enter, :plain)
+    old @mode == :asking(:set_precision(@tally.precision)) and event is :key(:char('p'), :ctrl)
   }
 
   // However many keys are brushed, the counting can't stop unless one of them came with Ctrl.
@@ -284,7 +285,10 @@ pub fn App.handle(edit self, event: Event) -> Feedback {
   match input {
     :grain(key) => return @count(key)
     :undo => @record(:undo)
-    :confirm => if previous is :asking(question) { return @confirm(question) } else { return :bell }
+    :confirm => {
+      :asking(question) = previous else panic("only a question can be confirmed")
+      return @confirm(question)
+    }
     :dismiss => {}
     :ask(question) => {
       @mode = :asking(question)
@@ -296,7 +300,7 @@ pub fn App.handle(edit self, event: Event) -> Feedback {
   :silent
 }
 
-// Closes a question that has gone unanswered, so that a later Enter can't answer it by accident.
+// Closes a question that has gone unanswered, so that a later key can't answer it by accident.
 pub fn App.expire_question(edit self) {
   claim @mode == if old @mode is :asking(_) { :counting } else { old @mode }
   claim identical(@tally, old @tally)

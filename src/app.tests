@@ -1,7 +1,7 @@
 import ./journal
 import ./helpers {
-  app_after, backspace, ctrl_n, ctrl_q, ctrl_r, ctrl_t, down, enter, events, left, right, spelled,
-  up,
+  app_after, backspace, ctrl_n, ctrl_p, ctrl_q, ctrl_r, ctrl_t, down, enter, events, left, right,
+  spelled, up,
 }
 
 test "every printable key counts, even q, and Caps Lock makes no difference" {
@@ -39,9 +39,9 @@ test "nor does an arrow, a function key, Delete or a paste" {
   expect spelled(app.tally) == "payq" and app.mode == :counting
 }
 
-test "the arrows propose a precision, which only Enter sets" {
-  expect app_after(left + left + left + right + enter).tally.precision == 40
-  expect app_after(right + "p" + enter).tally.precision == 50
+test "the arrows propose a precision, which only Ctrl-P sets" {
+  expect app_after(left + left + left + right + ctrl_p).tally.precision == 40
+  expect app_after(right + each(enter, "p" + ctrl_p, enter + ctrl_p)).tally.precision == 50
 }
 
 test "a tap still counts if it comes with Alt, or just after Esc" {
@@ -166,7 +166,12 @@ test "whatever is pressed, what's saved reads back as the same count" (
 ) {
   var app = App.new(Tally.new())
   for (press, is_confirmed) in presses {
-    answer = if press is :up | :down { ctrl_n } else { enter }
+    answer = match press {
+      :up | :down => ctrl_n
+      :left => ctrl_p
+      else => enter
+    }
+
     for event in events(bytes_of(press) + if is_confirmed { answer } else { "" }) {
       _ = app.handle(event)
     }

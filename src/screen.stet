@@ -187,7 +187,7 @@ fn draw_name_entry(edit frame: Frame, key: TypeKey, draft: Str) {
 fn question_text(question: Question, tally: Tally) -> Text {
   match question {
     :quit => "Quit? Enter confirms, or just keep counting"
-    :set_precision(wanted) => "Aim for ±{percent_text(wanted)} points? Enter confirms, ←→ adjust"
+    :set_precision(wanted) => "Aim for ±{percent_text(wanted)} points? ^P confirms, ←→ adjust"
     :put_back(run) => {
       undone = tally.taps.filter(tap => tap.undone_at == run)
       keys = tui.truncate(undone.map(tap => "{tap.key}").join(""), widest_tap)

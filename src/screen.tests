@@ -1,5 +1,5 @@
 import ./helpers {
-  app_after, backspace, ctrl_n, ctrl_r, enter, events, left, right, trimmed_lines, up,
+  app_after, backspace, ctrl_n, ctrl_p, ctrl_r, enter, events, left, right, trimmed_lines, up,
 }
 import ./report { report }
 import ./tally { Change }
@@ -62,7 +62,7 @@ test "the border, the verdict and the report follow the advice, whatever is open
 test "a tighter precision withdraws the advice" {
   keys = "p".repeat(101) + left.repeat(4)
   expect border_color(keys) == :green and drawn(keys).text().contains("Aim for ±3.0 points?")
-  expect border_color(keys + enter) == :blue
+  expect border_color(keys + ctrl_p) == :blue
 }
 
 test "leaning on an arrow and Enter doesn't bring the advice to stop" {
