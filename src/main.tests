@@ -110,6 +110,34 @@ test "the taps after a stray Esc count, even if they spell a special key" with s
   })
 }
 
+test "the taps after a stray Esc count while a save is slow" with scenarios {
+  scenarios.run(main, autostart: false, () => {
+    session = begin()
+    set_disk_fault(:slow(300ms))
+    for char in "p\x1b]1abcabc".chars {
+      session.type_text("{char}")
+      wait(60ms)
+    }
+
+    wait(2s)
+    expect quit(session) == 0 and saved_grains() == "p]1abcabc"
+  })
+}
+
+test "the taps that come during a slow save survive a closed terminal" with scenarios {
+  scenarios.run(main, autostart: false, () => {
+    session = begin()
+    set_disk_fault(:slow(300ms))
+    for char in "pabcd".chars {
+      session.type_text("{char}")
+      wait(40ms)
+    }
+
+    session.signal(:hup)
+    expect session.wait_for_exit(3s) is not none and saved_grains() == "pabcd"
+  })
+}
+
 test "an arrow or a paste that arrives in pieces counts nothing" with scenarios {
   scenarios.run(main, autostart: false, () => {
     session = begin()
