@@ -77,22 +77,44 @@ table bytes_of(stroke: Stroke) -> Str {
   :ctrl_l  => "\x0c"
 }
 
+// Types the strokes, and returns the grains that they should leave.
+fn play(session: HostProcess, strokes: Strokes) -> Text {
+  var stack = ""
+  for (stroke, gap) in strokes {
+    session.type_text(bytes_of(stroke))
+    wait(1ms * gap)
+    if stroke is :p | :q | :bracket | :digit { stack.add(bytes_of(stroke).lower_ascii()) }
+    if stroke is :undo { _ = stack.pop() }
+  }
+
+  stack
+}
+
 test "among stray keys and at any pace, the file is just a stack of the taps" (strokes: Strokes)
     with scenarios {
   set_time_limit(120s)
   scenarios.run(main, autostart: false, () => {
     session = begin()
-    var stack = ""
-    for (stroke, gap) in strokes {
-      session.type_text(bytes_of(stroke))
-      wait(1ms * gap)
-      if stroke is :p | :q | :bracket | :digit { stack.add(bytes_of(stroke).lower_ascii()) }
-      if stroke is :undo { _ = stack.pop() }
-    }
-
+    stack = play(session, strokes)
     expect shows(session, " {stack.size} grain") and shows(session, " saved ")
     power_loss()
     expect saved_grains() == stack
+  })
+}
+
+type SyncTime = Int where 0 <= it <= 500
+
+test "however slow the disk is, every tap up to a hangup is in the file" (
+  strokes: Strokes,
+  sync_time: SyncTime,
+) with scenarios {
+  set_time_limit(120s)
+  scenarios.run(main, autostart: false, () => {
+    session = begin()
+    set_disk_fault(:slow(1ms * sync_time), optional: true)
+    stack = play(session, strokes)
+    session.signal(:hup)
+    expect session.wait_for_exit(3s) is not none and saved_grains() == stack
   })
 }
 
