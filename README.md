@@ -28,8 +28,8 @@ while a name is open, and for each grain while the file can't be saved.
 
 One way to lose taps remains. A terminal sends its special keys as Esc, one of `[ ] O P _` and more
 characters. If you type those three keys with under 10 ms between each, or all while the program is
-held up, as by a slow disk, they can't be told from a special key. They count nothing, and nor may
-the taps that follow before you pause for a second.
+frozen, as by a network drive that has hung, they can't be told from a special key. They count
+nothing, and nor may the taps that follow before you pause for a second.
 
 ## When it says to stop
 

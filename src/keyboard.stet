@@ -4,6 +4,7 @@
 // second for the rest of a longer sequence, so it would swallow quick taps after a stray Esc. But a
 // terminal sends the parts together, and fingers can't. So an Esc that's followed by a short pause
 // is passed on in a form that can't begin anything.
+import queue { Queue }
 import screen_io { ScreenIo }
 import tasks
 import extra/tui { InputParser }
@@ -19,35 +20,53 @@ const openers = ascii_set("[O]P_")
 // Longer than a gap inside a terminal's sequence, and shorter than the one between two taps.
 const pause = 10ms
 
+const read_size = 4096
+
 // `held` is an Esc, perhaps with an opener, that has just arrived. `parser` follows what the
 // library has been given, to know when that's inside a paste.
-pub type Filter { held: List<u8> = [], parser: InputParser = InputParser.new(1 << 16) }
+type Filter { held: List<u8> = [], parser: InputParser = InputParser.new(1 << 16) }
 
-// A provider that waits can't change itself, so its state is behind a port.
-pub shared port Escapes = Filter { receive, is_holding, settle }
+// The bytes that have been read, and that the library hasn't asked for yet.
+pub shared port Typed = Queue<u8> { handle }
 
+fn typed(take request: queue.Request<u8>) -> queue.Response<u8> { Typed.handle(request) }
+
+pub fn new_queue() -> Queue<u8> { Queue<u8>.new(1 << 16) }
+
+// Gives the library what `listen` has read.
 pub data Keyboard {}
 
 pub Keyboard is ScreenIo {
   forward size, palette, is_full_screen, hold, release, draw, write, wait_for_resize, suspend
 
   fn read(self, max_bytes: Size) -> ScreenIo.read {
-    loop {
-      limit = if Escapes.is_holding() { pause } else { forever }
-      answer = tasks.limit_waits(limit, () => ScreenIo.read(max_bytes))
-      if answer is :bytes(bytes) {
-        ready = Escapes.receive(bytes)
-        if not ready.is_empty() { return :bytes(ready) }
-      } else if Escapes.is_holding() and not tasks.is_canceled() {
-        return :bytes(Escapes.settle())
-      } else {
-        return answer
-      }
+    match queue.pop_many(typed, max_bytes) {
+      :ok(bytes) => :bytes(bytes)
+      :done => :closed
+      :not_yet => if tasks.cancel_reason() is some(:timed_out) { :timed_out } else { :canceled }
     }
   }
 }
 
-pub fn Filter.new() -> Filter { Filter {} }
+// Reads the terminal until it closes or this task is canceled. Run it beside the view, which reads
+// nothing during a save and so can't tell when the keys came.
+pub fn listen() {
+  var filter = Filter.new()
+  loop {
+    limit = if filter.is_holding() { pause } else { forever }
+    ready = match tasks.limit_waits(limit, () => ScreenIo.read(read_size)) {
+      :bytes(bytes) => filter.receive(bytes)
+      else => if filter.is_holding() { filter.settle() } else { break }
+    }
+
+    // Once this task is canceled, only `try_put` adds anything.
+    for byte in ready { _ = queue.try_put(typed, byte) or queue.put(typed, byte) }
+  }
+
+  queue.close(typed)
+}
+
+fn Filter.new() -> Filter { Filter {} }
 
 fn Filter.is_holding(self) -> Bool { not @held.is_empty() }
 

@@ -4,12 +4,13 @@
 import cli
 import io
 import screen_io { ScreenIo }
+import tasks
 import terminal
 import extra/term_ui as ui
 import ./app { App }
 import ./count_file { CountFile, Opened }
 import ./journal
-import ./keyboard { Escapes, Filter, Keyboard }
+import ./keyboard { Keyboard, Typed }
 import ./precision { Precision, parse_precision }
 import ./report { report }
 import ./view
@@ -74,14 +75,25 @@ fn save(edit app: App, edit file: CountFile) {
   app.note_saved()
 }
 
+// Returns at a quit, or when there are no more keys.
+fn run_view(edit app: App, edit file: CountFile) {
+  with ScreenIo = Keyboard {} {
+    _ = ui.run_without_undo(ui_options, (edit provider) => with ui.View = edit provider {
+      if view.is_save_due(app) and needs_saving(app, file) { save(edit app, edit file) }
+      if view.show(edit app) is :bell { ScreenIo.write("\x07") }
+    })
+  }
+}
+
 // Takes over the terminal, runs the view until it ends, and then puts the terminal back.
 fn run_on_screen(edit app: App, edit file: CountFile) {
   (_, received) = terminal.full_screen(time_to_stop, screen => with ScreenIo = screen.io() {
-    with Escapes = Filter.new(), ScreenIo = Keyboard {} {
-      ui.run_without_undo(ui_options, (edit provider) => with ui.View = edit provider {
-        if view.is_save_due(app) and needs_saving(app, file) { save(edit app, edit file) }
-        if view.show(edit app) is :bell { ScreenIo.write("\x07") }
-      })
+    with Typed = keyboard.new_queue() {
+      // A signal only stops the listening, so the view still counts the taps that were waiting.
+      tasks.cancel_when(
+        () => tasks.uncanceled(forever, () => run_view(edit app, edit file)),
+        keyboard.listen,
+      )
     }
   }) catch e {
     fail Failure { message: "can't use the terminal: {e}" }
