@@ -1,3 +1,4 @@
+import csv
 import ./helpers { tally_of }
 
 test "the report has every type, and the advice" {
@@ -11,4 +12,15 @@ test "the report has every type, and the advice" {
     "Not yet enough for ±5.0 points, by 95% Clopper–Pearson exact intervals.",
   ]
   expect report(tally_of("p".repeat(101))).contains("\nEnough for")
+}
+
+test "a spreadsheet reads each type as one row, and runs none as a formula" {
+  key = each('"', '=', '+', '@')
+  var tally = tally_of("{key}{key}p")
+  tally.apply(:name(key, each("Pinus", "\"Pinus\" type")))
+  rows = csv.rows(report(tally), '\t')
+  expect rows.size == 5 and rows[2] == ["p", "1", "33.3", "0.8", "90.6"]
+  expect rows[1][1..] == ["2", "66.7", "9.4", "99.2"]
+    and rows[1][0].trim_prefix("'") == tally.label(key)
+  expect rows[1][0][0] is not '=' | '+' | '@'
 }
