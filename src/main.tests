@@ -369,6 +369,9 @@ test "no file is made without a terminal, or for a precision that's out of range
     piped = run_command("core.tally")
     expect piped.exit_code == 1 and piped.stderr.contains("can't use the terminal")
 
+    fed = start_command("core.tally", piped_input: "p", has_terminal: true)
+    expect fed.wait_for_exit(3s) == 1 and shows(fed, "can't use the terminal")
+
     refused = run_command("core.tally --precision 0")
     expect refused.exit_code == 2 and refused.stderr.contains("0.5 to 50 points")
     expect read_file("core.tally") is none
