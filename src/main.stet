@@ -109,6 +109,10 @@ fn run(path: Path, precision: Precision?) {
     fail Failure { message: "can't use the terminal: the output goes somewhere else" }
   }
 
+  if not Terminal.is_terminal(:input) {
+    fail Failure { message: "can't use the terminal: the input comes from somewhere else" }
+  }
+
   opened = open(path)
   var app = App.new(opened.tally, title: path.display()), file = take opened.file
   if opened.had_unfinished_line {
