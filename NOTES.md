@@ -2,8 +2,13 @@
 
 ## Open questions
 - **How rare is "rare"?** The spec gives no number. Here new types are rare once 100 grains in a row have brought none, so one new type withdraws the advice for the next 100.
-- **Should a capital be a key of its own?** Here A to Z count as a to z, so that a brushed Caps Lock can't split every type in two. That leaves 68 types on a US keyboard.
+- **Should a capital be a key of its own?** Here A to Z count as a to z, so that a brushed Caps Lock can't split every type in two. That leaves 68 types on a US keyboard. Other alphabets aren't covered: Caps Lock makes ä and Ä, or я and Я, two types, and the bell rings for the new one. Joining them would also merge them in counts that are already saved.
 - **Are Ctrl-N and Ctrl-P acceptable keys for starting a name and setting the precision?** Enter would be easier to remember, but it lies beside the arrows, and brushing both would send taps into a name or loosen the precision, against rules 2 and 5.
+- **Is 95% at a fixed total honest enough?** Stopping at the first green border picks the total by looking at the grains. Summed exactly for two types, the intervals then hold the truth 96% of the time on average, but for a few shares only 94.9% at ±5 points and 94.8% at ±8. Wider intervals would close that gap, and cost more grains.
+- **Should a count that can't be saved go to a second file?** It's printed at the end, but if the terminal closes under "NOT SAVED", the grains since the last save are lost. The program may write no file but the one it's given.
+- **Should taps in an open name be kept?** They're lost at Esc, at Ctrl-C or if the terminal closes, though each one rang the bell. Keeping them would count the letters of every abandoned name as grains.
+- **Should quitting take more than two keys?** A terminal sends Ctrl-M as Enter, so tapping c and then m with a hand resting on Ctrl quits. The count is saved, but the next taps go to the shell. A typed word would be safer, but its letters would be taps.
+- **Is the last way to lose taps acceptable?** See Keys in README.md. Closing it would mean giving up the arrows and counting every special key as taps.
 
 ## Rules that must always hold
 1. Every tap counts exactly once, however fast I type, and even if its key is new.
@@ -14,7 +19,7 @@
 6. A count that the screen calls saved comes back just as I left it, even after a crash.
 
 ## Other rules
-- Space counts nothing, and nor does a paste. Alt and a letter counts as that letter. Ctrl-Z doesn't suspend the program.
+- Space counts nothing, and nor does a paste. Alt and a letter counts as that letter. Ctrl-Z doesn't suspend the program. Ctrl-L only redraws the screen, so it doesn't ring or dismiss a question.
 - A mistyped key can't be told from a new type, so it counts, rings the bell and can be undone.
 - A question closes by itself after 10 seconds. A name that's being typed stays open, under a "NOT COUNTING" banner, until Enter, Esc, Ctrl-C or Ctrl-T. Meanwhile the title says "NAME NOT SAVED", and what's typed is dropped by Esc, by Ctrl-C or if the terminal closes.
 - An empty name keeps the old one. Two keys with the same name are still two types.

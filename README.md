@@ -43,7 +43,8 @@ Both of these have to hold, and the advice is withdrawn as soon as one doesn't.
 
 The intervals are 95% Clopper–Pearson exact intervals, rounded outward. Twenty identical grains give
 83.1–100%. The 95% is for each type by itself, not for all of them at once, and it assumes that the
-grains are a random sample of the slide.
+grains are a random sample of the slide. It's exact for a total that's fixed in advance. If you stop
+the moment that the border turns green, it can be a few tenths of a point lower.
 
 ## What's proved, and what's tested
 
@@ -67,7 +68,8 @@ Proved, about saving:
   it has been added to the file, just behind what was saved before, and the file has been synced.
 - The count is held to be saved only when no change is waiting and no name is open.
 - A file that the program wrote reads back as the same count, even with an unfinished line at its
-  end. This takes it on trust that the disk keeps what was synced.
+  end. No more than one sector is written between syncs, so that a power cut can spoil only the end.
+  This takes it on trust that the disk keeps what was synced, and writes a sector whole or not at all.
 
 Proved, for any list of grains:
 
@@ -79,12 +81,15 @@ Only tested:
 
 - That the intervals are Clopper–Pearson's and hold the truth 95% of the time. They're compared with
   values from exact arithmetic, and with a second method at totals up to 40,000. Their worst-case
-  coverage is summed for totals up to 300, and a simulated analyst follows the advice.
-- Reading keys from the terminal and passing them to the rules, including taps just after an Esc and
-  a burst of 5,000 taps mixed with stray keys.
+  coverage is summed for totals up to 300, and its average is checked for a simulated analyst who
+  follows the advice.
+- Reading keys from the terminal and passing them to the rules, including taps just after an Esc,
+  taps during a slow save and a burst of 5,000 taps mixed with stray keys.
 - That a save comes soon after each tap and at the end, and that a session starts from the count
   that was read. The tests have kills, power cuts and a failing disk in the middle of a save, a
   second session, and a count of a million grains.
+- Noticing that another program has removed or changed the file, and then writing the count again or
+  leaving the file alone. Until that's noticed, within a second, the title can still say "saved".
 - Refusing a damaged file, and reading one whose line endings an editor has changed.
 - All that's drawn, printed or rung, including the border's color and the title's "saved", and that
   drawing doesn't panic.

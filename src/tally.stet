@@ -1,7 +1,7 @@
 // The count itself: every grain that was tapped, in order.
 import ./precision { Precision, default_precision }
 
-// The key that stands for a type of pollen. Capitals are left out, so that Caps Lock does no harm.
+// The key that stands for a type of pollen. A to Z are left out, so Caps Lock can't split those.
 pub type TypeKey = Char where is_type_key(it)
 
 fn is_type_key(char: Char) -> Bool {
