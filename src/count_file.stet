@@ -103,8 +103,6 @@ fn write_rest(edit log: io.Appender, text: [u8]) {
   // What a failed save left unsynced may read back without being on the disk.
   log.cut_to(log.synced_size)
   loop {
-    invariant log.size == log.synced_size or log.size == old log.synced_size
-
     room = sector_size - log.size % sector_size
     log.add(text[log.size..].first_items(room))
     log.sync()

@@ -61,7 +61,7 @@ fn needs_saving(app: App, file: CountFile) -> Bool {
 
 // Counting goes on after a failure, and the view tries the save again.
 fn save(edit app: App, edit file: CountFile) {
-  // Each change is either in the file or still waiting, and never both.
+  // Each change is either saved or still waiting, and never both.
   claim file.text_with(app.unsaved) == (old file).text_with((old app).unsaved)
   claim if CountFile.save returned _ {
     app.unsaved.is_empty() and file.saved == (old file).text_with((old app).unsaved)
