@@ -14,6 +14,11 @@ pub const ctrl_q = "\x11"
 pub const ctrl_r = "\x12"
 pub const ctrl_t = "\x14"
 
+// What a terminal sends for these small letters while Ctrl is held.
+pub fn with_ctrl(letters: Str) -> Text {
+  letters.bytes.map(letter => "{Char(letter - 'a' + 1)}").join("")
+}
+
 pub fn tally_of(keys: Str) -> Tally {
   var tally = Tally.new()
   for char in keys.chars {

@@ -4,7 +4,7 @@ import server/scenarios {
   HostProcess, becomes_true, power_loss, read_file, remove_file, run_command, set_disk_fault,
   start_command, wait, write_file,
 }
-import ./helpers { backspace, ctrl_q, down, enter, left, spelled, up }
+import ./helpers { backspace, ctrl_q, down, enter, left, spelled, up, with_ctrl }
 
 fn screen_of(session: HostProcess) -> Text {
   var pane = tui.Pane.new(80, 24, 0)
@@ -55,6 +55,38 @@ test "Ctrl-C, Ctrl-Z, Ctrl-L and Esc cost no tap, and a quit puts the terminal b
     press(session, "p\x03p\x1ap\x0cp\x1bp", "5 grains")
     expect session.terminal_output().contains("\x07")
     expect quit(session) == 0 and session.terminal_output().contains("\x1b[?1049l")
+  })
+}
+
+test "letters that are tapped with a hand on Ctrl don't end the session" with scenarios {
+  scenarios.run(main, autostart: false, () => {
+    session = begin()
+    session.type_text("ppb{with_ctrl("cmqmdlm")}p")
+    expect session.wait_for_exit(3s) is none and saved_grains() == "ppbp"
+  })
+}
+
+test "nor do they put back a slip" with scenarios {
+  scenarios.run(main, autostart: false, () => {
+    session = begin()
+    session.type_text("px{backspace}b{with_ctrl("rm")}")
+    wait(1s)
+    expect saved_grains() == "pb"
+  })
+}
+
+fn bell_count(session: HostProcess) -> Int { session.terminal_output().count("\x07") }
+
+test "Backspace undoes in silence, and Ctrl-H with the bell" with scenarios {
+  scenarios.run(main, autostart: false, () => {
+    session = begin()
+    press(session, "ppp", "3 grains")
+    earlier = bell_count(session)
+    press(session, backspace, "2 grains")
+    expect bell_count(session) == earlier
+
+    press(session, with_ctrl("h"), "1 grain,")
+    expect bell_count(session) == earlier + 1
   })
 }
 
