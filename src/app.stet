@@ -178,6 +178,14 @@ spec fn is_safe_from_brushes(mode: Mode) -> Bool {
   mode is not :naming(..) | :ended | :asking(:quit)
 }
 
+// What a letter can arrive as while Ctrl is held. A terminal sends Enter for m, and Tab for i.
+spec fn is_ctrl_letter(event: Event) -> Bool {
+  event is :key(:char(_), :ctrl) | :key(:enter | :tab, :plain)
+}
+
+// The next key could end the session or put grains back.
+spec fn is_armed(mode: Mode) -> Bool { mode is :asking(:quit | :put_back(_)) }
+
 pub fn App.handle(edit self, event: Event) -> Feedback {
   // A panic would end the session.
   claim never panics
@@ -269,6 +277,17 @@ pub fn App.handle(edit self, event: Event) -> Feedback {
   // Nor can they change anything but the grains, so the advice rests on what the analyst chose.
   claim if is_safe_from_brushes(old @mode) and event is not :key(_, :ctrl) {
     @tally.precision == old @tally.precision and @tally.names == old @tally.names
+  }
+
+  // No run of letters with a hand on Ctrl ends the session.
+  claim if not is_armed(old @mode) and is_ctrl_letter(event) {
+    not is_armed(@mode) and @mode is not :ended
+  }
+
+  // Nor does it put a grain back, or undo one without the bell.
+  claim if not is_armed(old @mode) and old @mode is not :naming(..) and is_ctrl_letter(event) {
+    @tally.taps == old @tally.taps
+      or (result is :bell and @tally.grains().is_prefix_of((old @tally).grains()))
   }
 
   // An analyst who has left a name open hears about it at every key.

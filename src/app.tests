@@ -1,7 +1,7 @@
 import ./journal
 import ./helpers {
   app_after, backspace, ctrl_n, ctrl_p, ctrl_q, ctrl_r, ctrl_t, down, enter, events, left, right,
-  spelled, up,
+  spelled, up, with_ctrl,
 }
 
 test "every printable key counts, even q, and Caps Lock makes no difference" {
@@ -37,6 +37,19 @@ test "nor does an arrow, a function key, Delete or a paste" {
   stray = each("\x1b[A", "\x1b[B", "\x1b[C", "\x1b[D", "\x1bOP", "\x1b[3~", "\x1b[200~x\r\x1b[201~")
   app = app_after("pa" + stray.repeat(each(1, 30)) + "yq")
   expect spelled(app.tally) == "payq" and app.mode == :counting
+}
+
+const alphabet = "abcdefghijklmnopqrstuvwxyz"
+
+test "no two letters with Ctrl end the session, put a grain back or undo one in silence" {
+  var app = app_after("ppx{backspace}b{each("", right)}")
+  letters = List.filled_by(2, _ => "{Char(alphabet[each(0..26)])}").join("")
+  for event in events(with_ctrl(letters)) {
+    earlier = spelled(app.tally)
+    feedback = app.handle(event)
+    expect app.mode is :counting | :asking(_) and earlier.starts_with(spelled(app.tally))
+    expect spelled(app.tally) == earlier or feedback == :bell
+  }
 }
 
 test "the arrows propose a precision, which only Ctrl-P sets" {
