@@ -7,7 +7,6 @@
 - **Is 95% at a fixed total honest enough?** Stopping at the first green border picks the total by looking at the grains. Summed exactly for two types, the intervals then hold the truth 96% of the time on average, but for a few shares only 94.9% at ±5 points and 94.8% at ±8. Wider intervals would close that gap, and cost more grains.
 - **Should a count that can't be saved go to a second file?** It's printed at the end, but if the terminal closes under "NOT SAVED", the grains since the last save are lost. The program may write no file but the one it's given.
 - **Should taps in an open name be kept?** They're lost at Esc, at Ctrl-C or if the terminal closes, though each one rang the bell. Keeping them would count the letters of every abandoned name as grains.
-- **Should quitting take more than two keys?** A terminal sends Ctrl-M as Enter, so tapping c and then m with a hand resting on Ctrl quits. The count is saved, but the next taps go to the shell. A typed word would be safer, but its letters would be taps.
 - **Is the last way to lose taps acceptable?** See Keys in README.md. Closing it would mean giving up the arrows and counting every special key as taps.
 
 ## Rules that must always hold
@@ -17,11 +16,13 @@
 4. The intervals are honest: each holds the true percentage at least 95% of the time, even for a rare type or a small total.
 5. I'm told to stop only while my precision is reached and new types are rare. Twenty identical grains are never enough, and later grains can withdraw the advice.
 6. A count that the screen calls saved comes back just as I left it, even after a crash.
+7. While I'm counting, no run of letters tapped with Ctrl held ends my session or puts back a grain, and none undoes one without the bell.
 
 ## Other rules
-- Space counts nothing, and nor does a paste. Alt and a letter counts as that letter. Ctrl-Z doesn't suspend the program. Ctrl-L only redraws the screen, so it doesn't ring or dismiss a question.
+- Space counts nothing, and nor does a paste. Alt and a letter counts as that letter. Ctrl-Z doesn't suspend the program. Ctrl-L redraws the screen, and doesn't ring. It dismisses the questions to quit and to put back, and no other.
 - A mistyped key can't be told from a new type, so it counts, rings the bell and can be undone.
-- A question closes by itself after 10 seconds. A name that's being typed stays open, under a "NOT COUNTING" banner, until Enter, Esc, Ctrl-C or Ctrl-T. Meanwhile the title says "NAME NOT SAVED", and what's typed is dropped by Esc, by Ctrl-C or if the terminal closes.
+- In the questions to quit and to put back, more presses of → leave the choice on Yes. Any key but → and Enter dismisses them and does its usual job, so ← proposes a precision.
+- A question closes by itself after 10 seconds, and moving to Yes doesn't start that time again. A name that's being typed stays open, under a "NOT COUNTING" banner, until Enter, Esc, Ctrl-C or Ctrl-T. Meanwhile the title says "NAME NOT SAVED", and what's typed is dropped by Esc, by Ctrl-C or if the terminal closes.
 - An empty name keeps the old one. Two keys with the same name are still two types.
 - A type whose grains are all undone leaves the table and the curve. It keeps its name if it comes back.
 - Undo and put-back reach into earlier sessions. They don't apply to names or to the precision.

@@ -19,12 +19,18 @@ prints the table, with tabs between its columns. The screen is at its best from 
 | Backspace | Undoes the latest grain. |
 | ↑ or ↓, then Ctrl-N | Names a type, and Enter saves the name. If you typed grains into the name by mistake, Ctrl-T counts them. |
 | ← or →, then Ctrl-P | Changes the precision. |
-| Ctrl-R, then Enter | Puts back a run of undone grains. Press Ctrl-R again for an older run. |
-| Ctrl-Q, then Enter | Quits. Ctrl-C and Ctrl-D ask the same question. |
+| Ctrl-R, →, then Enter | Puts back a run of undone grains. Press Ctrl-R again for an older run. |
+| Ctrl-Q, →, then Enter | Quits. Ctrl-C and Ctrl-D ask the same question. |
 
 If you hit one of the last four by accident, just keep counting: your next tap counts, and dismisses
 the question. The bell rings for a new type, a question or a key that has no job, for each key
 while a name is open, and for each grain while the file can't be saved.
+
+The questions to put back and to quit open on No, and → moves to Yes. Enter on No dismisses the
+question and rings the bell, and asking again starts again on No. So letters that you tap with a hand
+resting on Ctrl can't quit or put back a grain, though they count nothing. One of them, Ctrl-H, does
+undo a grain, since some terminals send it for Backspace. It rings the bell, so on those terminals
+Backspace rings too.
 
 One way to lose taps remains. A terminal sends its special keys as Esc, one of `[ ] O P _` and more
 characters. If you type those three keys with under 10 ms between each, or all while the program is
@@ -54,10 +60,13 @@ Proved, for each key that reaches the program's rules:
   takes back just the latest. No other key changes the grains, not even Space, apart from a confirmed
   put-back and Ctrl-T in a name.
 - No key removes a tap from the record or changes its type. Ctrl-R offers each run of undone grains
-  in turn, and Enter restores just the run on offer, in its old places.
+  in turn, and → and Enter restore just the run on offer, in its old places.
 - No run of keys without Ctrl can start a name, change the precision or end the session. Quitting
-  takes its own key and then Enter, and starting a name takes an arrow and then Ctrl-N, each with no
-  tap between them. The precision changes only when Ctrl-P confirms it.
+  takes its own key, → and then Enter, and starting a name takes an arrow and then Ctrl-N, each with
+  no tap between them. The precision changes only when Ctrl-P confirms it.
+- While you're counting, no run of letters with Ctrl held ends the session or puts back a grain, and
+  any that undoes one asks for the bell. That includes Ctrl-M, which a terminal sends as Enter. It
+  does confirm a question that you've already moved to Yes.
 - While a name stays open, every key asks for the bell. Each tap is added to the name, and Ctrl-T
   counts each of the name's letters once, in order.
 - No key makes these rules panic.

@@ -1,21 +1,39 @@
 // What each key does. This module knows nothing about the screen.
 //
-// The analyst isn't looking, so a key can only count a grain, undo one, or ask a question. One key
-// answers the question, and any other dismisses it and then does its usual job. Only while a name
-// is being typed do letters mean anything but grains.
+// The analyst isn't looking, so a key can only count a grain, undo one, or ask a question. A few
+// keys answer the question, and any other dismisses it and then does its usual job. Only while a
+// name is being typed do letters mean anything but grains.
 import extra/tui { Event }
 import ./advice { summarize }
 import ./precision { Precision, looser, tighter }
 import ./tally { Change, Name, Tally, TypeKey, is_one_line, key_for, replayed, restored }
 
-pub type Question = quit | set_precision(Precision) | name(TypeKey) | put_back(run: Size)
+// A terminal sends Ctrl-M as Enter, so a question that Enter confirms opens on No. It takes an
+// arrow to reach Yes, and no letter can stand for that.
+pub type Choice = no | yes
+
+pub type Question =
+  | quit(Choice)
+  | set_precision(Precision)
+  | name(TypeKey)
+  | put_back(run: Size, Choice)
+
+pub fn Question.has_choice(self) -> Bool { self is :quit(_) | :put_back(..) }
+
+pub fn Question.with_choice(self, choice: Choice) -> Question {
+  match self {
+    :quit(_) => :quit(choice)
+    :put_back(run, _) => :put_back(run, choice)
+    :set_precision(_) | :name(_) => self
+  }
+}
 
 pub type Draft = Text where is_one_line(it)
 
 pub type Mode = counting | asking(Question) | naming(key: TypeKey, draft: Draft) | ended
 
 // The bell tells an analyst who isn't looking that a key did something other than count a grain of
-// a known type or undo one, or that grains aren't being saved.
+// a known type or undo one by Backspace, or that grains aren't being saved.
 pub type Feedback = silent | bell
 
 pub type App {
@@ -67,17 +85,19 @@ fn App.meaning(self, event: Event) -> Input {
       :stray
     }
     :key(:backspace, _) | :key(:char('h'), :ctrl) => :undo
-    :key(:enter, :plain) if @mode is :asking(:quit | :put_back(_)) => :confirm
+    :key(:right, :plain) if @mode is :asking(question) and question.has_choice() =>
+      :ask(question.with_choice(:yes))
+    :key(:enter, :plain) if @mode is :asking(:quit(:yes) | :put_back(_, :yes)) => :confirm
 
     // Enter doesn't answer an arrow's question, since one hand can brush both.
     :key(:char('n'), :ctrl) if @mode is :asking(:name(_)) => :confirm
     :key(:char('p'), :ctrl) if @mode is :asking(:set_precision(_)) => :confirm
     :key(:escape, _) => :dismiss
-    :key(:char('q' | 'c' | 'd'), :ctrl) => :ask(:quit)
+    :key(:char('q' | 'c' | 'd'), :ctrl) => :ask(:quit(:no))
     :key(:left, :plain) => :ask(:set_precision(tighter(@proposed_precision())))
     :key(:right, :plain) => :ask(:set_precision(looser(@proposed_precision())))
     :key(:char('r'), :ctrl) => if @next_undone_run() is some(run) {
-      :ask(:put_back(run))
+      :ask(:put_back(run, :no))
     } else {
       :stray
     }
@@ -116,7 +136,7 @@ fn App.next_undone_run(self) -> Size? {
   }
 
   runs = @tally.undone_runs()
-  :asking(:put_back(offered)) = @mode else return runs.last()
+  :asking(:put_back(offered, _)) = @mode else return runs.last()
   runs.last_where(run => run < offered) else runs.last()
 }
 
@@ -136,7 +156,7 @@ spec fn is_backspace(event: Event) -> Bool {
 // It's the latest run that's older than the one on offer, or failing that, the latest of all.
 spec fn is_next_offer(tally: Tally, mode: Mode, run: Int) -> Bool {
   limit = match mode {
-    :asking(:put_back(offered))
+    :asking(:put_back(offered, _))
       if any tap in tally.taps { tap.undone_at is some(other) and other < offered } => offered
     else => Size.largest() + 1
   }
@@ -156,7 +176,7 @@ spec fn changes_for(mode: Mode, event: Event) -> [Change] {
     } else {
       []
     }
-    :asking(:put_back(run)) if is_enter => [:put_back(run)]
+    :asking(:put_back(run, :yes)) if is_enter => [:put_back(run)]
     :asking(:set_precision(wanted)) if event is :key(:char('p'), :ctrl) => [:set_precision(wanted)]
     else => if tapped_key(event) is some(key) {
       [:grain(key)]
@@ -175,7 +195,7 @@ spec fn keeps_taps(before: Tally, after: Tally) -> Bool {
 
 // Taps count in these modes, and Enter can't end the session.
 spec fn is_safe_from_brushes(mode: Mode) -> Bool {
-  mode is not :naming(..) | :ended | :asking(:quit)
+  mode is not :naming(..) | :ended | :asking(:quit(_))
 }
 
 // What a letter can arrive as while Ctrl is held. A terminal sends Enter for m, and Tab for i.
@@ -184,7 +204,7 @@ spec fn is_ctrl_letter(event: Event) -> Bool {
 }
 
 // The next key could end the session or put grains back.
-spec fn is_armed(mode: Mode) -> Bool { mode is :asking(:quit | :put_back(_)) }
+spec fn is_armed(mode: Mode) -> Bool { mode is :asking(:quit(:yes) | :put_back(_, :yes)) }
 
 pub fn App.handle(edit self, event: Event) -> Feedback {
   // A panic would end the session.
@@ -202,17 +222,25 @@ pub fn App.handle(edit self, event: Event) -> Feedback {
 
   // Ctrl-R offers a run of undone grains if there is one, and skips none on its way back.
   claim if old @mode is not :naming(..) and event is :key(:char('r'), :ctrl) {
-    if @mode is :asking(:put_back(run)) {
+    if @mode is :asking(:put_back(run, :no)) {
       is_next_offer(old @tally, old @mode, run)
     } else {
       every tap in old @tally.taps { tap.undone_at is none }
     }
   }
 
-  claim if @mode is :asking(:put_back(_)) { event is :key(:char('r'), :ctrl) }
+  claim if @mode is :asking(:put_back(_, :no)) { event is :key(:char('r'), :ctrl) }
+
+  // The right arrow moves that offer to Yes, and nothing else does.
+  claim every run: Size {
+    (@mode == :asking(:put_back(run, :yes)))
+      == (old @mode is :asking(:put_back(offered, _))
+        and offered == run
+        and event is :key(:right, :plain))
+  }
 
   // Enter then restores the run that was offered, and no other.
-  claim if old @mode is :asking(:put_back(run)) and event is :key(:enter, :plain) {
+  claim if old @mode is :asking(:put_back(run, :yes)) and event is :key(:enter, :plain) {
     @tally.taps == (old @tally.taps).map(tap => restored(tap, run)) and @mode is :counting
   }
 
@@ -232,7 +260,7 @@ pub fn App.handle(edit self, event: Event) -> Feedback {
   // No other key changes the taps.
   claim @tally.taps == old @tally.taps or match old @mode {
     :naming(..) => event is :key(:char('t'), :ctrl)
-    :asking(:put_back(_)) if event is :key(:enter, :plain) => true
+    :asking(:put_back(_, :yes)) if event is :key(:enter, :plain) => true
     else => tapped_key(event) is not none or is_backspace(event)
   }
 
@@ -240,7 +268,7 @@ pub fn App.handle(edit self, event: Event) -> Feedback {
   // saving fails.
   claim if old @mode is :counting and result is :silent {
     if tapped_key(event) is none {
-      is_backspace(event) or event is :key(:escape, _)
+      event is :key(:backspace | :escape, _)
     } else {
       @save_failure is none
     }
@@ -252,14 +280,14 @@ pub fn App.handle(edit self, event: Event) -> Feedback {
   // No key removes a tap from the record, or changes its type.
   claim keeps_taps(old @tally, @tally)
 
-  // It takes a request and then Enter to end the session.
-  claim if @mode is :ended {
-    old @mode is :asking(:quit) and event is :key(:enter, :plain)
-  }
+  // It takes a request, the right arrow and then Enter to end the session.
+  claim (@mode is :asking(:quit(:no)))
+    == (old @mode is not :naming(..) and event is :key(:char('q' | 'c' | 'd'), :ctrl))
+  claim (@mode is :asking(:quit(:yes)))
+    == (old @mode is :asking(:quit(_)) and event is :key(:right, :plain))
+  claim (@mode is :ended) == (old @mode is :asking(:quit(:yes)) and event is :key(:enter, :plain))
 
-  claim if @mode is :asking(:quit) { event is :key(:char('q' | 'c' | 'd'), :ctrl) }
-
-  // Typing a name and changing the precision take two keys as well.
+  // Typing a name and changing the precision take two keys.
   claim if @mode is :naming(..) and old @mode is not :naming(..) {
     old @mode is :asking(:name(_)) and event is :key(:char('n'), :ctrl)
   }
@@ -303,7 +331,12 @@ pub fn App.handle(edit self, event: Event) -> Feedback {
   previous = replace(edit @mode, :counting)
   match input {
     :grain(key) => return @count(key)
-    :undo => @record(:undo)
+    :undo => {
+      @record(:undo)
+
+      // Ctrl-H may be Backspace, or a tap of h with a hand on Ctrl.
+      if event is :key(:char('h'), :ctrl) { return :bell }
+    }
     :confirm => {
       :asking(question) = previous else panic("only a question can be confirmed")
       return @confirm(question)
@@ -320,7 +353,7 @@ pub fn App.handle(edit self, event: Event) -> Feedback {
 }
 
 // Closes a question that has gone unanswered, so that a later key can't answer it by accident.
-pub fn App.expire_question(edit self) {
+pub fn App.close_question(edit self) {
   claim @mode == if old @mode is :asking(_) { :counting } else { old @mode }
   claim identical(@tally, old @tally)
 
@@ -363,9 +396,9 @@ fn App.confirm(edit self, question: Question) -> Feedback {
   proved require if question is :name(key) { @tally.grains().has(key) }
 
   match question {
-    :quit => @mode = :ended
+    :quit(_) => @mode = :ended
     :set_precision(wanted) => @set_precision(wanted)
-    :put_back(run) => @record(:put_back(run))
+    :put_back(run, _) => @record(:put_back(run))
     :name(key) => @mode = :naming(key, "")
   }
 
@@ -374,6 +407,7 @@ fn App.confirm(edit self, question: Question) -> Feedback {
 
 fn App.edit_name(edit self, key: TypeKey, take draft: Text, event: Event) {
   proved require @mode is :naming(named, typed) and named == key and typed == draft
+  claim @tally.precision == old @tally.precision
 
   match event {
     :key(:char(char), :plain) => @extend_name(key, draft + "{char}")

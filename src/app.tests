@@ -17,12 +17,28 @@ test "a character that has no type changes nothing" {
   expect app.tally == app_after("pa").tally and app.unsaved.size == 2
 }
 
-test "quitting takes a request and then Enter" {
+test "quitting takes a request, the right arrow and then Enter" {
   request = each(ctrl_q, "\x03", "\x04")
-  expect app_after(request).mode == :asking(:quit)
-  expect app_after(request + request).mode == :asking(:quit)
-  expect app_after(request + enter).mode == :ended
-  expect app_after(request + "p" + enter).mode == :counting
+  expect app_after(request).mode == :asking(:quit(:no))
+  expect app_after(request + request).mode == :asking(:quit(:no))
+  expect app_after(ctrl_q + right + request).mode == :asking(:quit(:no))
+  expect app_after(request + right.repeat(each(1, 2, 30)) + enter).mode == :ended
+  expect app_after(request + "p" + right + enter).mode == :counting
+  expect app_after(ctrl_q + right + request + enter).mode == :counting
+}
+
+test "Enter on No dismisses the question, and rings" {
+  var app = app_after("px{backspace}{each(ctrl_q, ctrl_r)}")
+  expect app.handle(:key(:enter, :plain)) == :bell
+  expect app.mode == :counting and spelled(app.tally) == "p"
+}
+
+test "any other key dismisses a question on No or Yes, and does its usual job" {
+  counted = "ppx{backspace}b"
+  question = each(ctrl_q, ctrl_r) + each("", right)
+  key = each("b", backspace, left, up, down, " ", "\x1b", ctrl_p, ctrl_n, ctrl_q)
+  (asked, usual) = (app_after(counted + question + key), app_after(counted + key))
+  expect asked.mode == usual.mode and asked.tally == usual.tally
 }
 
 test "no control key, even held down, ends the session or costs a tap" {
@@ -93,7 +109,7 @@ test "no three brushed keys stop the next taps from counting" {
 test "Ctrl-N starts a name, and answers no other question" {
   expect app_after("p{up}{ctrl_n}").mode == :naming('p', "")
 
-  app = app_after("pa{backspace}{each("", ctrl_q, ctrl_r, left)}{ctrl_n}")
+  app = app_after("pa{backspace}{each("", ctrl_q, ctrl_r, left)}{each("", right)}{ctrl_n}")
   expect app.mode == :counting and app.tally == app_after("pa{backspace}").tally
 }
 
@@ -124,13 +140,18 @@ test "a Backspace that was leaned on can be made good, even after more taps and 
   expect spelled(app_after(accident).tally) == "cd"
 
   // The slips, x and y, stay undone.
-  expect spelled(app_after(accident + ctrl_r + ctrl_r + enter).tally) == "pabcd"
+  expect spelled(app_after(accident + ctrl_r + ctrl_r + right + enter).tally) == "pabcd"
 }
 
-test "the offer to put grains back goes round, and does nothing without Enter" {
+test "the offer to put grains back goes round, and does nothing without Enter on Yes" {
   slips = "a{backspace}b{backspace}"
-  expect spelled(app_after(slips + ctrl_r.repeat(3) + enter).tally) == "b"
-  expect spelled(app_after(slips + ctrl_r + "p" + enter).tally) == "p"
+  expect spelled(app_after(slips + ctrl_r.repeat(3) + right + enter).tally) == "b"
+  expect spelled(app_after(slips + ctrl_r + right + "p" + enter).tally) == "p"
+
+  // The older run starts again on No.
+  stepped = slips + ctrl_r + right + ctrl_r
+  expect spelled(app_after(stepped + enter).tally) == ""
+  expect spelled(app_after(stepped + right + right + enter).tally) == "a"
 }
 
 type Press =
@@ -143,6 +164,7 @@ type Press =
   | up
   | down
   | left
+  | right
   | ctrl_n
   | ctrl_q
   | ctrl_r
@@ -158,6 +180,7 @@ table bytes_of(press: Press) -> Str {
   :up     => up
   :down   => down
   :left   => left
+  :right  => right
   :ctrl_n => ctrl_n
   :ctrl_q => ctrl_q
   :ctrl_r => ctrl_r
@@ -181,7 +204,8 @@ test "whatever is pressed, what's saved reads back as the same count" (
   for (press, is_confirmed) in presses {
     answer = match press {
       :up | :down => ctrl_n
-      :left => ctrl_p
+      :left | :right => ctrl_p
+      :ctrl_q | :ctrl_r => right + enter
       else => enter
     }
 

@@ -4,7 +4,7 @@ import server/scenarios {
   HostProcess, becomes_true, power_loss, read_file, remove_file, run_command, set_disk_fault,
   start_command, wait, write_file,
 }
-import ./helpers { backspace, ctrl_q, down, enter, left, spelled, up, with_ctrl }
+import ./helpers { backspace, ctrl_q, ctrl_r, down, enter, left, right, spelled, up, with_ctrl }
 
 fn screen_of(session: HostProcess) -> Text {
   var pane = tui.Pane.new(80, 24, 0)
@@ -28,7 +28,7 @@ fn begin(arguments: Str = "core.tally") -> HostProcess {
 }
 
 fn quit(session: HostProcess) -> Int? {
-  session.type_text(ctrl_q + enter)
+  session.type_text(ctrl_q + right + enter)
   session.wait_for_exit(3s)
 }
 
@@ -72,6 +72,29 @@ test "nor do they put back a slip" with scenarios {
     session.type_text("px{backspace}b{with_ctrl("rm")}")
     wait(1s)
     expect saved_grains() == "pb"
+
+    session.type_text(ctrl_r + right + enter)
+    expect quit(session) == 0 and saved_grains() == "pxb"
+  })
+}
+
+test "Enter on Yes quits, and a second right arrow doesn't loosen the precision" with scenarios {
+  scenarios.run(main, autostart: false, () => {
+    session = begin()
+    session.type_text("ppb{ctrl_q}{right}{right}{enter}")
+    expect session.wait_for_exit(3s) == 0
+    for line in ["p\t2\t", "b\t1\t", "Total\t3", "for ±5.0 points"] {
+      expect session.terminal_output().contains(line)
+    }
+  })
+}
+
+test "a tap or a new request takes the question off Yes" with scenarios {
+  scenarios.run(main, autostart: false, () => {
+    session = begin()
+    (keys, grains) = each(("b{enter}", "ppbb"), (with_ctrl("cm"), "ppb"))
+    session.type_text("ppb{ctrl_q}{right}{keys}")
+    expect session.wait_for_exit(3s) is none and saved_grains() == grains
   })
 }
 

@@ -1,7 +1,7 @@
 // Draws the whole screen from the app's state.
 import extra/tui { Frame, Run, Style }
 import ./advice { Summary, quiet_run_needed, summarize }
-import ./app { App, Question }
+import ./app { App, Choice, Question }
 import ./curve
 import ./interval { percent_text }
 import ./precision { Precision }
@@ -186,14 +186,20 @@ fn draw_name_entry(edit frame: Frame, key: TypeKey, draft: Str) {
 
 fn question_text(question: Question, tally: Tally) -> Text {
   match question {
-    :quit => "Quit? Enter confirms, or just keep counting"
+    :quit(choice) => "Quit? {choice_text(choice)}, or just keep counting"
     :set_precision(wanted) => "Aim for ±{percent_text(wanted)} points? ^P confirms, ←→ adjust"
-    :put_back(run) => {
+    :put_back(run, choice) => {
       undone = tally.taps.filter(tap => tap.undone_at == run)
       keys = tui.truncate(undone.map(tap => "{tap.key}").join(""), widest_tap)
-      "Put back {undone.size.with_noun("grain", "grains")} ({keys})? Enter confirms, ^R for older ones"
+      grains = undone.size.with_noun("grain", "grains")
+      "Put back {grains} ({keys})? {choice_text(choice)}, ^R older"
     }
     :name(key) =>
       "Name {tui.truncate(tally.label(key), widest_tap)}? ^N confirms, ↑↓ choose another"
   }
+}
+
+table choice_text(choice: Choice) -> Str {
+  :no  => "[No] Yes · → for Yes"
+  :yes => "No [Yes] · Enter confirms"
 }

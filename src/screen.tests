@@ -1,5 +1,6 @@
 import ./helpers {
-  app_after, backspace, ctrl_n, ctrl_p, ctrl_r, enter, events, left, right, trimmed_lines, up,
+  app_after, backspace, ctrl_n, ctrl_p, ctrl_q, ctrl_r, enter, events, left, right, trimmed_lines,
+  up,
 }
 import ./report { report }
 import ./tally { Change }
@@ -78,6 +79,17 @@ test "the last few entries are shown, the latest first" {
 
 test "it says which grains would be put back" {
   expect drawn("pab{backspace}{backspace}c{ctrl_r}").text().contains("Put back 2 grains (ab)?")
+}
+
+test "a question shows the choice and the next key" {
+  expect drawn(ctrl_q).text().contains("Quit? [No] Yes · → for Yes, or just keep counting")
+  expect drawn(ctrl_q + right)
+    .text()
+    .contains("Quit? No [Yes] · Enter confirms, or just keep counting")
+
+  offer = "p".repeat(100) + backspace.repeat(100) + ctrl_r
+  expect drawn(offer).text().contains("p…)? [No] Yes · → for Yes, ^R older")
+  expect drawn(offer + right).text().contains("p…)? No [Yes] · Enter confirms, ^R older")
 }
 
 test "a name shows in the table and among the last entries" {

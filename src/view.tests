@@ -1,4 +1,4 @@
-import ./helpers { backspace, ctrl_q, enter }
+import ./helpers { backspace, ctrl_q, ctrl_r, enter, right, with_ctrl }
 import ./tally { Tally }
 
 // The app on a terminal of 80 columns and 24 rows.
@@ -24,4 +24,21 @@ test "a question that goes unanswered closes by itself" {
 
   _ = bench.press(enter)
   expect not bench.session.has_quit()
+}
+
+test "it closes 10 seconds after it opened, even on Yes" {
+  var bench = Bench {}
+  _ = bench.press("px{backspace}{each(ctrl_q, ctrl_r)}")
+  bench.session.advance(9s)
+  expect bench.press(right).contains("[Yes]")
+  bench.session.advance(2s)
+  expect not bench.press("").contains("[Yes]")
+  expect bench.press(enter).contains("1 grain,") and not bench.session.has_quit()
+}
+
+test "Ctrl-L dismisses the questions to quit and to put back, and no other" {
+  var bench = Bench {}
+  _ = bench.press("px{backspace}{each(ctrl_q, ctrl_r)}{each("", right)}{with_ctrl("l")}")
+  expect bench.app.mode == :counting
+  expect bench.press(right + with_ctrl("l")).contains("Aim for ±5.5 points?")
 }

@@ -11,9 +11,11 @@ import threading
 import time
 
 KEYS = "abcdefghijklmnopqrstuvwxyz0123456789`-=[]\\;',./"
-# Ctrl with C, D, Q, S, Z and \, and then Tab, Space, Up, Left, Delete and Up with Enter.
+# Ctrl with C, D, Q, S, Z and \, and then Tab, Space, Up, Left, Delete, Up with Enter, and Ctrl
+# with C and M.
 STRAYS = ["\x03", "\x04", "\x11", "\x13", "\x1a", "\x1c", "\t", " ", "\x1b[A", "\x1b[D", "\x1b[3~",
-          "\x1b[A\r"]
+          "\x1b[A\r", "\x03\r"]
+QUIT = "\x11\x1b[C\r"
 
 
 class Session:
@@ -72,7 +74,7 @@ def a_burst_counts_once_and_survives_a_kill():
     assert session.exit_code() == -signal.SIGKILL
 
     resumed = Session("burst.tally")
-    resumed.type("pp\x7f\x11\r")
+    resumed.type("pp\x7f" + QUIT)
     assert resumed.exit_code() == 0 and b"Total\t5001" in resumed.output
 
 
@@ -85,7 +87,7 @@ def a_million_grains_can_be_resumed():
     session.wait_for("YOU CAN STOP")
     session.type("?")
     session.wait_for("KEEP COUNTING")
-    session.type("\x11\r")
+    session.type(QUIT)
     assert session.exit_code() == 0 and b"Total\t1000001" in session.output
 
 
