@@ -133,6 +133,7 @@ test "a name that's canceled, blank or not one line leaves the old one" {
 test "grains that were typed into a name can still be counted" {
   app = app_after("p{up}{ctrl_n}aPb{backspace} c{ctrl_t}")
   expect spelled(app.tally) == "papc" and app.tally.label('p') == "p" and app.mode == :counting
+  expect spelled(app_after("ä{up}{ctrl_n}ÄБб{ctrl_t}").tally) == "ääбб"
 }
 
 test "a Backspace that was leaned on can be made good, even after more taps and slips" {

@@ -4,7 +4,9 @@ import server/scenarios {
   HostProcess, becomes_true, power_loss, read_file, remove_file, run_command, set_disk_fault,
   start_command, wait, write_file,
 }
-import ./helpers { backspace, ctrl_q, ctrl_r, down, enter, left, right, spelled, up, with_ctrl }
+import ./helpers {
+  backspace, ctrl_n, ctrl_q, ctrl_r, down, enter, left, right, spelled, up, with_ctrl,
+}
 
 fn screen_of(session: HostProcess) -> Text {
   var pane = tui.Pane.new(80, 24, 0)
@@ -14,6 +16,13 @@ fn screen_of(session: HostProcess) -> Text {
 
 fn shows(session: HostProcess, text: Str) -> Bool {
   becomes_true(3s, () => screen_of(session).contains(text))
+}
+
+// Whether the table has a row like this, for a type with no name.
+fn shows_count(session: HostProcess, key: Char, count: Int) -> Bool {
+  screen_of(session)
+    .lines()
+    .any(line => line.words().list().first_items(3).join(" ") == "│ {key} {count}")
 }
 
 fn press(session: HostProcess, keys: Str, expected: Str) {
@@ -110,6 +119,38 @@ test "Backspace undoes in silence, and Ctrl-H with the bell" with scenarios {
 
     press(session, with_ctrl("h"), "1 grain,")
     expect bell_count(session) == earlier + 1
+  })
+}
+
+test "Caps Lock splits no type of another alphabet, and a name keeps its capitals" with scenarios {
+  scenarios.run(main, autostart: false, () => {
+    session = begin()
+    press(session, "äÄäБб", "5 grains, 2 types")
+    expect bell_count(session) == 2
+
+    press(session, "{up}{ctrl_n}Берёза{enter}", "│ б Берёза ")
+    expect quit(session) == 0 and saved_grains() == "äääбб"
+  })
+}
+
+test "a count that was saved with both Ä and ä keeps them, and a new Ä counts as ä" with scenarios {
+  scenarios.run(main, autostart: false, () => {
+    write_file("core.tally", "pollen-tally 1\ngrain ä\ngrain Ä\ngrain Ä\n")
+    first = begin()
+    expect shows_count(first, 'Ä', 2) and shows_count(first, 'ä', 1)
+
+    press(first, "Ä", "4 grains")
+    expect shows_count(first, 'Ä', 2) and shows_count(first, 'ä', 2)
+
+    press(first, backspace + backspace, "2 grains")
+    expect shows_count(first, 'Ä', 1) and shows_count(first, 'ä', 1) and quit(first) == 0
+
+    second = begin()
+    expect shows_count(second, 'Ä', 1) and shows_count(second, 'ä', 1)
+
+    press(second, "{up}{ctrl_n}Alnus{enter}", "│ Ä Alnus ")
+    press(second, ctrl_r + right + enter, "4 grains")
+    expect quit(second) == 0 and saved_grains() == "äÄÄä"
   })
 }
 

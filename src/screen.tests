@@ -66,6 +66,11 @@ test "a tighter precision withdraws the advice" {
   expect border_color(keys + ctrl_p) == :blue
 }
 
+test "a brushed Caps Lock doesn't withdraw the advice" {
+  counted = "ä".repeat(300) + "p".repeat(120)
+  expect border_color(counted) == :green and border_color(counted + "ÄÄÄPPP") == :green
+}
+
 test "leaning on an arrow and Enter doesn't bring the advice to stop" {
   counted = "pa".repeat(55)
   expect border_color(counted) == :blue
