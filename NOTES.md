@@ -2,7 +2,6 @@
 
 ## Open questions
 - **How rare is "rare"?** The spec gives no number. Here new types are rare once 100 grains in a row have brought none, so one new type withdraws the advice for the next 100.
-- **Should a capital be a key of its own?** Here A to Z count as a to z, so that a brushed Caps Lock can't split every type in two. That leaves 68 types on a US keyboard. Other alphabets aren't covered: Caps Lock makes ä and Ä, or я and Я, two types, and the bell rings for the new one. Joining them would also merge them in counts that are already saved.
 - **Are Ctrl-N and Ctrl-P acceptable keys for starting a name and setting the precision?** Enter would be easier to remember, but it lies beside the arrows, and brushing both would send taps into a name or loosen the precision, against rules 2 and 5.
 - **Is 95% at a fixed total honest enough?** Stopping at the first green border picks the total by looking at the grains. Summed exactly for two types, the intervals then hold the truth 96% of the time on average, but for a few shares only 94.9% at ±5 points and 94.8% at ±8. Wider intervals would close that gap, and cost more grains.
 - **Should a count that can't be saved go to a second file?** It's printed at the end, but if the terminal closes under "NOT SAVED", the grains since the last save are lost. The program may write no file but the one it's given.
@@ -17,9 +16,11 @@
 5. I'm told to stop only while my precision is reached and new types are rare. Twenty identical grains are never enough, and later grains can withdraw the advice.
 6. A count that the screen calls saved comes back just as I left it, even after a crash.
 7. While I'm counting, no run of letters tapped with Ctrl held ends my session or puts back a grain, and none undoes one without the bell.
+8. A capital counts as its small letter, and a count that's already saved comes back just as I left it.
 
 ## Other rules
 - Space counts nothing, and nor does a paste. Alt and a letter counts as that letter. Ctrl-Z doesn't suspend the program. Ctrl-L redraws the screen, and doesn't ring. It dismisses the questions to quit and to put back, and no other.
+- A count that was saved with a capital beyond A to Z, such as Ä, keeps it as a type of its own. Those grains can be named, undone and put back, but each new tap of Ä counts as ä. So does an Ä that Ctrl-T counts from a name.
 - A mistyped key can't be told from a new type, so it counts, rings the bell and can be undone.
 - In the questions to quit and to put back, more presses of → leave the choice on Yes. Any key but → and Enter dismisses them and does its usual job, so ← proposes a precision.
 - A question closes by itself after 10 seconds, and moving to Yes doesn't start that time again. A name that's being typed stays open, under a "NOT COUNTING" banner, until Enter, Esc, Ctrl-C or Ctrl-T. Meanwhile the title says "NAME NOT SAVED", and what's typed is dropped by Esc, by Ctrl-C or if the terminal closes.

@@ -32,6 +32,11 @@ resting on Ctrl can't quit or put back a grain, though they count nothing. One o
 undo a grain, since some terminals send it for Backspace. It rings the bell, so on those terminals
 Backspace rings too.
 
+A capital of any alphabet counts as its small letter, so a brushed Caps Lock doesn't split a type.
+Names keep their capitals. Letters are paired by Unicode's one-for-one mapping, whatever the
+language, so a keyboard whose capitals pair differently, as Turkish ı and I do, can still split a
+type.
+
 One way to lose taps remains. A terminal sends its special keys as Esc, one of `[ ] O P _` and more
 characters. If you type those three keys with under 10 ms between each, or all while the program is
 frozen, as by a network drive that has hung, they can't be told from a special key. They count
@@ -59,6 +64,8 @@ Proved, for each key that reaches the program's rules:
 - Unless a name is being typed, a tap adds exactly one grain of its type, and Backspace or Ctrl-H
   takes back just the latest. No other key changes the grains, not even Space, apart from a confirmed
   put-back and Ctrl-T in a name.
+- A character that counts does so as its small letter, as the Unicode library gives it. That every
+  visible character beyond ASCII counts is only tested, on all of them.
 - No key removes a tap from the record or changes its type. Ctrl-R offers each run of undone grains
   in turn, and → and Enter restore just the run on offer, in its old places.
 - No run of keys without Ctrl can start a name, change the precision or end the session. Quitting

@@ -9,6 +9,12 @@ test "a saved count is read back" {
   expect read(sample.replace("\n", "\r\n")).tally == journal.tally
 }
 
+test "a capital beyond A to Z that was saved keeps its own grains and name" {
+  capital = each("Ä", "Б", "Σ", "İ", "\u{212a}")
+  tally = read("{header}\ngrain {capital}\nname {capital} Alnus\n").tally
+  expect spelled(tally) == capital and tally.label(tally.grains()[0]) == "{capital} Alnus"
+}
+
 test "any changes are read back as they were made" (changes: List<Change>) {
   var tally = Tally.new()
   for change in changes { tally.apply(change) }

@@ -114,10 +114,10 @@ test "Backspace undoes in silence, and Ctrl-H with the bell" with scenarios {
     session = begin()
     press(session, "ppp", "3 grains")
     earlier = bell_count(session)
-    press(session, backspace, "2 grains")
+    press(session, backspace, "2 grains, 1 type")
     expect bell_count(session) == earlier
 
-    press(session, with_ctrl("h"), "1 grain,")
+    press(session, with_ctrl("h"), "1 grain, 1 type")
     expect bell_count(session) == earlier + 1
   })
 }
@@ -142,7 +142,7 @@ test "a count that was saved with both Ä and ä keeps them, and a new Ä counts
     press(first, "Ä", "4 grains")
     expect shows_count(first, 'Ä', 2) and shows_count(first, 'ä', 2)
 
-    press(first, backspace + backspace, "2 grains")
+    press(first, backspace + backspace, "2 grains, 2 types")
     expect shows_count(first, 'Ä', 1) and shows_count(first, 'ä', 1) and quit(first) == 0
 
     second = begin()

@@ -1,23 +1,26 @@
 // The count itself: every grain that was tapped, in order.
+import unicode
 import ./precision { Precision, default_precision }
 
-// The key that stands for a type of pollen. A to Z are left out, so Caps Lock can't split those.
+// The key that stands for a type of pollen. No tap makes a capital, but saved counts may hold those
+// beyond A to Z, as types of their own.
 pub type TypeKey = Char where is_type_key(it)
 
-fn is_type_key(char: Char) -> Bool {
-  not (char.is_space() or char.is_unsafe_to_print() or char is 'A'..='Z')
-}
+fn is_type_key(char: Char) -> Bool { is_visible(char) and char is not 'A'..='Z' }
+
+fn is_visible(char: Char) -> Bool { not (char.is_space() or char.is_unsafe_to_print()) }
 
 // Returns the type that a typed character counts as, if it counts.
 pub fn key_for(char: Char) -> TypeKey? {
   // Every visible ASCII character counts, as itself or as its small letter.
   claim if char is '!'..='~' { result is some(key) and key == char.lower_ascii() }
 
-  // Space and the control characters don't, and no character counts as some other one.
+  // Space and the control characters don't, and whatever counts does so as its small letter.
   claim if char <= ' ' or char == '\x7f' { result is none }
-  claim if result is some(key) { key == char.lower_ascii() }
+  claim if result is some(key) { is_visible(char) and key == unicode.lower_char(char) }
 
-  TypeKey.of(char.lower_ascii())
+  if not is_visible(char) { return none }
+  TypeKey.of(unicode.lower_char(char))
 }
 
 // A grain that's undone stays in the list, so that no key can erase it. `undone_at` is how many

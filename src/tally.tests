@@ -6,8 +6,23 @@ test key_for {
   '7'  => '7'
   ';'  => ';'
   'ø'  => 'ø'
+  'Ø'  => 'ø'
+  'Σ'  => 'σ'
+  'ς'  => 'ς'
+  'ẞ'  => 'ß'
+  'İ'  => 'i'
+  'I'  => 'i'
+  'ı'  => 'ı'
   ' '  => none
   '\n' => none
+}
+
+test "in all of Unicode, each visible character counts, and a type's own key counts as that type" {
+  for code in 0..=0x10ffff {
+    char = Char.of(u32(code)) else continue
+    expect (key_for(char) is none) == (char.is_space() or char.is_unsafe_to_print())
+    if key_for(char) is some(key) { expect key_for(key) == key }
+  }
 }
 
 test "undo takes back the latest grain that still counts" {

@@ -33,7 +33,7 @@ test "it closes 10 seconds after it opened, even on Yes" {
   expect bench.press(right).contains("[Yes]")
   bench.session.advance(2s)
   expect not bench.press("").contains("[Yes]")
-  expect bench.press(enter).contains("1 grain,") and not bench.session.has_quit()
+  expect bench.press(enter).contains("1 grain, 1 type") and not bench.session.has_quit()
 }
 
 test "Ctrl-L dismisses the questions to quit and to put back, and no other" {
