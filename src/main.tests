@@ -460,6 +460,38 @@ test "it says so if it leaves out an unfinished line" with scenarios {
   })
 }
 
+fn zeroed_after(kept_size: Size) -> Text {
+  whole = "pollen-tally 1\n" + "grain p\n".repeat(400)
+  whole.first_bytes(kept_size) + "\0".repeat(whole.size - kept_size)
+}
+
+fn two_grains_and_zeros(count: Size) -> Text {
+  "pollen-tally 1\ngrain p\ngrain p\n" + "\0".repeat(count)
+}
+
+test "a file that ends in more than 512 zeros is refused, and left alone" with scenarios {
+  scenarios.run(main, autostart: false, () => {
+    (contents, reason) = each(
+      (zeroed_after(1024), "line 128 is damaged"),
+      (zeroed_after(0), "it isn't a saved count"),
+      (two_grains_and_zeros(513), "line 4 is damaged"),
+    )
+    write_file("core.tally", contents)
+    session = start_command("core.tally", has_terminal: true)
+    expect session.wait_for_exit(3s) == 1 and shows(session, reason)
+    expect read_file("core.tally") == contents
+  })
+}
+
+test "512 zeros are dropped as an unfinished line" with scenarios {
+  scenarios.run(main, autostart: false, () => {
+    write_file("core.tally", two_grains_and_zeros(512))
+    session = begin()
+    expect shows_count(session, 'p', 2) and shows(session, "last line was cut short")
+    expect read_file("core.tally") == two_grains_and_zeros(0)
+  })
+}
+
 test "no file is made without a terminal, or for a precision that's out of range" with scenarios {
   scenarios.run(main, autostart: false, () => {
     piped = run_command("core.tally")
