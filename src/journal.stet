@@ -30,6 +30,8 @@ pub spec fn is_journal_of(contents: [u8], changes: [Change]) -> Bool {
   journal_of(changes).is_prefix_of(contents) and not contents[journal_of(changes).size..].has('\n')
 }
 
+spec fn zero_count(bytes: [u8]) -> Int { bytes.count(byte => byte == 0) }
+
 spec fn lines_of(changes: [Change]) -> [u8] { changes.flat_map(change => line_of(change) + ['\n']) }
 
 spec fn line_of(change: Change) -> [u8] {
@@ -88,6 +90,11 @@ pub fn read(contents: [u8]) -> Journal {
         and identical(result.tally, replayed(Tally.new(), changes))
         and result.text == journal_of(changes)
     }
+  }
+
+  // No more is passed off as an unfinished line than one lost sector explains.
+  claim if succeeds {
+    result.text.size <= contents.size and zero_count(contents[result.text.size..]) <= 512
   }
 
   prove every changes: List<Change> { journal_of(changes) == whole_lines_of(changes) + ['\n'] } by {

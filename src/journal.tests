@@ -45,3 +45,25 @@ test "anything else is refused" {
   )
   expect read("{header}\ngrain p\n{line}\ngrain p\n") fails :damaged(3)
 }
+
+test "wherever a file turns to zeros, it opens just if they'd fit in one sector" (
+  changes: List<Change>,
+  cut: u16,
+  rest: List<u8>,
+) {
+  whole = "{header}\n{lines_for(changes)}"
+  kept = whole.bytes[..Int(cut) % (whole.size + 1)]
+  line_breaks = kept.count(byte => byte == '\n')
+
+  // The zeros needn't be together, or at the very end.
+  stray = if line_breaks == 0 { [] } else { rest.filter(byte => byte is not 0 | '\n') }
+  zeros = each(1, 511, 512, 513, 4096)
+  contents = concat([kept, "\0".repeat(zeros / 2), stray, "\0".repeat(zeros - zeros / 2), stray])
+  if zeros <= 512 {
+    expect read(contents).text.bytes == kept[..(kept.find_last('\n') else -1) + 1]
+  } else if line_breaks == 0 {
+    expect read(contents) fails :not_a_count
+  } else {
+    expect read(contents) fails :damaged(line_breaks + 1)
+  }
+}
