@@ -29,7 +29,7 @@
 - Undo and put-back reach into earlier sessions. They don't apply to names or to the precision.
 - The precision is from ±0.5 to ±50 points, and is saved with the count. `--precision` replaces the saved one.
 - An Esc that's followed by 10 ms of quiet, at once or after one more key, is the Esc key. So on a link that splits an arrow's bytes by longer than that, the arrow counts as `[` and a letter.
-- The file is text, with a line for each change. A last line with no line break is taken for one that a crash cut short, and is dropped with a notice. Any other damage is refused by its line number, and the file is left alone.
+- The file is text, with a line for each change. A last line with no line break is taken for one that a crash cut short, and is dropped with a notice. But if it holds more than 512 zero bytes, the file is refused as damaged at that line, or as not a saved count if it has no line break. Any other damage is refused by its line number, and a file that's refused is left alone, with exit code 1.
 - In the table that's printed at the end, a type whose key or name could confuse a spreadsheet is put in quotes, with a `'` in front if it would be taken for a formula.
 - Only one session can have a file open.
 - The file is looked at before each save, each second and at the end. If it's been removed, moved, cut short or replaced by an earlier copy, the whole count is written under its name again. If it holds anything else, it's left alone, and saving fails until it's moved out of the way.

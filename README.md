@@ -84,7 +84,8 @@ Proved, about saving:
   it has been added to the file, just behind what was saved before, and the file has been synced.
 - The count is held to be saved only when no change is waiting and no name is open.
 - A file that the program wrote reads back as the same count, even with an unfinished line at its
-  end. No more than one sector is written between syncs, so that a power cut can spoil only the end.
+  end that holds up to 512 zero bytes. Reading never leaves out more zeros than that.
+- No more than one sector is written between syncs, so that a power cut can spoil only the end.
   This takes it on trust that the disk keeps what was synced, and writes a sector whole or not at all.
 
 Proved, for any list of grains:

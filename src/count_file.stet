@@ -1,11 +1,8 @@
 // The file that a count is saved in. It stays locked while it's open, so that two sessions can't
 // mix their grains. Other programs ignore the lock, so each save first looks at what's there.
 import io
-import ./journal
+import ./journal { sector_size }
 import ./tally { Change, Tally, replayed }
-
-// A power cut keeps or loses each sector of a write by itself.
-const sector_size = 512
 
 // `saved` is what the file held after the last save that succeeded. `log` is none from when the
 // file is found changed until it's been opened again.

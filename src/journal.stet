@@ -8,6 +8,9 @@ import ./tally { Change, Name, Tally, TypeKey, replayed }
 
 pub const header = "pollen-tally 1"
 
+// A power cut keeps or loses each sector of a write by itself, and a lost one reads as zeros.
+pub const sector_size = 512
+
 pub type Unreadable = not_a_count | damaged(line_number: Int)
 
 pub Unreadable is Shown {
@@ -25,9 +28,11 @@ pub data Journal { tally: Tally, text: Text }
 // The format itself. The writer is proved to produce it, and the reader to take it back.
 pub spec fn journal_of(changes: [Change]) -> [u8] { header.bytes + ['\n'] + lines_of(changes) }
 
-// The contents are that journal, and at most an unfinished line.
+// The contents are that journal, and at most an unfinished line with a sector's worth of zeros.
 pub spec fn is_journal_of(contents: [u8], changes: [Change]) -> Bool {
-  journal_of(changes).is_prefix_of(contents) and not contents[journal_of(changes).size..].has('\n')
+  journal_of(changes).is_prefix_of(contents)
+    and not contents[journal_of(changes).size..].has('\n')
+    and zero_count(contents[journal_of(changes).size..]) <= 512
 }
 
 spec fn zero_count(bytes: [u8]) -> Int { bytes.count(byte => byte == 0) }
@@ -101,14 +106,26 @@ pub fn read(contents: [u8]) -> Journal {
     a_journal_splits_into_lines(changes)
   }
 
-  (whole_lines, some(_)) = contents.cut_last('\n') else {
-    // A power cut can leave zeros in place of what was being written.
-    if not header.bytes.starts_with(contents.trim_chars("\0")) { fail Unreadable.not_a_count }
+  (whole_lines, some(unfinished)) = contents.cut_last('\n') else {
+    if has_too_many_zeros(contents) or not header.bytes.starts_with(contents.trim_chars("\0")) {
+      fail Unreadable.not_a_count
+    }
+
     return Journal { tally: Tally.new(), text: "" }
   }
 
   tally = replay(whole_lines)
+  if has_too_many_zeros(unfinished) {
+    fail Unreadable.damaged(contents.count(byte => byte == '\n') + 1)
+  }
+
   Journal { tally, text: "{whole_lines.utf8() else panic("each line was UTF-8")}\n" }
+}
+
+// A power cut can leave zeros in place of what was being written, but that's at most one sector.
+// More than that stand where saved grains were.
+fn has_too_many_zeros(unfinished: [u8]) -> Bool {
+  unfinished.count(byte => byte == 0) > sector_size
 }
 
 fn replay(whole_lines: [u8]) -> Tally {
