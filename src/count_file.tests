@@ -75,3 +75,14 @@ test "wherever the power fails, in a save or its retry, the count resumes with a
   expect resumed.starts_with("p".repeat(3 * Int(saved_count)))
   expect ("p".repeat(3 * Int(saved_count)) + "ø".repeat(added.size)).starts_with(resumed)
 }
+
+test "a second power cut, while an unfinished line is cut off, leaves a count that resumes" {
+  whole = "pollen-tally 1\n" + "grain p\n".repeat(62)
+  Fs.files["count"] = concat([whole, each("g" + "\0".repeat(512), "name p " + "a".repeat(2000))])
+  io.sync("count")
+
+  Disk.power_loss_after = each(0..12)
+  _ = open("count") catch _ {}
+  Disk.restart(each(0..30))
+  expect spelled(open("count").tally) == "p".repeat(62)
+}
