@@ -21,6 +21,11 @@ pub fn open(path: Path) -> Opened {
     }
   }
 
+  // A cut that's lost can leave zeros too, so none takes synced bytes from more than one sector.
+  claim before io.Appender.cut_to(cut, size) {
+    size == cut.synced_size or size / sector_size == (cut.size - 1) / sector_size
+  }
+
   var log = io.open_appender(path, wait: 0s)
   contents = log.file.read_all()
   found = journal.read(contents)

@@ -86,3 +86,28 @@ test "a second power cut, while an unfinished line is cut off, leaves a count th
   Disk.restart(each(0..30))
   expect spelled(open("count").tally) == "p".repeat(62)
 }
+
+// One session, which opens the count, saves a name and some grains, and ends in a power cut.
+data Crash { name_size: u8, grain_count: u8, power_lasts: u8, seed: u8 }
+
+type Crashes = List<Crash> where it.size <= 8
+
+test "however often the power fails, and wherever, the count resumes with all that was saved" (
+  crashes: Crashes,
+) {
+  var saved_count = 0
+  for crash in crashes {
+    name = Change.name('p', "a".repeat(1 + 8 * Int(crash.name_size)))
+    Disk.power_loss_after = Int(crash.power_lasts % 16)
+    {
+      var opened = open("count")
+      opened.file.save([name] + List.filled(Int(crash.grain_count), Change.grain('p')))
+      saved_count = opened.tally.taps.size + crash.grain_count
+    } catch io.Error(_) {}
+
+    Disk.restart(Int(crash.seed))
+    expect grains_on_disk().size >= saved_count
+  }
+
+  expect open("count").tally.taps.size >= saved_count
+}
