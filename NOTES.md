@@ -17,6 +17,7 @@
 6. A count that the screen calls saved comes back just as I left it, even after a crash.
 7. While I'm counting, no run of letters tapped with Ctrl held ends my session or puts back a grain, and none undoes one without the bell.
 8. A capital counts as its small letter, and a count that's already saved comes back just as I left it.
+9. Whatever a crash or a power cut leaves still opens, with every grain that was called saved.
 
 ## Other rules
 - Space counts nothing, and nor does a paste. Alt and a letter counts as that letter. Ctrl-Z doesn't suspend the program. Ctrl-L redraws the screen, and doesn't ring. It dismisses the questions to quit and to put back, and no other.

@@ -85,8 +85,9 @@ Proved, about saving:
 - The count is held to be saved only when no change is waiting and no name is open.
 - A file that the program wrote reads back as the same count, even with an unfinished line at its
   end that holds up to 512 zero bytes. Reading never leaves out more zeros than that.
-- No more than one sector is written between syncs, so that a power cut can spoil only the end.
-  This takes it on trust that the disk keeps what was synced, and writes a sector whole or not at all.
+- No more than one sector is written between syncs, and an unfinished line is cut off a sector at a
+  time, so that a power cut can spoil only the end. This takes it on trust that the disk keeps what
+  was synced, and writes a sector whole or not at all.
 
 Proved, for any list of grains:
 
@@ -105,6 +106,8 @@ Only tested:
 - That a save comes soon after each tap and at the end, and that a session starts from the count
   that was read. The tests have kills, power cuts and a failing disk in the middle of a save, a
   second session, and a count of a million grains.
+- That what a power cut leaves has no more than 512 zeros and so still opens, even if the power
+  fails again while the count is being resumed.
 - Noticing that another program has removed or changed the file, and then writing the count again or
   leaving the file alone. Until that's noticed, within a second, the title can still say "saved".
 - Refusing a damaged file, and reading one whose line endings an editor has changed.

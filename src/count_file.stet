@@ -29,7 +29,7 @@ pub fn open(path: Path) -> Opened {
   var log = io.open_appender(path, wait: 0s)
   contents = log.file.read_all()
   found = journal.read(contents)
-  log.cut_to(found.text.size)  // A crash may have left part of a line.
+  cut_back(edit log, found.text.size)  // A crash may have left part of a line.
 
   // The header is written now, so that a full disk is noticed before the first grain.
   saved = if found.text.is_empty() { "{journal.header}\n" } else { found.text }
@@ -38,6 +38,20 @@ pub fn open(path: Path) -> Opened {
     file: CountFile { path, log, saved },
     tally: found.tally,
     had_unfinished_line: contents.size > found.text.size,
+  }
+}
+
+// Takes off a sector at a time, so that a power cut can't leave more zeros than a count may end in.
+fn cut_back(edit log: io.Appender, size: Size) {
+  // Each cut is synced before the next.
+  claim before io.Appender.cut_to(_, _) {
+    io.Appender.sync.calls.size == io.Appender.cut_to.calls.size
+  }
+
+  while log.size > size {
+    last_sector_start = (log.size - 1) / sector_size * sector_size
+    log.cut_to(max(size, last_sector_start))
+    log.sync()
   }
 }
 
