@@ -1,18 +1,13 @@
 # Notes
 
 ## Open questions
-- **How rare is "rare"?** The spec gives no number. Here new types are rare once 100 grains in a row have brought none, so one new type withdraws the advice for the next 100.
-- **Are Ctrl-N and Ctrl-P acceptable keys for starting a name and setting the precision?** Enter would be easier to remember, but it lies beside the arrows, and brushing both would send taps into a name or loosen the precision, against rules 2 and 5.
-- **Is 95% at a fixed total honest enough?** Stopping at the first green border picks the total by looking at the grains. Summed exactly for two types, the intervals then hold the truth 96% of the time on average, but for a few shares only 94.9% at ±5 points and 94.8% at ±8. Wider intervals would close that gap, and cost more grains.
-- **Should a count that can't be saved go to a second file?** It's printed at the end, but if the terminal closes under "NOT SAVED", the grains since the last save are lost. The program may write no file but the one it's given.
-- **Should taps in an open name be kept?** They're lost at Esc, at Ctrl-C or if the terminal closes, though each one rang the bell. Keeping them would count the letters of every abandoned name as grains.
-- **Is the last way to lose taps acceptable?** See Keys in README.md. Closing it would mean giving up the arrows and counting every special key as taps.
+None.
 
 ## Rules that must always hold
 1. Every tap counts exactly once, however fast I type, and even if its key is new.
 2. No stray key ends my session, or stops my next taps from counting.
 3. Undo takes back my last grain and no other, and no key erases a grain for good.
-4. The intervals are honest: each holds the true percentage at least 95% of the time, even for a rare type or a small total.
+4. The intervals are honest: at a total that's fixed in advance, each holds the true percentage at least 95% of the time, even for a rare type or a small total.
 5. I'm told to stop only while my precision is reached and new types are rare. Twenty identical grains are never enough, and later grains can withdraw the advice.
 6. A count that the screen calls saved comes back just as I left it, even after a crash.
 7. While I'm counting, no run of letters tapped with Ctrl held ends my session or puts back a grain, and none undoes one without the bell.
@@ -20,18 +15,20 @@
 9. Whatever a crash or a power cut leaves still opens, with every grain that was called saved.
 
 ## Other rules
+- New types are rare after 100 grains without one, so one new type withdraws the advice for the next 100.
 - Space counts nothing, and nor does a paste. Alt and a letter counts as that letter. Ctrl-Z doesn't suspend the program. Ctrl-L redraws the screen, and doesn't ring. It dismisses the questions to quit and to put back, and no other.
 - A count that was saved with a capital beyond A to Z, such as Ä, keeps it as a type of its own. Those grains can be named, undone and put back, but each new tap of Ä counts as ä. So does an Ä that Ctrl-T counts from a name.
 - A mistyped key can't be told from a new type, so it counts, rings the bell and can be undone.
 - In the questions to quit and to put back, more presses of → leave the choice on Yes. Any key but → and Enter dismisses them and does its usual job, so ← proposes a precision.
-- A question closes by itself after 10 seconds, and moving to Yes doesn't start that time again. A name that's being typed stays open, under a "NOT COUNTING" banner, until Enter, Esc, Ctrl-C or Ctrl-T. Meanwhile the title says "NAME NOT SAVED", and what's typed is dropped by Esc, by Ctrl-C or if the terminal closes.
+- A question closes by itself after 10 seconds, and moving to Yes doesn't start that time again. A name that's being typed stays open, under a "NOT COUNTING" banner, until Enter, Esc, Ctrl-C or Ctrl-T. Meanwhile the title says "NAME NOT SAVED", and what's typed is dropped by Esc, by Ctrl-C or if the terminal closes, even if it was meant as taps.
+- Ctrl-N starts a name and Ctrl-P sets the precision. Enter does neither, since it lies beside the arrows.
 - An empty name keeps the old one. Two keys with the same name are still two types.
 - A type whose grains are all undone leaves the table and the curve. It keeps its name if it comes back.
 - Undo and put-back reach into earlier sessions. They don't apply to names or to the precision.
 - The precision is from ±0.5 to ±50 points, and is saved with the count. `--precision` replaces the saved one.
-- An Esc that's followed by 10 ms of quiet, at once or after one more key, is the Esc key. So on a link that splits an arrow's bytes by longer than that, the arrow counts as `[` and a letter.
+- An Esc that's followed by 10 ms of quiet, at once or after one more key, is the Esc key. So on a link that splits an arrow's bytes by longer than that, the arrow counts as `[` and a letter. Taps that follow an Esc faster than that can be lost, as README.md says under Keys.
 - The file is text, with a line for each change. A last line with no line break is taken for one that a crash cut short, and is dropped with a notice. But if it holds more than 512 zero bytes, the file is refused as damaged at that line, or as not a saved count if it has no line break. Any other damage is refused by its line number, and a file that's refused is left alone, with exit code 1.
 - In the table that's printed at the end, a type whose key or name could confuse a spreadsheet is put in quotes, with a `'` in front if it would be taken for a formula.
 - Only one session can have a file open.
 - The file is looked at before each save, each second and at the end. If it's been removed, moved, cut short or replaced by an earlier copy, the whole count is written under its name again. If it holds anything else, it's left alone, and saving fails until it's moved out of the way.
-- If a save fails, counting goes on under "NOT SAVED", and it's tried again each second. If it still fails at the end, the whole file's text is printed, and the exit code is 1.
+- If a save fails, counting goes on under "NOT SAVED", and it's tried again each second. If it still fails at the end, the whole file's text is printed, and the exit code is 1. There's no second file, so if the terminal closes under "NOT SAVED", the grains since the last save are lost.
