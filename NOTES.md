@@ -13,19 +13,24 @@ None.
 7. While I'm counting, no run of letters tapped with Ctrl held ends my session or puts back a grain, and none undoes one without the bell.
 8. A capital counts as its small letter, and a count that's already saved comes back just as I left it.
 9. Whatever a crash or a power cut leaves still opens, with every grain that was called saved.
+10. Grains outside the sum, markers included, never change the sum's percentages, its intervals, the curve or the advice. Those are just as if I'd never tapped them.
+11. Moving a type or changing the marker loses no grain. No run of keys without Ctrl moves a type.
+12. A saved count comes back with the same sum, marker and concentration.
 
 ## Other rules
-- New types are rare after 100 grains without one, so one new type withdraws the advice for the next 100.
+- New types are rare after 100 of the sum's grains without one, so one new type in the sum withdraws the advice for the next 100.
 - Space counts nothing, and nor does a paste. Alt and a letter counts as that letter. Ctrl-Z doesn't suspend the program. Ctrl-L redraws the screen, and doesn't ring. It dismisses the questions to quit and to put back, and no other.
 - A count that was saved with a capital beyond A to Z, such as Ä, keeps it as a type of its own. Those grains can be named, undone and put back, but each new tap of Ä counts as ä. So does an Ä that Ctrl-T counts from a name.
 - A mistyped key can't be told from a new type, so it counts, rings the bell and can be undone.
 - In the questions to quit and to put back, more presses of → leave the choice on Yes. Any key but → and Enter dismisses them and does its usual job, so ← proposes a precision.
 - A question closes by itself after 10 seconds, and moving to Yes doesn't start that time again. A name that's being typed stays open, under a "NOT COUNTING" banner, until Enter, Esc, Ctrl-C or Ctrl-T. Meanwhile the title says "NAME NOT SAVED", and what's typed is dropped by Esc, by Ctrl-C or if the terminal closes, even if it was meant as taps.
-- Ctrl-N starts a name and Ctrl-P sets the precision. Enter does neither, since it lies beside the arrows.
+- Ctrl-N starts a name, Ctrl-O moves a type and Ctrl-P sets the precision. Enter does none of them, since it lies beside the arrows. While a name is being typed, Ctrl-O only rings.
 - An empty name keeps the old one. Two keys with the same name are still two types.
-- A type whose grains are all undone leaves the table and the curve. It keeps its name if it comes back.
-- Undo and put-back reach into earlier sessions. They don't apply to names or to the precision.
+- A type whose grains are all undone leaves the table and the curve. It keeps its name, and stays in or out of the sum, if it comes back. The marker is listed even with no grains, and the arrows reach it.
+- Undo and put-back reach into earlier sessions. They don't apply to names, moves, the marker or the precision.
 - The precision is from ±0.5 to ±50 points, and is saved with the count. `--precision` replaces the saved one.
+- A capital given to `--marker` stands for its small letter. `--volume` is read as `--precision` is, so zeros after the last decimal don't count against it. `--no-marker` on a count that has no marker isn't an error.
+- The screen's count of grains outside the sum includes the markers, and says how many of them there are. It's shown once there's a marker or a type has been moved out.
 - An Esc that's followed by 10 ms of quiet, at once or after one more key, is the Esc key. So on a link that splits an arrow's bytes by longer than that, the arrow counts as `[` and a letter. Taps that follow an Esc faster than that can be lost, as README.md says under Keys.
 - The file is text, with a line for each change. A last line with no line break is taken for one that a crash cut short, and is dropped with a notice. But if it holds more than 512 zero bytes, the file is refused as damaged at that line, or as not a saved count if it has no line break. Any other damage is refused by its line number, and a file that's refused is left alone, with exit code 1.
 - In the table that's printed at the end, a type whose key or name could confuse a spreadsheet is put in quotes, with a `'` in front if it would be taken for a formula.
