@@ -46,6 +46,8 @@ spec fn line_of(change: Change) -> [u8] {
     :put_back(run) => "put-back {run}"
     :set_precision(wanted) => "precision {wanted / 10}.{wanted % 10}"
     :name(key, name) => "name {key} {name}"
+    :move_out(key) => "move-out {key}"
+    :move_in(key) => "move-in {key}"
   }
 }
 
@@ -64,6 +66,8 @@ fn line_for(change: Change) -> Text {
     :put_back(run) => "put-back {run}"
     :set_precision(wanted) => "precision {percent_text(wanted)}"
     :name(key, name) => "name {key} {name}"
+    :move_out(key) => "move-out {key}"
+    :move_in(key) => "move-in {key}"
   }
 }
 
@@ -77,6 +81,8 @@ fn parse_line(line: [u8]) -> Change? {
       (key, name) = rest.cut(' ')
       :name(try parse_key(key), try Name.of(try name))
     }
+    ("move-out", some(key)) => :move_out(try parse_key(key))
+    ("move-in", some(key)) => :move_in(try parse_key(key))
     else => none
   }
 }

@@ -9,6 +9,11 @@ test "a saved count is read back" {
   expect read(sample.replace("\n", "\r\n")).tally == journal.tally
 }
 
+test "the types that were moved out of the sum are read back" {
+  tally = read("{header}\ngrain f\nmove-out f\nmove-out p\ngrain p\nmove-in p\n").tally
+  expect tally.grains_in(:sum) == ['p'] and tally.grains_in(:outside) == ['f']
+}
+
 test "a capital beyond A to Z that was saved keeps its own grains and name" {
   capital = each("Ä", "Б", "Σ", "İ", "\u{212a}")
   tally = read("{header}\ngrain {capital}\nname {capital} Alnus\n").tally
@@ -41,6 +46,8 @@ test "anything else is refused" {
     "name p",
     "name p ",
     "precision 0",
+    "move-out",
+    "move-in pp",
     "\0\0in p",
   )
   expect read("{header}\ngrain p\n{line}\ngrain p\n") fails :damaged(3)

@@ -47,17 +47,32 @@ pub type Change =
   | set_precision(Precision)
   | put_back(run: Size)
   | name(TypeKey, Name)
+  | move_out(TypeKey)
+  | move_in(TypeKey)
+
+// Where a type's grains are counted.
+pub type Group = sum | outside
 
 pub type Tally {
   pub readonly taps: List<Tap> = [],
   pub readonly precision: Precision = default_precision,
   pub readonly names: Map<TypeKey, Name> = Map(),
+  // The types that have been moved out of the sum, whether or not they have grains.
+  pub readonly moved_out: Set<TypeKey> = Set(),
 }
 
 pub fn Tally.new() -> Tally { Tally {} }
 
 // The grains that count, from the first to the latest.
 pub fn Tally.grains(self) -> List<TypeKey> { @taps.filter(tap => tap.counts()).map(tap => tap.key) }
+
+pub fn Tally.group_of(self, key: TypeKey) -> Group {
+  if @moved_out.has(key) { :outside } else { :sum }
+}
+
+pub fn Tally.grains_in(self, group: Group) -> List<TypeKey> {
+  @grains().filter(key => @group_of(key) == group)
+}
 
 // As in "p Pinus", or "p" until the type has a name.
 pub fn Tally.label(self, key: TypeKey) -> Text {
@@ -90,6 +105,8 @@ pub fn Tally.apply(edit self, change: Change) {
     :set_precision(wanted) => @precision = wanted
     :put_back(run) => @put_back(run)
     :name(key, name) => @names[key] = name
+    :move_out(key) => @moved_out.add(key)
+    :move_in(key) => @moved_out.swap_remove(key)
   }
 }
 

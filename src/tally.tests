@@ -41,3 +41,16 @@ test "undo does nothing to an empty count" {
   tally.undo()
   expect tally == Tally.new()
 }
+
+test "a move covers a type's earlier and later grains, and outlasts the last of them" {
+  var tally = tally_of("pf")
+  tally.apply(:move_out('f'))
+  expect tally.grains_in(:sum) == ['p'] and tally.grains_in(:outside) == ['f']
+
+  tally.undo()
+  tally.add_grain('f')
+  expect tally.grains_in(:sum) == ['p'] and tally.grains_in(:outside) == ['f']
+
+  tally.apply(:move_in('f'))
+  expect tally.grains_in(:sum) == ['p', 'f'] and tally.grains_in(:outside).is_empty()
+}
