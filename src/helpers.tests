@@ -1,6 +1,6 @@
 import extra/tui
 import ./app { App }
-import ./tally { Tally, key_for }
+import ./tally { Tally, TypeKey, key_for }
 
 pub const backspace = "\x7f"
 pub const enter = "\r"
@@ -19,12 +19,14 @@ pub fn with_ctrl(letters: Str) -> Text {
   letters.bytes.map(letter => "{Char(letter - 'a' + 1)}").join("")
 }
 
-pub fn tally_of(keys: Str) -> Tally {
-  var tally = Tally.new()
-  for char in keys.chars {
-    tally.apply(:grain(key_for(char) else panic("{char} isn't a type's key")))
-  }
+fn type_keys(keys: Str) -> List<TypeKey> {
+  keys.char_list().map(char => key_for(char) else panic("{char} isn't a type's key"))
+}
 
+pub fn tally_of(keys: Str, moved_out: Str = "") -> Tally {
+  var tally = Tally.new()
+  for key in type_keys(keys) { tally.apply(:grain(key)) }
+  for key in type_keys(moved_out) { tally.apply(:move_out(key)) }
   tally
 }
 

@@ -1,22 +1,26 @@
 // The table that's printed at the end, with tabs between its columns for a spreadsheet.
 import csv
-import ./advice { summarize }
+import ./breakdown { Row, break_down, outside_heading }
 import ./interval { percent_text, share_text }
 import ./tally { Tally }
 
 pub fn report(tally: Tally) -> Text {
-  summary = summarize(tally.grains(), tally.precision)
+  breakdown = break_down(tally)
   var lines: List<Text> = ["Type\tCount\t%\tLow\tHigh"]
-  for row in summary.ranked() {
-    ends = "{percent_text(row.interval.low)}\t{percent_text(row.interval.high)}"
-    label = as_cell(tally.label(row.key))
-    lines.push("{label}\t{row.count}\t{share_text(row.count, summary.total)}\t{ends}")
-  }
+  for row in breakdown.sum { lines.push(line_for(row, tally)) }
+  lines.push("Total\t{breakdown.summary.total}")
 
-  verdict = if summary.can_stop() { "Enough" } else { "Not yet enough" }
-  lines.push("Total\t{summary.total}")
+  if not breakdown.outside.is_empty() { lines.push(outside_heading) }
+  for row in breakdown.outside { lines.push(line_for(row, tally)) }
+
+  verdict = if breakdown.summary.can_stop() { "Enough" } else { "Not yet enough" }
   lines.push("{verdict} for ±{percent_text(tally.precision)} points, by {interval.method}.")
   lines.join("\n")
+}
+
+fn line_for(row: Row, tally: Tally) -> Text {
+  ends = "{percent_text(row.interval.low)}\t{percent_text(row.interval.high)}"
+  "{as_cell(tally.label(row.key))}\t{row.count}\t{share_text(row.count, row.total)}\t{ends}"
 }
 
 // A key such as " or = means something to a spreadsheet. The writer is given this cell alone, since

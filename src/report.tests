@@ -14,6 +14,22 @@ test "the report has every type, and the advice" {
   expect report(tally_of("p".repeat(101))).contains("\nEnough for")
 }
 
+test "the types outside the sum follow the total" {
+  expect report(tally_of("ppppppbbffff", moved_out: "f")).lines() == [
+    "Type\tCount\t%\tLow\tHigh",
+    "p\t6\t75.0\t34.9\t96.9",
+    "b\t2\t25.0\t3.1\t65.1",
+    "Total\t8",
+    "Outside the sum",
+    "f\t4\t33.3\t9.9\t65.2",
+    "Not yet enough for ±5.0 points, by 95% Clopper–Pearson exact intervals.",
+  ]
+}
+
+test "an outside type with no grains leaves no trace" {
+  expect report(tally_of("ppb", moved_out: "f")) == report(tally_of("ppb"))
+}
+
 test "a spreadsheet reads each type as one row, and runs none as a formula" {
   key = each('"', '=', '+', '@')
   var tally = tally_of("{key}{key}p")
