@@ -1,18 +1,18 @@
 // Draws the whole screen from the app's state.
 import extra/tui { Frame, Run, Style }
-import ./advice { Summary, quiet_run_needed, summarize }
+import ./advice { Summary, quiet_run_needed }
 import ./app { App, Choice, Question }
+import ./breakdown { Breakdown, break_down, outside_heading }
 import ./curve
 import ./interval { percent_text }
-import ./precision { Precision }
 import ./styles { faint, met, plain, put_right, strong, unmet }
 import ./tally { Tally, TypeKey }
 import ./type_table
 
 const key_help = "Backspace undo · ^Q quit · ↑↓ name a type · ←→ precision · ^R put back"
 
-// The rows above and below the table, inside the border.
-const header_rows = 4
+// The rows of advice above the table, and the rows below it.
+const advice_rows = 3
 const footer_rows = 2
 
 // The table is never made narrower than this to fit the curve beside it.
@@ -24,15 +24,20 @@ const gap = 3
 const widest_tap = 12
 
 pub fn draw(edit frame: Frame, app: App) {
-  summary = summarize(app.tally.grains(), app.tally.precision)
-  draw_border(edit frame, summary.can_stop())
+  breakdown = break_down(app.tally)
+  draw_border(edit frame, breakdown.summary.can_stop())
   draw_title(edit frame, app)
 
   var inside = Frame.new((max(frame.columns - 4, 0), max(frame.rows - 2, 0)))
-  draw_advice(edit inside, summary, app.tally.precision)
+  draw_advice(edit inside, breakdown.summary, app.tally)
 
+  // These are above the table, so that no number of types can push them off the screen.
+  totals = other_totals(breakdown, app.tally)
+  for at, line in totals { inside.put(0, advice_rows + at, line, plain) }
+
+  header_rows = advice_rows + totals.size + 1
   var body = Frame.new((inside.columns, max(inside.rows - header_rows - footer_rows, 0)))
-  draw_body(edit body, summary, app)
+  draw_body(edit body, breakdown, app)
   inside.put_frame(0, header_rows, body)
 
   if inside.rows > header_rows {
@@ -44,7 +49,7 @@ pub fn draw(edit frame: Frame, app: App) {
 }
 
 // The curve goes beside the table if there's room, and otherwise below it.
-fn draw_body(edit frame: Frame, summary: Summary, app: App) {
+fn draw_body(edit frame: Frame, breakdown: Breakdown, app: App) {
   (columns, rows) = (frame.columns, frame.rows)
   is_wide = columns >= table_width + gap + curve_width
   (table_columns, table_rows) = if is_wide {
@@ -56,11 +61,11 @@ fn draw_body(edit frame: Frame, summary: Summary, app: App) {
   (curve_left, curve_top) = if is_wide { (table_columns + gap, 0) } else { (0, table_rows) }
 
   var table_frame = Frame.new((table_columns, table_rows))
-  type_table.draw(edit table_frame, summary, app.tally, app.selection())
+  type_table.draw(edit table_frame, breakdown, app.tally, app.selection())
   frame.put_frame(0, 0, table_frame)
 
   var curve_frame = Frame.new((columns - curve_left, rows - curve_top))
-  curve.draw(edit curve_frame, summary)
+  curve.draw(edit curve_frame, breakdown.summary)
   frame.put_frame(curve_left, curve_top, curve_frame)
 }
 
@@ -99,7 +104,8 @@ fn draw_title(edit frame: Frame, app: App) {
   put_right(edit frame, frame.columns - 2, 0, status.text, status.style)
 }
 
-fn draw_advice(edit frame: Frame, summary: Summary, precision: Precision) {
+fn draw_advice(edit frame: Frame, summary: Summary, tally: Tally) {
+  scope = if tally.leaves_types_out() { "Sum: " } else { "" }
   totals =
     "{summary.total.with_noun("grain", "grains")}, {summary.types.size.with_noun("type", "types")}"
   verdict = if summary.can_stop() {
@@ -108,7 +114,7 @@ fn draw_advice(edit frame: Frame, summary: Summary, precision: Precision) {
     Run { text: "KEEP COUNTING", style: strong }
   }
 
-  frame.put_row(0, 0, [Run { text: "{totals}   ", style: strong }, verdict])
+  frame.put_row(0, 0, [Run { text: "{scope}{totals}   ", style: strong }, verdict])
 
   widest = summary.types.map(row => row.margin).max()
   reached = if widest is some(margin) {
@@ -121,7 +127,7 @@ fn draw_advice(edit frame: Frame, summary: Summary, precision: Precision) {
     edit frame,
     1,
     summary.is_precise,
-    "Precision: {reached}, need ±{percent_text(precision)}",
+    "Precision: {reached}, need ±{percent_text(tally.precision)}",
   )
 
   quiet = "none for {summary.quiet_run.with_noun("grain", "grains")}"
@@ -131,6 +137,12 @@ fn draw_advice(edit frame: Frame, summary: Summary, precision: Precision) {
     summary.are_new_types_rare(),
     "New types: {quiet}, need {quiet_run_needed}",
   )
+}
+
+fn other_totals(breakdown: Breakdown, tally: Tally) -> List<Text> {
+  if not tally.leaves_types_out() { return [] }
+  outside_count = breakdown.outside.sum(row => row.count)
+  ["{outside_heading}: {outside_count.with_noun("grain", "grains")}"]
 }
 
 fn put_condition(edit frame: Frame, row: Int, is_met: Bool, text: Str) {

@@ -1,15 +1,19 @@
+import ./advice { summarize }
 import ./helpers {
-  app_after, backspace, ctrl_n, ctrl_p, ctrl_q, ctrl_r, enter, events, left, right, trimmed_lines,
-  up,
+  app_after, backspace, ctrl_n, ctrl_p, ctrl_q, ctrl_r, enter, events, left, right, tally_of,
+  trimmed_lines, up,
 }
+import ./precision { Precision }
 import ./report { report }
 import ./tally { Change }
 
-fn drawn(keys: Str, size: (Int, Int) = (80, 24)) -> Frame {
+fn frame_of(app: App, size: (Int, Int) = (80, 24)) -> Frame {
   var frame = Frame.new(size)
-  draw(edit frame, app_after(keys))
+  draw(edit frame, app)
   frame
 }
+
+fn drawn(keys: Str, size: (Int, Int) = (80, 24)) -> Frame { frame_of(app_after(keys), size) }
 
 fn border_color(keys: Str) -> tui.Color { drawn(keys).runs()[10][0].style.color }
 
@@ -127,6 +131,16 @@ test "the title says saved only while nothing would be lost" {
   var naming = app_after("ppp{up}{ctrl_n}pbq")
   naming.note_saved()
   expect title_of(naming).ends_with("─ NAME NOT SAVED ─╮")
+}
+
+test "the sum and the grains outside it are shown, however many types there are" {
+  lines = trimmed_lines(frame_of(App.new(tally_of("abcdefghijklmnopqrstuvwxyzzz", "yz"))))
+  expect lines[1].contains("Sum: 24 grains, 24 types   KEEP COUNTING")
+  expect lines[4].contains("Outside the sum: 4 grains ")
+}
+
+test "a count with nothing outside the sum doesn't mention it" {
+  expect not drawn("ppa").text().lower_ascii().contains("sum")
 }
 
 test "a narrow terminal has both the table and the curve" {

@@ -70,6 +70,8 @@ pub fn Tally.group_of(self, key: TypeKey) -> Group {
   if @moved_out.has(key) { :outside } else { :sum }
 }
 
+pub fn Tally.leaves_types_out(self) -> Bool { not @moved_out.is_empty() }
+
 pub fn Tally.grains_in(self, group: Group) -> List<TypeKey> {
   @grains().filter(key => @group_of(key) == group)
 }

@@ -1,6 +1,6 @@
 // The table of counts, percentages and intervals.
 import extra/tui { Frame, Style }
-import ./advice { Summary, TypeRow }
+import ./breakdown { Breakdown, Row, outside_heading }
 import ./interval { percent_text, share_text }
 import ./styles { accent, faint, plain, put_right, unmet }
 import ./tally { Tally, TypeKey }
@@ -11,7 +11,23 @@ const numbers_width = 27
 // A wider table has room to draw each interval as a bar.
 const width_for_bars = 62
 
-pub fn draw(edit frame: Frame, summary: Summary, tally: Tally, selection: TypeKey?) {
+type Line = heading(Text) | sum(Row) | outside(Row)
+
+fn Line.key(self) -> TypeKey? {
+  match self {
+    :heading(_) => none
+    :sum(row) | :outside(row) => row.key
+  }
+}
+
+fn lines_of(breakdown: Breakdown) -> List<Line> {
+  var lines = breakdown.sum.map(row => Line.sum(row))
+  if not breakdown.outside.is_empty() { lines.push(:heading(outside_heading)) }
+  for row in breakdown.outside { lines.push(:outside(row)) }
+  lines
+}
+
+pub fn draw(edit frame: Frame, breakdown: Breakdown, tally: Tally, selection: TypeKey?) {
   bar_width = if frame.columns >= width_for_bars {
     (frame.columns - numbers_width) * 2 / 5
   } else {
@@ -22,33 +38,47 @@ pub fn draw(edit frame: Frame, summary: Summary, tally: Tally, selection: TypeKe
   frame.put(0, 0, "Type", faint)
   put_numbers(edit frame, end, 0, ["Count", "%", "Interval"], faint)
   frame.put(0, frame.rows - 1, interval.method, faint)
-  if summary.types.is_empty() {
+
+  lines = lines_of(breakdown)
+  if lines.is_empty() {
     return frame.put(0, 2, "Tap any letter for the first grain.", plain)
   }
 
-  rows = summary.ranked()
   room = max(frame.rows - 2, 0)
-  shown_count = if rows.size > room { max(room - 1, 0) } else { rows.size }
+  shown_count = if lines.size > room { max(room - 1, 0) } else { lines.size }
 
   // The table scrolls just far enough to show the selection.
-  selected_at = rows.find_where(row => row.key == selection)
+  selected_at = lines.find_where(line => line.key() is some(key) and key == selection)
   first = if selected_at is some(at) { max(at + 1 - shown_count, 0) } else { 0 }
-  scale = rows[0].interval.high
-  for at, row in rows[first..].first_items(shown_count) {
-    label = tui.truncate(tally.label(row.key), max(end - numbers_width, 1))
-    frame.put(0, at + 1, label, Style { reverse: row.key == selection })
-    frame.put(0, at + 1, "{row.key}", Style { bold: true, reverse: row.key == selection })
+  shown = lines[first..].first_items(shown_count)
 
-    style = if row.margin > tally.precision { unmet } else { plain }
-    put_numbers(edit frame, end, at + 1, numbers(row, summary.total), style)
-    if bar_width > 2 {
-      frame.put(end + 2, at + 1, bar(row, summary.total, scale, bar_width - 2), accent)
+  // A heading that has scrolled away stays in sight, above its group's labels.
+  if shown.first() is some(:outside(_)) { frame.put(0, 0, outside_heading, accent) }
+
+  for at, line in shown {
+    if line.key() is some(key) {
+      label = tui.truncate(tally.label(key), max(end - numbers_width, 1))
+      frame.put(0, at + 1, label, Style { reverse: key == selection })
+      frame.put(0, at + 1, "{key}", Style { bold: true, reverse: key == selection })
+    }
+
+    match line {
+      :heading(text) => frame.put(0, at + 1, "{text} {"─".repeat(frame.columns)}", accent)
+      :sum(row) => {
+        put_share(edit frame, end, at + 1, row)
+        scale = breakdown.sum[0].interval.high
+        if bar_width > 2 {
+          frame.put(end + 2, at + 1, bar(row, scale, bar_width - 2), accent)
+        }
+      }
+
+      // Each of these is a share of a different total, so no one axis would suit their bars.
+      :outside(row) => put_share(edit frame, end, at + 1, row)
     }
   }
 
-  if shown_count < rows.size and room > 0 {
-    frame.put(0, room, "… and {rows.size - shown_count} more (↑↓)", faint)
-  }
+  hidden_count = breakdown.keys().size - shown.count(line => line.key() is not none)
+  if hidden_count > 0 and room > 0 { frame.put(0, room, "… and {hidden_count} more (↑↓)", faint) }
 }
 
 fn put_numbers(edit frame: Frame, end: Int, line: Int, cells: [Text; 3], style: Style) {
@@ -57,15 +87,16 @@ fn put_numbers(edit frame: Frame, end: Int, line: Int, cells: [Text; 3], style: 
   put_right(edit frame, end, line, cells[2], style)
 }
 
-fn numbers(row: TypeRow, total: Size) -> [Text; 3] {
+fn put_share(edit frame: Frame, end: Int, line: Int, row: Row) {
   ends = "{percent_text(row.interval.low)}–{percent_text(row.interval.high)}"
-  ["{row.count}", share_text(row.count, total), ends]
+  style = if row.falls_short { unmet } else { plain }
+  put_numbers(edit frame, end, line, ["{row.count}", share_text(row.count, row.total), ends], style)
 }
 
 // Draws the interval on an axis from 0 to `scale`, with a dot at the share that was seen.
-fn bar(row: TypeRow, total: Size, scale: Int, width: Int) -> Text {
+fn bar(row: Row, scale: Int, width: Int) -> Text {
   low = row.interval.low * (width - 1) / scale
   high = row.interval.high * (width - 1) / scale
-  seen = 1000 * row.count / total * (width - 1) / scale
+  seen = 1000 * row.count / row.total * (width - 1) / scale
   "{" ".repeat(low)}{"─".repeat(seen - low)}●{"─".repeat(high - seen)}"
 }

@@ -1,10 +1,15 @@
-import ./advice { summarize }
+import ./breakdown { break_down }
 import ./helpers { tally_of, trimmed_lines }
 
-fn drawn(keys: Str, size: (Int, Int), selection: TypeKey? = none) -> List<Text> {
+fn drawn(
+  keys: Str,
+  size: (Int, Int),
+  selection: TypeKey? = none,
+  moved_out: Str = "",
+) -> List<Text> {
   var frame = Frame.new(size)
-  tally = tally_of(keys)
-  draw(edit frame, summarize(tally.grains(), 50), tally, selection)
+  tally = tally_of(keys, moved_out)
+  draw(edit frame, break_down(tally), tally, selection)
   trimmed_lines(frame)
 }
 
@@ -25,4 +30,30 @@ test "it says how many types don't fit" { expect drawn("abcde", (40, 5))[3] == "
 
 test "it scrolls to the selection" {
   expect drawn("abcde", (40, 5), 'd')[1..3].map(line => copy line[..1]) == ["c", "d"]
+}
+
+test "the types outside the sum come last, under a heading" {
+  expect drawn("ffffffppp", (40, 5), moved_out: "f") == [
+    "Type            Count      %    Interval",
+    "p                   3  100.0  29.2–100.0",
+    "Outside the sum ────────────────────────",
+    "f                   6   66.7   29.9–92.6",
+    "95% Clopper–Pearson exact intervals",
+  ]
+}
+
+test "that heading stays in sight when the table scrolls, and isn't counted as a type" {
+  expect drawn("abcde", (46, 5), 'c', moved_out: "cde")[1].starts_with("Outside the sum")
+
+  lines = drawn("abcde", (46, 5), 'e', moved_out: "cde")
+  expect lines[0].starts_with("Outside the sum") and lines[3] == "… and 3 more (↑↓)"
+  expect lines[1..3].map(line => copy line[..1]) == ["d", "e"]
+}
+
+test "an outside type is never yellow" {
+  var frame = Frame.new((40, 5))
+  tally = tally_of("pf", moved_out: "f")
+  draw(edit frame, break_down(tally), tally, none)
+  expect frame.runs().map(runs => runs.any(run => run.style.color == :yellow))
+    == [false, true, false, false, false]
 }
