@@ -4,7 +4,7 @@
 // keys answer the question, and any other dismisses it and then does its usual job. Only while a
 // name is being typed do letters mean anything but grains.
 import extra/tui { Event }
-import ./advice { summarize }
+import ./breakdown { break_down }
 import ./precision { Precision, looser, tighter }
 import ./tally { Change, Name, Tally, TypeKey, is_one_line, key_for, replayed, restored }
 
@@ -74,7 +74,7 @@ pub fn App.is_saved(self) -> Bool {
 }
 
 // What an event means while grains are being counted.
-type Input = grain(TypeKey) | undo | confirm | dismiss | ask(Question) | stray
+type Input = grain(TypeKey) | undo | confirm | move(TypeKey) | dismiss | ask(Question) | stray
 
 fn App.meaning(self, event: Event) -> Input {
   match event {
@@ -91,6 +91,7 @@ fn App.meaning(self, event: Event) -> Input {
 
     // Enter doesn't answer an arrow's question, since one hand can brush both.
     :key(:char('n'), :ctrl) if @mode is :asking(:name(_)) => :confirm
+    :key(:char('o'), :ctrl) if @mode is :asking(:name(key)) => :move(key)
     :key(:char('p'), :ctrl) if @mode is :asking(:set_precision(_)) => :confirm
     :key(:escape, _) => :dismiss
     :key(:char('q' | 'c' | 'd'), :ctrl) => :ask(:quit(:no))
@@ -107,7 +108,7 @@ fn App.meaning(self, event: Event) -> Input {
   }
 }
 
-// The type that's about to be named, or is being named.
+// The type that's about to be named or moved, or is being named.
 pub fn App.selection(self) -> TypeKey? {
   match @mode {
     :asking(:name(key)) | :naming(key, _) => key
@@ -122,9 +123,9 @@ fn App.move_selection(self, rows: Int) -> Input {
   grains = @tally.grains()
   latest = grains.last() else return :stray
   selected = @selection() else return :ask(:name(latest))
-  ranked = summarize(grains, @tally.precision).ranked()
-  at = ranked.find_where(row => row.key == selected) else panic("a selected type has grains")
-  :ask(:name(ranked[(at + rows).floor_mod(ranked.size)].key))
+  keys = break_down(@tally).keys()
+  at = keys.find(selected) else panic("a selected type is in the table")
+  :ask(:name(keys[(at + rows).floor_mod(keys.size)]))
 }
 
 // The latest run is offered first, and each request after that offers the one before.
@@ -166,7 +167,7 @@ spec fn is_next_offer(tally: Tally, mode: Mode, run: Int) -> Bool {
   }
 }
 
-spec fn changes_for(mode: Mode, event: Event) -> [Change] {
+spec fn changes_for(tally: Tally, mode: Mode, event: Event) -> [Change] {
   is_enter = event is :key(:enter, :plain)
   match mode {
     :naming(_, draft) if event is :key(:char('t'), :ctrl) =>
@@ -178,6 +179,10 @@ spec fn changes_for(mode: Mode, event: Event) -> [Change] {
     }
     :asking(:put_back(run, :yes)) if is_enter => [:put_back(run)]
     :asking(:set_precision(wanted)) if event is :key(:char('p'), :ctrl) => [:set_precision(wanted)]
+    :asking(:name(key)) if event is :key(:char('o'), :ctrl) => match tally.group_of(key) {
+      :sum => [:move_out(key)]
+      :outside => [:move_in(key)]
+    }
     else => if tapped_key(event) is some(key) {
       [:grain(key)]
     } else if is_backspace(event) {
@@ -257,6 +262,20 @@ pub fn App.handle(edit self, event: Event) -> Feedback {
       and @mode is :counting
   }
 
+  // Ctrl-O moves the selected type out of the sum or back in, rings and closes the question.
+  claim if old @mode is :asking(:name(key)) and event is :key(:char('o'), :ctrl) {
+    @tally.moved_out.has(key) != (old @tally.moved_out).has(key)
+      and result is :bell
+      and @mode is :counting
+  }
+
+  // No other type moves, and no other key moves one.
+  claim every key: TypeKey {
+    if @tally.moved_out.has(key) != (old @tally.moved_out).has(key) {
+      old @mode == :asking(:name(key)) and event is :key(:char('o'), :ctrl)
+    }
+  }
+
   // No other key changes the taps.
   claim @tally.taps == old @tally.taps or match old @mode {
     :naming(..) => event is :key(:char('t'), :ctrl)
@@ -275,7 +294,7 @@ pub fn App.handle(edit self, event: Event) -> Feedback {
   }
 
   // Each change that the key makes waits to be saved, once and in order.
-  claim @unsaved == old @unsaved + changes_for(old @mode, event)
+  claim @unsaved == old @unsaved + changes_for(old @tally, old @mode, event)
 
   // No key removes a tap from the record, or changes its type.
   claim keeps_taps(old @tally, @tally)
@@ -304,7 +323,9 @@ pub fn App.handle(edit self, event: Event) -> Feedback {
 
   // Nor can they change anything but the grains, so the advice rests on what the analyst chose.
   claim if is_safe_from_brushes(old @mode) and event is not :key(_, :ctrl) {
-    @tally.precision == old @tally.precision and @tally.names == old @tally.names
+    @tally.precision == old @tally.precision
+      and @tally.names == old @tally.names
+      and @tally.moved_out == old @tally.moved_out
   }
 
   // No run of letters with a hand on Ctrl ends the session.
@@ -340,6 +361,10 @@ pub fn App.handle(edit self, event: Event) -> Feedback {
     :confirm => {
       :asking(question) = previous else panic("only a question can be confirmed")
       return @confirm(question)
+    }
+    :move(key) => {
+      @move(key)
+      return :bell
     }
     :dismiss => {}
     :ask(question) => {
@@ -389,6 +414,13 @@ fn App.count_all(edit self, keys: [TypeKey]) {
   claim @unsaved == old @unsaved + keys.map(key => Change.grain(key))
 
   for key in keys { @record(:grain(key)) }
+}
+
+fn App.move(edit self, key: TypeKey) {
+  match @tally.group_of(key) {
+    :sum => @record(:move_out(key))
+    :outside => @record(:move_in(key))
+  }
 }
 
 fn App.confirm(edit self, question: Question) -> Feedback {

@@ -1,7 +1,8 @@
 import ./journal
+import ./tally { Group }
 import ./helpers {
-  app_after, backspace, ctrl_n, ctrl_p, ctrl_q, ctrl_r, ctrl_t, down, enter, events, left, right,
-  spelled, up, with_ctrl,
+  app_after, backspace, ctrl_n, ctrl_o, ctrl_p, ctrl_q, ctrl_r, ctrl_t, down, enter, events, left,
+  right, spelled, up, with_ctrl,
 }
 
 test "every printable key counts, even q, and Caps Lock makes no difference" {
@@ -36,7 +37,7 @@ test "Enter on No dismisses the question, and rings" {
 test "any other key dismisses a question on No or Yes, and does its usual job" {
   counted = "ppx{backspace}b"
   question = each(ctrl_q, ctrl_r) + each("", right)
-  key = each("b", backspace, left, up, down, " ", "\x1b", ctrl_p, ctrl_n, ctrl_q)
+  key = each("b", backspace, left, up, down, " ", "\x1b", ctrl_p, ctrl_n, ctrl_o, ctrl_q)
   (asked, usual) = (app_after(counted + question + key), app_after(counted + key))
   expect asked.mode == usual.mode and asked.tally == usual.tally
 }
@@ -98,6 +99,35 @@ test "the arrows start at the latest type, and go round the table" {
   expect app_after("aapppb{up}").selection() == 'b'
   expect app_after("aapppb{up}{up}").selection() == 'a'
   expect app_after("aapppb{down}{down}").selection() == 'p'
+}
+
+test "they go through the sum's types, and then those outside it" {
+  counted = "ffffwwwbpp{up}{up}{ctrl_o}{up}{up}{ctrl_o}"
+  expect app_after(counted).tally.moved_out == Set.of(['f', 'w'])
+  expect List.filled_by(5, presses => app_after(counted + down.repeat(presses + 1)).selection())
+    == ['p', 'b', 'f', 'w', 'p']
+}
+
+test "Ctrl-O moves the selected type out of the sum or back, rings and closes the question" {
+  var app = app_after("ppf")
+  for group in [Group.outside, Group.sum] {
+    expect events(each(up, down) + ctrl_o).map(event => app.handle(event)) == [:bell, :bell]
+    expect app.tally.group_of('f') == group and app.tally.group_of('p') == :sum
+    expect app.mode == :counting and spelled(app.tally) == "ppf"
+  }
+}
+
+test "with no type selected, or in a name, Ctrl-O only rings" {
+  var app = app_after("pf" + each("", "{up}o", left, ctrl_q, up + ctrl_n))
+  expect app.handle(:key(:char('o'), :ctrl)) == :bell and app.tally.moved_out.is_empty()
+}
+
+test "outside grains are named, undone and put back as ever, and the move isn't undone" {
+  moved = "pf{up}{ctrl_o}f{up}{ctrl_n}Ferns{enter}{backspace}{backspace}"
+  expect spelled(app_after(moved).tally) == "p"
+
+  tally = app_after(moved + ctrl_r + right + enter).tally
+  expect tally.grains_in(:outside) == ['f', 'f'] and tally.label('f') == "f Ferns"
 }
 
 test "no three brushed keys stop the next taps from counting" {
@@ -167,6 +197,7 @@ type Press =
   | left
   | right
   | ctrl_n
+  | ctrl_o
   | ctrl_q
   | ctrl_r
   | ctrl_t
@@ -183,6 +214,7 @@ table bytes_of(press: Press) -> Str {
   :left   => left
   :right  => right
   :ctrl_n => ctrl_n
+  :ctrl_o => ctrl_o
   :ctrl_q => ctrl_q
   :ctrl_r => ctrl_r
   :ctrl_t => ctrl_t

@@ -9,6 +9,7 @@ pub const down = "\x1b[B"
 pub const left = "\x1b[D"
 pub const right = "\x1b[C"
 pub const ctrl_n = "\x0e"
+pub const ctrl_o = "\x0f"
 pub const ctrl_p = "\x10"
 pub const ctrl_q = "\x11"
 pub const ctrl_r = "\x12"

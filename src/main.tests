@@ -5,7 +5,7 @@ import server/scenarios {
   start_command, wait, write_file,
 }
 import ./helpers {
-  backspace, ctrl_n, ctrl_q, ctrl_r, down, enter, left, right, spelled, up, with_ctrl,
+  backspace, ctrl_n, ctrl_o, ctrl_q, ctrl_r, down, enter, left, right, spelled, up, with_ctrl,
 }
 
 fn screen_of(session: HostProcess) -> Text {
@@ -151,6 +151,50 @@ test "a count that was saved with both Ä and ä keeps them, and a new Ä counts
     press(second, "{up}{ctrl_n}Alnus{enter}", "│ Ä Alnus ")
     press(second, ctrl_r + right + enter, "4 grains")
     expect quit(second) == 0 and saved_grains() == "äÄÄä"
+  })
+}
+
+// Types the keys and quits. Returns the table that's printed, with a bar for each tab.
+fn table_after(arguments: Str, keys: Str = "") -> List<Text> {
+  session = begin(arguments)
+  session.type_text(keys)
+  expect quit(session) == 0
+  output = session.terminal_output()
+  start = output.find_bytes("Type\t") else panic("no table was printed")
+  output[start..].lines().map(line => line.replace("\t", "|"))
+}
+
+const not_enough = "Not yet enough for ±5.0 points, by 95% Clopper–Pearson exact intervals."
+
+test "a type that's moved out of the sum is still out when the count is resumed" with scenarios {
+  scenarios.run(main, autostart: false, () => {
+    printed = table_after("core.tally", "ppppppbbf{up}{ctrl_o}fff")
+    expect printed == [
+      "Type|Count|%|Low|High",
+      "p|6|75.0|34.9|96.9",
+      "b|2|25.0|3.1|65.1",
+      "Total|8",
+      "Outside the sum",
+      "f|4|33.3|9.9|65.2",
+      not_enough,
+    ]
+    expect table_after("core.tally") == printed
+    expect table_after("core.tally", up + ctrl_o)[1..]
+      == ["p|6|50.0|21.0|79.0", "f|4|33.3|9.9|65.2", "b|2|16.7|2.0|48.5", "Total|12", not_enough]
+  })
+}
+
+test "Ctrl-O alone rings, and a tap after the arrow leaves it nothing to move" with scenarios {
+  scenarios.run(main, autostart: false, () => {
+    session = begin()
+    press(session, "pf", "2 grains")
+    earlier = bell_count(session)
+    session.type_text(ctrl_o)
+    expect becomes_true(3s, () => bell_count(session) == earlier + 1)
+
+    press(session, "{up}o{ctrl_o}", "3 grains, 3 types")
+    expect quit(session) == 0
+    expect read_file("core.tally") == "pollen-tally 1\ngrain p\ngrain f\ngrain o\n"
   })
 }
 

@@ -6,7 +6,7 @@ import ./breakdown { Breakdown, break_down, outside_heading }
 import ./curve
 import ./interval { percent_text }
 import ./styles { faint, met, plain, put_right, strong, unmet }
-import ./tally { Tally, TypeKey }
+import ./tally { Group, Tally, TypeKey }
 import ./type_table
 
 const key_help = "Backspace undo · ^Q quit · ↑↓ name a type · ←→ precision · ^R put back"
@@ -206,9 +206,16 @@ fn question_text(question: Question, tally: Tally) -> Text {
       grains = undone.size.with_noun("grain", "grains")
       "Put back {grains} ({keys})? {choice_text(choice)}, ^R older"
     }
-    :name(key) =>
-      "Name {tui.truncate(tally.label(key), widest_tap)}? ^N confirms, ↑↓ choose another"
+    :name(key) => {
+      label = tui.truncate(tally.label(key), widest_tap)
+      "Name {label}? ^N confirms, {move_offer(tally.group_of(key))}↑↓ choose another"
+    }
   }
+}
+
+table move_offer(group: Group) -> Str {
+  :sum     => "^O moves out of the sum, "
+  :outside => "^O moves into the sum, "
 }
 
 table choice_text(choice: Choice) -> Str {

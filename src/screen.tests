@@ -1,7 +1,7 @@
 import ./advice { summarize }
 import ./helpers {
-  app_after, backspace, ctrl_n, ctrl_p, ctrl_q, ctrl_r, enter, events, left, right, tally_of,
-  trimmed_lines, up,
+  app_after, backspace, ctrl_n, ctrl_o, ctrl_p, ctrl_q, ctrl_r, enter, events, left, right,
+  tally_of, trimmed_lines, up,
 }
 import ./precision { Precision }
 import ./report { report }
@@ -110,6 +110,44 @@ test "a name shows in the table and among the last entries" {
 
   lines = trimmed_lines(drawn(typing + enter))
   expect lines[7].starts_with("│ p Pinus  ") and lines[21].contains("Latest ‹ p Pinus ‹ a ")
+}
+
+test "the question about a type offers to move it" {
+  named = "p{up}{ctrl_n}Pinus sylvestris{enter}{up}"
+  expect drawn(named).text().contains("^N confirms, ^O moves out of the sum, ↑↓ choose another")
+  expect drawn(named + ctrl_o + up).text().contains("^O moves into the sum")
+}
+
+test "moving a type out withdraws the advice that its grains brought" {
+  counted = "p".repeat(20) + "l".repeat(300)
+  expect border_color(counted) == :green
+
+  moved = counted + up + ctrl_o
+  expect border_color(moved) == :blue and curve_of(moved) == curve_of("p".repeat(20))
+  expect report(app_after(moved).tally).lines()[1..5]
+    == ["p\t20\t100.0\t83.1\t100.0", "Total\t20", "Outside the sum", "l\t300\t93.8\t90.5\t96.2"]
+}
+
+// The curve, in a frame whose size leaves it 12 rows.
+fn curve_of(keys: Str) -> List<Text> {
+  rows = if app_after(keys).tally.leaves_types_out() { 21 } else { 20 }
+  trimmed_lines(drawn(keys, (80, rows)))[rows - 15..rows - 3]
+    .map(line => line.char_list()[51..78].map(char => "{char}").join(""))
+}
+
+test "a new type stops holding back the advice once it's outside the sum" {
+  moved = "p".repeat(101) + "f" + up + ctrl_o
+  expect border_color("p".repeat(101) + "f") == :blue and border_color(moved) == :green
+  expect report(app_after(moved).tally)
+    .contains("Total\t101\nOutside the sum\nf\t1\t1.0\t0.0\t5.4\n")
+
+  undone = moved + backspace + backspace
+  expect border_color(undone) == :blue and app_after(undone).tally.grains() == List.filled(100, 'p')
+
+  later = undone + "f".repeat(50)
+  expect border_color(later) == :blue
+  expect report(app_after(later).tally)
+    .contains("Total\t100\nOutside the sum\nf\t50\t33.3\t25.8\t41.5\n")
 }
 
 fn title_of(app: App) -> Text {
