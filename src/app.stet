@@ -182,6 +182,7 @@ spec fn changes_for(tally: Tally, mode: Mode, event: Event) -> [Change] {
     :asking(:name(key)) if event is :key(:char('o'), :ctrl) => match tally.group_of(key) {
       :sum => [:move_out(key)]
       :outside => [:move_in(key)]
+      :marker => []
     }
     else => if tapped_key(event) is some(key) {
       [:grain(key)]
@@ -262,9 +263,10 @@ pub fn App.handle(edit self, event: Event) -> Feedback {
       and @mode is :counting
   }
 
-  // Ctrl-O moves the selected type out of the sum or back in, rings and closes the question.
+  // Ctrl-O moves the selected type out of the sum or back in, rings and closes the question. It
+  // doesn't move the marker.
   claim if old @mode is :asking(:name(key)) and event is :key(:char('o'), :ctrl) {
-    @tally.moved_out.has(key) != (old @tally.moved_out).has(key)
+    (@tally.moved_out.has(key) == (old @tally.moved_out).has(key)) == (@tally.marker?.key == key)
       and result is :bell
       and @mode is :counting
   }
@@ -275,6 +277,9 @@ pub fn App.handle(edit self, event: Event) -> Feedback {
       old @mode == :asking(:name(key)) and event is :key(:char('o'), :ctrl)
     }
   }
+
+  // No key changes the marker.
+  claim @tally.marker == old @tally.marker
 
   // No other key changes the taps.
   claim @tally.taps == old @tally.taps or match old @mode {
@@ -420,6 +425,7 @@ fn App.move(edit self, key: TypeKey) {
   match @tally.group_of(key) {
     :sum => @record(:move_out(key))
     :outside => @record(:move_in(key))
+    :marker => {}
   }
 }
 

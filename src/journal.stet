@@ -4,7 +4,8 @@ part proofs/journal
 
 import ./interval { percent_text }
 import ./precision { Precision, parse_precision }
-import ./tally { Change, Name, Tally, TypeKey, replayed }
+import ./spike { Spike, parse_added, parse_volume }
+import ./tally { Change, Marker, Name, Tally, TypeKey, replayed }
 
 pub const header = "pollen-tally 1"
 
@@ -48,6 +49,8 @@ spec fn line_of(change: Change) -> [u8] {
     :name(key, name) => "name {key} {name}"
     :move_out(key) => "move-out {key}"
     :move_in(key) => "move-in {key}"
+    :set_marker(marker) => "marker {marker.key} {marker.spike.added} {marker.spike.volume.text()}"
+    :remove_marker => "no-marker"
   }
 }
 
@@ -68,6 +71,8 @@ fn line_for(change: Change) -> Text {
     :name(key, name) => "name {key} {name}"
     :move_out(key) => "move-out {key}"
     :move_in(key) => "move-in {key}"
+    :set_marker(marker) => "marker {marker.key} {marker.spike.added} {marker.spike.volume.text()}"
+    :remove_marker => "no-marker"
   }
 }
 
@@ -83,8 +88,17 @@ fn parse_line(line: [u8]) -> Change? {
     }
     ("move-out", some(key)) => :move_out(try parse_key(key))
     ("move-in", some(key)) => :move_in(try parse_key(key))
+    ("marker", some(rest)) => :set_marker(try parse_marker(rest))
+    ("no-marker", none) => :remove_marker
     else => none
   }
+}
+
+fn parse_marker(text: Str) -> Marker? {
+  (key, numbers) = text.cut(' ')
+  (added, volume) = (try numbers).cut(' ')
+  spike = Spike { added: try parse_added(added), volume: try parse_volume(try volume) }
+  Marker { key: try parse_key(key), spike }
 }
 
 fn parse_key(text: Str) -> TypeKey? {

@@ -14,6 +14,12 @@ test "the types that were moved out of the sum are read back" {
   expect tally.grains_in(:sum) == ['p'] and tally.grains_in(:outside) == ['f']
 }
 
+test "the latest marker is read back, until it's removed" {
+  saved = "{header}\nmarker f 500 1.000\nmarker l 20848 1.500\n"
+  expect read(saved).tally.marker == Marker { key: 'l', spike: Spike { added: 20848, volume: 1.5 } }
+  expect read("{saved}no-marker\n").tally.marker is none
+}
+
 test "a capital beyond A to Z that was saved keeps its own grains and name" {
   capital = each("Ä", "Б", "Σ", "İ", "\u{212a}")
   tally = read("{header}\ngrain {capital}\nname {capital} Alnus\n").tally
@@ -48,6 +54,10 @@ test "anything else is refused" {
     "precision 0",
     "move-out",
     "move-in pp",
+    "marker l 100",
+    "marker l 0 1",
+    "marker l 100 1 2",
+    "no-marker l",
     "\0\0in p",
   )
   expect read("{header}\ngrain p\n{line}\ngrain p\n") fails :damaged(3)

@@ -216,6 +216,7 @@ fn question_text(question: Question, tally: Tally) -> Text {
 table move_offer(group: Group) -> Str {
   :sum     => "^O moves out of the sum, "
   :outside => "^O moves into the sum, "
+  :marker  => ""
 }
 
 table choice_text(choice: Choice) -> Str {

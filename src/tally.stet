@@ -1,6 +1,7 @@
 // The count itself: every grain that was tapped, in order.
 import unicode
 import ./precision { Precision, default_precision }
+import ./spike { Spike }
 
 // The key that stands for a type of pollen. No tap makes a capital, but saved counts may hold those
 // beyond A to Z, as types of their own.
@@ -41,6 +42,9 @@ pub fn is_one_line(text: Str) -> Bool {
   not text.chars.any(char => char.is_unsafe_to_print() or char is '\n' | '\r' | '\t')
 }
 
+// The key that counts marker spores, and how many were added to the sample.
+pub data Marker { key: TypeKey, spike: Spike }
+
 pub type Change =
   | grain(TypeKey)
   | undo
@@ -49,16 +53,20 @@ pub type Change =
   | name(TypeKey, Name)
   | move_out(TypeKey)
   | move_in(TypeKey)
+  | set_marker(Marker)
+  | remove_marker
 
-// Where a type's grains are counted.
-pub type Group = sum | outside
+// Where a type's grains are counted. The marker is outside the sum too, but is listed by itself.
+pub type Group = sum | outside | marker
 
 pub type Tally {
   pub readonly taps: List<Tap> = [],
   pub readonly precision: Precision = default_precision,
   pub readonly names: Map<TypeKey, Name> = Map(),
-  // The types that have been moved out of the sum, whether or not they have grains.
+  // The types that have been moved out of the sum, whether or not they have grains. Being the
+  // marker doesn't change this, so a former marker goes back to where it was.
   pub readonly moved_out: Set<TypeKey> = Set(),
+  pub readonly marker: Marker? = none,
 }
 
 pub fn Tally.new() -> Tally { Tally {} }
@@ -67,10 +75,10 @@ pub fn Tally.new() -> Tally { Tally {} }
 pub fn Tally.grains(self) -> List<TypeKey> { @taps.filter(tap => tap.counts()).map(tap => tap.key) }
 
 pub fn Tally.group_of(self, key: TypeKey) -> Group {
-  if @moved_out.has(key) { :outside } else { :sum }
+  if @marker?.key == key { :marker } else if @moved_out.has(key) { :outside } else { :sum }
 }
 
-pub fn Tally.leaves_types_out(self) -> Bool { not @moved_out.is_empty() }
+pub fn Tally.leaves_types_out(self) -> Bool { not @moved_out.is_empty() or @marker is not none }
 
 pub fn Tally.grains_in(self, group: Group) -> List<TypeKey> {
   @grains().filter(key => @group_of(key) == group)
@@ -101,6 +109,14 @@ pub fn Tally.undone_runs(self) -> List<Size> {
 
 // Every change goes through here, so replaying the saved changes gives the same count.
 pub fn Tally.apply(edit self, change: Change) {
+  // Moving a type or changing the marker loses no grain.
+  claim if change is :move_out(_) | :move_in(_) | :set_marker(_) | :remove_marker {
+    @taps == old @taps
+  }
+
+  // A former marker goes back to where it was before.
+  claim if change is :set_marker(_) | :remove_marker { @moved_out == old @moved_out }
+
   match change {
     :grain(key) => @add_grain(key)
     :undo => @undo()
@@ -109,6 +125,8 @@ pub fn Tally.apply(edit self, change: Change) {
     :name(key, name) => @names[key] = name
     :move_out(key) => @moved_out.add(key)
     :move_in(key) => @moved_out.swap_remove(key)
+    :set_marker(marker) => @marker = marker
+    :remove_marker => @marker = none
   }
 }
 

@@ -54,3 +54,16 @@ test "a move covers a type's earlier and later grains, and outlasts the last of 
   tally.apply(:move_in('f'))
   expect tally.grains_in(:sum) == ['p', 'f'] and tally.grains_in(:outside).is_empty()
 }
+
+test "the marker is outside the sum, and a former marker goes back to where it was" {
+  var tally = tally_of("pfl", moved_out: "f")
+  spike = Spike { added: 500, volume: 1 }
+  tally.apply(:set_marker(Marker { key: 'l', spike }))
+  expect tally.grains().map(key => tally.group_of(key)) == [:sum, :outside, :marker]
+
+  tally.apply(:set_marker(Marker { key: 'f', spike }))
+  expect tally.grains().map(key => tally.group_of(key)) == [:sum, :marker, :sum]
+
+  tally.apply(:remove_marker)
+  expect tally.grains().map(key => tally.group_of(key)) == [:sum, :outside, :sum]
+}

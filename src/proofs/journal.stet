@@ -9,7 +9,7 @@ proof fn a_line_reads_back(line: [u8], change: Change) {
     :grain(key) => a_grain_reads_back(line, key)
     :set_precision(wanted) => a_precision_reads_back(line, wanted)
     :name(key, name) => a_name_reads_back(line, key, name)
-    :undo | :put_back(_) | :move_out(_) | :move_in(_) => {}
+    :undo | :put_back(_) | :move_out(_) | :move_in(_) | :set_marker(_) | :remove_marker => {}
   }
 }
 
