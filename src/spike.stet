@@ -1,4 +1,5 @@
-// The marker spores that were added to a sample.
+// The marker spores that were added to a sample, and the concentrations that they give.
+import ./interval { clopper_pearson }
 
 pub type Added = Int where 1 <= it <= 100_000_000
 
@@ -10,3 +11,60 @@ pub data Spike { added: Added, volume: Volume }
 pub fn parse_added(text: Str) -> Added? { Added.of(try text.to_int()) }
 
 pub fn parse_volume(text: Str) -> Volume? { Volume.of(try CubicCentimeters.read(text)) }
+
+// In grains per cm³. `high` is none if the interval has no upper end.
+pub data Concentration { estimate: i128, low: i128, high: i128? }
+
+// The interval allows for the chance in both counts, but not for any error in the spike.
+pub fn Spike.concentration(self, count: Size, marker_count: Size) -> Concentration? {
+  require count + marker_count <= Size.max_items()
+  claim (result is none) == (marker_count == 0)
+
+  // The estimate is C ÷ M × N ÷ V, to the nearest whole number, with halves going up.
+  claim if result is some(found) { is_nearest(found.estimate, self, count, marker_count) }
+
+  // Each end of the interval for C out of C + M, P percent, becomes P ÷ (100 − P) × N ÷ V, rounded
+  // outward.
+  claim if result is some(found) {
+    share = clopper_pearson(count, count + marker_count)
+    is_floor(found.low, self, share.low, 1000 - share.low)
+      and if found.high is some(high) {
+        is_ceiling(high, self, share.high, 1000 - share.high)
+      } else {
+        share.high == 1000
+      }
+  }
+
+  // No rounding puts the estimate outside its own interval.
+  claim if result is some(found) {
+    0 <= found.low <= found.estimate and if found.high is some(high) { found.estimate <= high }
+  }
+
+  share = clopper_pearson(count, count + marker_count)
+  Concentration {
+    estimate: try @scaled(count, marker_count, :half_up),
+    low: try @scaled(share.low, 1000 - share.low, :floor),
+    high: @scaled(share.high, 1000 - share.high, :ceiling),
+  }
+}
+
+// The grains per cm³, if there are this many for so many markers. It's none for no markers.
+fn Spike.scaled(self, grains: Size, markers: Size, rounding: Round) -> i128? {
+  (i128(grains) * @added * 1000).div_round(i128(markers) * @volume.units, rounding)
+}
+
+// These three compare a whole number with grains ÷ markers × N ÷ V. V's units are thousandths.
+spec fn is_nearest(whole: Int, spike: Spike, grains: Int, markers: Int) -> Bool {
+  divisor = markers * spike.volume.units
+  (2 * whole - 1) * divisor <= 2000 * grains * spike.added < (2 * whole + 1) * divisor
+}
+
+spec fn is_floor(whole: Int, spike: Spike, grains: Int, markers: Int) -> Bool {
+  divisor = markers * spike.volume.units
+  whole * divisor <= 1000 * grains * spike.added < (whole + 1) * divisor
+}
+
+spec fn is_ceiling(whole: Int, spike: Spike, grains: Int, markers: Int) -> Bool {
+  divisor = markers * spike.volume.units
+  (whole - 1) * divisor < 1000 * grains * spike.added <= whole * divisor
+}
