@@ -52,12 +52,16 @@ pub type App {
   claim identical(@tally, replayed(@saved, @unsaved))
 
   // The type that's selected is in the table.
-  claim if @mode is :asking(:name(key)) | :naming(key, _) { @tally.grains().has(key) }
+  claim if @mode is :asking(:name(key)) | :naming(key, _) { is_listed(@tally, key) }
 
   // Only a save takes a change off that list.
   claim every method except [note_saved] {
     identical(@saved, old @saved) and (old @unsaved).is_prefix_of(@unsaved)
   }
+
+spec fn is_listed(tally: Tally, key: TypeKey) -> Bool {
+  tally.grains().has(key) or tally.marker?.key == key
+}
 
 pub fn App.new(take tally: Tally, title: Str = "") -> App {
   claim identical(result.tally, tally) and result.unsaved.is_empty() and result.mode is :counting
@@ -116,13 +120,13 @@ pub fn App.selection(self) -> TypeKey? {
   }
 }
 
-// It starts at the latest grain's type, which is the likeliest to need a name.
+// It starts at the latest grain's type, which is the likeliest to need a name. With no grains, only
+// the marker can be listed.
 fn App.move_selection(self, rows: Int) -> Input {
   claim result is :stray | :ask(:name(_))
 
-  grains = @tally.grains()
-  latest = grains.last() else return :stray
-  selected = @selection() else return :ask(:name(latest))
+  start = @tally.grains().last() else @tally.marker?.key else return :stray
+  selected = @selection() else return :ask(:name(start))
   keys = break_down(@tally).keys()
   at = keys.find(selected) else panic("a selected type is in the table")
   :ask(:name(keys[(at + rows).floor_mod(keys.size)]))
@@ -431,7 +435,7 @@ fn App.move(edit self, key: TypeKey) {
 
 fn App.confirm(edit self, question: Question) -> Feedback {
   proved require @mode is :counting
-  proved require if question is :name(key) { @tally.grains().has(key) }
+  proved require if question is :name(key) { is_listed(@tally, key) }
 
   match question {
     :quit(_) => @mode = :ended

@@ -1,8 +1,9 @@
 import ./journal
+import ./spike { Spike }
 import ./tally { Group }
 import ./helpers {
   app_after, backspace, ctrl_n, ctrl_o, ctrl_p, ctrl_q, ctrl_r, ctrl_t, down, enter, events, left,
-  right, spelled, up, with_ctrl,
+  right, spelled, up, with_ctrl, with_marker,
 }
 
 test "every printable key counts, even q, and Caps Lock makes no difference" {
@@ -115,6 +116,25 @@ test "Ctrl-O moves the selected type out of the sum or back, rings and closes th
     expect app.tally.group_of('f') == group and app.tally.group_of('p') == :sum
     expect app.mode == :counting and spelled(app.tally) == "ppf"
   }
+}
+
+fn marked_after(keys: Str) -> App {
+  var app = App.new(with_marker(Tally.new(), 'l', Spike { added: 500, volume: 1 }))
+  for event in events(keys) { _ = app.handle(event) }
+  app
+}
+
+test "the arrows reach the marker last, even if it has no grains" {
+  counted = "{each("", "lll")}ff{up}{ctrl_o}p"
+  expect List.filled_by(4, presses => marked_after(counted + down.repeat(presses + 1)).selection())
+    == ['p', 'f', 'l', 'p']
+  expect marked_after("{up}{up}{ctrl_n}Lycopodium{enter}").tally.label('l') == "l Lycopodium"
+}
+
+test "Ctrl-O on the marker rings and closes the question, but moves nothing" {
+  var app = marked_after("pl{up}")
+  expect app.handle(:key(:char('o'), :ctrl)) == :bell
+  expect app.mode == :counting and app.tally == marked_after("pl").tally
 }
 
 test "with no type selected, or in a name, Ctrl-O only rings" {

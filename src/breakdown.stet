@@ -1,7 +1,8 @@
-// The count as it's listed, on the screen and in the printed table: the pollen sum, and then the
-// types outside it.
+// The count as it's listed, on the screen and in the printed table: the pollen sum, the types
+// outside it, and then the marker.
 import ./advice { Summary, summarize }
 import ./interval { Interval, clopper_pearson }
+import ./spike { Concentration, Spike }
 import ./tally { Tally, TypeKey }
 
 pub const outside_heading = "Outside the sum"
@@ -10,8 +11,10 @@ pub const outside_heading = "Outside the sum"
 // back the advice to stop.
 pub data Row { key: TypeKey, count: Size, total: Size, interval: Interval, falls_short: Bool }
 
+pub data MarkerRow { key: TypeKey, count: Size, spike: Spike }
+
 // `summary` is of the sum alone. In each list of rows, the commonest type comes first.
-pub data Breakdown { summary: Summary, sum: List<Row>, outside: List<Row> }
+pub data Breakdown { summary: Summary, sum: List<Row>, outside: List<Row>, marker: MarkerRow? }
 
 pub fn break_down(tally: Tally) -> Breakdown {
   // The total, the curve and the advice come from the sum's grains and no others.
@@ -36,6 +39,10 @@ pub fn break_down(tally: Tally) -> Breakdown {
     tally.group_of(row.key) is :outside and is_row_of(tally, row)
   }
 
+  // The marker is listed even if it has none.
+  claim result.marker?.key == tally.marker?.key and result.marker?.spike == tally.marker?.spike
+  claim if result.marker is some(row) { row.count == tally.grains().count(key => key == row.key) }
+
   summary = summarize(tally.grains_in(:sum), tally.precision)
   sum = summary.ranked().map(row => Row {
     key: row.key,
@@ -45,7 +52,14 @@ pub fn break_down(tally: Tally) -> Breakdown {
     falls_short: row.margin > tally.precision,
   })
 
-  Breakdown { summary, sum, outside: outside_rows(tally.grains_in(:outside), summary.total) }
+  outside = outside_rows(tally.grains_in(:outside), summary.total)
+  marker = tally.marker.map(marker => MarkerRow {
+    key: marker.key,
+    count: tally.grains_in(:marker).size,
+    spike: marker.spike,
+  })
+
+  Breakdown { summary, sum, outside, marker }
 }
 
 spec fn is_row_of(tally: Tally, row: Row) -> Bool {
@@ -64,5 +78,13 @@ fn outside_row(grains: [TypeKey], key: TypeKey, sum_total: Size) -> Row {
 
 // The types, in the order in which they're listed.
 pub fn Breakdown.keys(self) -> List<TypeKey> {
-  @sum.map(row => row.key) + @outside.map(row => row.key)
+  var keys = @sum.map(row => row.key) + @outside.map(row => row.key)
+  if @marker is some(row) { keys.push(row.key) }
+  keys
+}
+
+// The concentration of so many grains. It's none until a marker has been counted.
+pub fn Breakdown.concentration(self, count: Size) -> Concentration? {
+  marker = try @marker
+  marker.spike.concentration(count, marker.count)
 }

@@ -1,6 +1,7 @@
 import extra/tui
 import ./app { App }
-import ./tally { Tally, TypeKey, key_for }
+import ./spike { Spike }
+import ./tally { Marker, Tally, TypeKey, key_for }
 
 pub const backspace = "\x7f"
 pub const enter = "\r"
@@ -28,6 +29,11 @@ pub fn tally_of(keys: Str, moved_out: Str = "") -> Tally {
   var tally = Tally.new()
   for key in type_keys(keys) { tally.apply(:grain(key)) }
   for key in type_keys(moved_out) { tally.apply(:move_out(key)) }
+  tally
+}
+
+pub fn with_marker(take tally: Tally, key: TypeKey, spike: Spike) -> Tally {
+  tally.apply(:set_marker(Marker { key, spike }))
   tally
 }
 

@@ -1,5 +1,6 @@
 import csv
-import ./helpers { tally_of }
+import ./helpers { tally_of, with_marker }
+import ./spike { Spike }
 
 test "the report has every type, and the advice" {
   var tally = tally_of("a" + "p".repeat(19))
@@ -28,6 +29,29 @@ test "the types outside the sum follow the total" {
 
 test "an outside type with no grains leaves no trace" {
   expect report(tally_of("ppb", moved_out: "f")) == report(tally_of("ppb"))
+}
+
+fn lines_with_marker(keys: Str) -> List<Text> {
+  tally = with_marker(tally_of(keys), 'l', Spike { added: 1001, volume: 2 })
+  report(tally).lines().map(line => line.replace("\t", "|"))
+}
+
+test "with a marker, a cell that has no value is empty" {
+  expect lines_with_marker("ppp")[..5] == [
+    "Type|Count|%|Low|High|Per cm³|Low|High",
+    "p|3|100.0|29.2|100.0|||",
+    "Total|3||||||",
+    "Marker: 1001 added to 2 cm³",
+    "l|0",
+  ]
+  expect lines_with_marker("pppl")[2] == "Total|3||||1502|120|82917"
+  expect lines_with_marker("p".repeat(300) + "l")[2] == "Total|300||||150150|25841|"
+  expect lines_with_marker("l")[1] == "Total|0||||0|0|19520"  // 0 of 1 is 0 to 97.5%.
+}
+
+test "a spreadsheet doesn't run the marker's label as a formula" {
+  tally = with_marker(tally_of("=p"), '=', Spike { added: 1, volume: 1 })
+  expect csv.rows(report(tally), '\t')[4] == ["'=", "1"]
 }
 
 test "a spreadsheet reads each type as one row, and runs none as a formula" {

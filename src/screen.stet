@@ -5,6 +5,7 @@ import ./app { App, Choice, Question }
 import ./breakdown { Breakdown, break_down, outside_heading }
 import ./curve
 import ./interval { percent_text }
+import ./spike { Concentration }
 import ./styles { faint, met, plain, put_right, strong, unmet }
 import ./tally { Group, Tally, TypeKey }
 import ./type_table
@@ -141,8 +142,21 @@ fn draw_advice(edit frame: Frame, summary: Summary, tally: Tally) {
 
 fn other_totals(breakdown: Breakdown, tally: Tally) -> List<Text> {
   if not tally.leaves_types_out() { return [] }
-  outside_count = breakdown.outside.sum(row => row.count)
-  ["{outside_heading}: {outside_count.with_noun("grain", "grains")}"]
+  others = breakdown.outside.sum(row => row.count)
+  marker = breakdown.marker else return [outside_total(others)]
+  parts = "{marker.count.with_noun("marker", "markers")}, {others.with_noun("other", "others")}"
+  [
+    "{outside_total(marker.count + others)} ({parts})",
+    "Sum per cm³: {concentration_text(breakdown.concentration(breakdown.summary.total))}",
+  ]
+}
+
+fn outside_total(count: Int) -> Text { "{outside_heading}: {count.with_noun("grain", "grains")}" }
+
+fn concentration_text(concentration: Concentration?) -> Text {
+  found = concentration else return "unknown until a marker is counted"
+  high = if found.high is some(end) { "–{end.text().with_commas()}" } else { " or more" }
+  "{found.estimate.text().with_commas()} ({found.low.text().with_commas()}{high})"
 }
 
 fn put_condition(edit frame: Frame, row: Int, is_met: Bool, text: Str) {

@@ -1,10 +1,11 @@
 import ./advice { summarize }
 import ./helpers {
   app_after, backspace, ctrl_n, ctrl_o, ctrl_p, ctrl_q, ctrl_r, enter, events, left, right,
-  tally_of, trimmed_lines, up,
+  tally_of, trimmed_lines, up, with_marker,
 }
 import ./precision { Precision }
 import ./report { report }
+import ./spike { Spike }
 import ./tally { Change }
 
 fn frame_of(app: App, size: (Int, Int) = (80, 24)) -> Frame {
@@ -175,6 +176,40 @@ test "the sum and the grains outside it are shown, however many types there are"
   lines = trimmed_lines(frame_of(App.new(tally_of("abcdefghijklmnopqrstuvwxyzzz", "yz"))))
   expect lines[1].contains("Sum: 24 grains, 24 types   KEEP COUNTING")
   expect lines[4].contains("Outside the sum: 4 grains ")
+}
+
+fn drawn_with(spike: Spike, keys: Str) -> List<Text> {
+  var app = App.new(with_marker(Tally.new(), 'l', spike))
+  for event in events(keys) { _ = app.handle(event) }
+  trimmed_lines(frame_of(app))
+}
+
+test "the marker is listed last, under what was added" {
+  keys = "l".repeat(40) + "p".repeat(90) + "f".repeat(10) + up + ctrl_o
+  lines = drawn_with(Spike { added: 20848, volume: 1.5 }, keys)
+  for at, start in ["p ", "Outside the sum ─", "f ", "Marker: 20848 added to 1.5 cm³ ─", "l "] {
+    expect lines[8 + at].starts_with("│ {start}")
+  }
+
+  expect lines[12].starts_with("│ l                        40                    ")
+}
+
+test "its count and the concentration are shown, whatever is open or has scrolled" {
+  keys = "l".repeat(40) + "abcdefghijkmnopqrstuvwxyz01234".repeat(3) + "5".repeat(10) + up + ctrl_o
+  lines = drawn_with(Spike { added: 20848, volume: 1.5 }, keys + each("", up, up + ctrl_n, ctrl_q))
+  expect lines[1].contains("Sum: 90 grains, 30 types")
+  expect lines[4].contains("Outside the sum: 50 grains (40 markers, 10 others)")
+  expect lines[5].contains("Sum per cm³: 31,272 (21,287–46,795)")
+}
+
+test "so is a concentration that's unknown, has no upper end or is very large" {
+  spike = Spike { added: 1001, volume: 2 }
+  expect drawn_with(spike, "ppp")[5].contains("unknown until a marker is counted")
+  expect drawn_with(spike, "p".repeat(300) + "l")[5].contains("150,150 (25,841 or more)")
+
+  largest =
+    drawn_with(Spike { added: 100_000_000, volume: 0.001 }, "p".repeat(1500) + "l".repeat(5))
+  expect largest[5].contains("30,000,000,000,000 (12,400,000,000,000–99,900,000,000,000)")
 }
 
 test "a count with nothing outside the sum doesn't mention it" {

@@ -12,6 +12,10 @@ pub fn parse_added(text: Str) -> Added? { Added.of(try text.to_int()) }
 
 pub fn parse_volume(text: Str) -> Volume? { Volume.of(try CubicCentimeters.read(text)) }
 
+pub fn Spike.heading(self) -> Text {
+  "Marker: {@added} added to {@volume.text().without_trailing_zeros()} cm³"
+}
+
 // In grains per cm³. `high` is none if the interval has no upper end.
 pub data Concentration { estimate: i128, low: i128, high: i128? }
 

@@ -44,3 +44,9 @@ test "the largest spike doesn't overflow, even with a billion grains" {
   expect worked_out(1_000_000_000, 1, 100_000_000, 0.001)
     == "100000000000000000000 in 99900000000000.."
 }
+
+test "the heading has no trailing zeros in the volume's decimals" {
+  volume = each("1.5", "1", "10", "1000", "0.001", "0.05")
+  spike = Spike { added: 1000, volume: parse_volume(volume) else panic("that's a volume") }
+  expect spike.heading() == "Marker: 1000 added to {volume} cm³"
+}

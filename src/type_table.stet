@@ -1,6 +1,6 @@
 // The table of counts, percentages and intervals.
 import extra/tui { Frame, Style }
-import ./breakdown { Breakdown, Row, outside_heading }
+import ./breakdown { Breakdown, MarkerRow, Row, outside_heading }
 import ./interval { percent_text, share_text }
 import ./styles { accent, faint, plain, put_right, unmet }
 import ./tally { Tally, TypeKey }
@@ -11,12 +11,13 @@ const numbers_width = 27
 // A wider table has room to draw each interval as a bar.
 const width_for_bars = 62
 
-type Line = heading(Text) | sum(Row) | outside(Row)
+type Line = heading(Text) | sum(Row) | outside(Row) | marker(MarkerRow)
 
 fn Line.key(self) -> TypeKey? {
   match self {
     :heading(_) => none
     :sum(row) | :outside(row) => row.key
+    :marker(row) => row.key
   }
 }
 
@@ -24,6 +25,7 @@ fn lines_of(breakdown: Breakdown) -> List<Line> {
   var lines = breakdown.sum.map(row => Line.sum(row))
   if not breakdown.outside.is_empty() { lines.push(:heading(outside_heading)) }
   for row in breakdown.outside { lines.push(:outside(row)) }
+  if breakdown.marker is some(row) { lines.extend([:heading(row.spike.heading()), :marker(row)]) }
   lines
 }
 
@@ -54,6 +56,7 @@ pub fn draw(edit frame: Frame, breakdown: Breakdown, tally: Tally, selection: Ty
 
   // A heading that has scrolled away stays in sight, above its group's labels.
   if shown.first() is some(:outside(_)) { frame.put(0, 0, outside_heading, accent) }
+  if shown.first() is some(:marker(_)) { frame.put(0, 0, "Marker", accent) }
 
   for at, line in shown {
     if line.key() is some(key) {
@@ -74,6 +77,7 @@ pub fn draw(edit frame: Frame, breakdown: Breakdown, tally: Tally, selection: Ty
 
       // Each of these is a share of a different total, so no one axis would suit their bars.
       :outside(row) => put_share(edit frame, end, at + 1, row)
+      :marker(row) => put_numbers(edit frame, end, at + 1, ["{row.count}", "", ""], plain)
     }
   }
 
