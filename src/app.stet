@@ -6,7 +6,7 @@
 import extra/tui { Event }
 import ./breakdown { break_down }
 import ./precision { Precision, looser, tighter }
-import ./tally { Change, Name, Tally, TypeKey, is_one_line, key_for, replayed, restored }
+import ./tally { Change, Marker, Name, Tally, TypeKey, is_one_line, key_for, replayed, restored }
 
 // A terminal sends Ctrl-M as Enter, so a question that Enter confirms opens on No. It takes an
 // arrow to reach Yes, and no letter can stand for that.
@@ -396,6 +396,14 @@ pub fn App.close_question(edit self) {
 
 pub fn App.set_precision(edit self, wanted: Precision) { @record(:set_precision(wanted)) }
 
+pub fn App.set_marker(edit self, marker: Marker?) {
+  proved require @mode is :counting
+  claim @tally.marker == marker
+  claim @tally.taps == old @tally.taps and @tally.moved_out == old @tally.moved_out
+
+  @record(if marker is some(given) { :set_marker(given) } else { :remove_marker })
+}
+
 pub fn App.note_saved(edit self) {
   claim identical(@tally, old @tally) and @mode == old @mode and @unsaved.is_empty()
 
@@ -405,7 +413,8 @@ pub fn App.note_saved(edit self) {
 pub fn App.note_save_failure(edit self, reason: Str) { @save_failure = reason }
 
 fn App.record(edit self, change: Change) {
-  proved require change is not :undo | :put_back(_) or @mode is :counting
+  proved require change is not :undo | :put_back(_) | :set_marker(_) | :remove_marker
+    or @mode is :counting
   claim keeps_taps(old @tally, @tally)
 
   @tally.apply(change)

@@ -4,6 +4,7 @@
 import cli
 import io
 import screen_io { ScreenIo }
+import system
 import tasks
 import terminal
 import extra/term_ui as ui
@@ -13,18 +14,40 @@ import ./journal
 import ./keyboard { Keyboard, Typed }
 import ./precision { Precision, parse_precision }
 import ./report { report }
+import ./spike { Spike, parse_added, parse_volume }
+import ./tally { Marker, TypeKey, key_for }
 import ./view
 
 // Counts pollen grains by touch. Each tap is saved in FILE, and a FILE that exists is resumed.
 data Options {
   file: cli.File,
   precision: Text?,  // how far an interval may reach each way, from 0.5 to 50 points (5 at first)
+  marker: Text?,     // the key that counts marker spores, given with --added and --volume
+  added: Text?,      // how many marker spores were added, from 1 to 100000000
+  volume: Text?,     // the volume of sample that they were added to, from 0.001 to 1000 cm³
+  no_marker: Bool,   // remove the marker that was saved
 }
 
-Options is cli.Cli { file as "FILE", precision as "-p --precision POINTS" }
+Options is cli.Cli {
+  file as "FILE",
+  precision as "-p --precision POINTS",
+  marker as "--marker KEY",
+  added as "--added N",
+  volume as "--volume V"
+}
 
 const program = "pollen-tally"
 const bad_precision = "--precision takes 0.5 to 50 points, with at most one decimal"
+
+table BadMarker | message: LogLine {
+  key           | "--marker takes one key that counts, such as a letter"
+  added         | "--added takes a whole number from 1 to 100000000"
+  volume        | "--volume takes 0.001 to 1000 cm³, with at most three decimals"
+  incomplete    | "--marker, --added and --volume have to be given together"
+  also_removed  | "--no-marker can't be given with --marker, --added or --volume"
+}
+
+type MarkerChoice = keep | replace(Marker) | remove
 
 // How long the program has to finish after a signal such as SIGTERM.
 const time_to_stop = 5s
@@ -103,7 +126,7 @@ fn run_on_screen(edit app: App, edit file: CountFile) {
   if received is some(signal) { Signals.exit_with_signal(signal) }
 }
 
-fn run(path: Path, precision: Precision?) {
+fn run(path: Path, precision: Precision?, marker: MarkerChoice) {
   // This comes first, so that a run that can't begin leaves no file behind.
   if not Terminal.is_terminal(:output) {
     fail Failure { message: "can't use the terminal: the output goes somewhere else" }
@@ -120,6 +143,12 @@ fn run(path: Path, precision: Precision?) {
   }
 
   if precision is some(wanted) { app.set_precision(wanted) }
+  match marker {
+    :keep => {}
+    :replace(given) => app.set_marker(given)
+    :remove => app.set_marker(none)
+  }
+
   run_on_screen(edit app, edit file)
   save_at_end(app, edit file)
   if app.mode is :ended { Console.print(report(app.tally)) }
@@ -137,6 +166,28 @@ fn save_at_end(app: App, edit file: CountFile) {
   }
 }
 
+fn Options.marker_choice(self) -> MarkerChoice {
+  if @marker is none and @added is none and @volume is none {
+    return if @no_marker { :remove } else { :keep }
+  }
+
+  if @no_marker { fail BadMarker.also_removed }
+  (some(key), some(added), some(volume)) = (@marker, @added, @volume) else fail BadMarker.incomplete
+  :replace(Marker {
+    key: key_named(key) else fail BadMarker.key,
+    spike: Spike {
+      added: parse_added(added) else fail BadMarker.added,
+      volume: parse_volume(volume) else fail BadMarker.volume,
+    },
+  })
+}
+
+// A byte that isn't UTF-8 arrives as a stand-in character, which no key would tap.
+fn key_named(argument: Str) -> TypeKey? {
+  [char] = (try system.raw_name_bytes(argument).into_text()).char_list() else return none
+  key_for(char)
+}
+
 fn main() -> u8 {
   options = cli.read<Options>(program) catch e { return cli.report(e) }
   precision = if options.precision is some(text) { parse_precision(text) } else { none }
@@ -144,6 +195,10 @@ fn main() -> u8 {
     return cli.report(cli.invalid(program, bad_precision))
   }
 
-  run(options.file.path(), precision) catch e { return io.report(1, "pollen-tally: {e.message}") }
+  marker = options.marker_choice() catch e { return cli.report(cli.invalid(program, e.message)) }
+  run(options.file.path(), precision, marker) catch e {
+    return io.report(1, "pollen-tally: {e.message}")
+  }
+
   0
 }
