@@ -11,21 +11,21 @@ import threading
 import time
 
 KEYS = "abcdefghijklmnopqrstuvwxyz0123456789`-=[]\\;',./"
-# Ctrl with C, D, Q, S, Z and \, and then Tab, Space, Up, Left, Delete, Up with Enter, and Ctrl
+# Ctrl with C, D, O, Q, S, Z and \, and then Tab, Space, Up, Left, Delete, Up with Enter, and Ctrl
 # with C and M.
-STRAYS = ["\x03", "\x04", "\x11", "\x13", "\x1a", "\x1c", "\t", " ", "\x1b[A", "\x1b[D", "\x1b[3~",
-          "\x1b[A\r", "\x03\r"]
+STRAYS = ["\x03", "\x04", "\x0f", "\x11", "\x13", "\x1a", "\x1c", "\t", " ", "\x1b[A", "\x1b[D",
+          "\x1b[3~", "\x1b[A\r", "\x03\r"]
 QUIT = "\x11\x1b[C\r"
 
 
 class Session:
-    def __init__(self, path):
+    def __init__(self, path, *options):
         self.output = bytearray()
         self.pid, self.terminal = pty.fork()
         if self.pid == 0:
             fcntl.ioctl(0, termios.TIOCSWINSZ, struct.pack("HHHH", 24, 80, 0, 0))
             program = os.environ["PROGRAM"]
-            os.execve(program, [program, path], {**os.environ, "TERM": "xterm"})
+            os.execve(program, [program, path, *options], {**os.environ, "TERM": "xterm"})
         self.reader = threading.Thread(target=self.read, daemon=True)
         self.reader.start()
         self.wait_for("Pollen tally")
@@ -91,5 +91,19 @@ def a_million_grains_can_be_resumed():
     assert session.exit_code() == 0 and b"Total\t1000001" in session.output
 
 
+def a_million_grains_have_a_concentration_at_the_largest_spike():
+    with open("spiked.tally", "w") as file:
+        file.write("pollen-tally 1\n" + "grain p\n" * 1_000_000)
+
+    session = Session("spiked.tally", "--marker", "l", "--added", "100000000", "--volume", "0.001")
+    session.type("lff\x1b[A\x0f")
+    session.wait_for("100,000,000,000,000,000 (99,900,000,000,000")
+    session.type(QUIT)
+    assert session.exit_code() == 0
+    assert b"Total\t1000000\t\t\t\t100000000000000000\t99900000000000\t\r\n" in session.output
+    assert b"Outside the sum\r\nf\t2\t" in session.output and b"\nEnough for" in session.output
+
+
 a_burst_counts_once_and_survives_a_kill()
 a_million_grains_can_be_resumed()
+a_million_grains_have_a_concentration_at_the_largest_spike()
