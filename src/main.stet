@@ -4,7 +4,6 @@
 import cli
 import io
 import screen_io { ScreenIo }
-import system
 import tasks
 import terminal
 import extra/term_ui as ui
@@ -182,9 +181,8 @@ fn Options.marker_choice(self) -> MarkerChoice {
   })
 }
 
-// A byte that isn't UTF-8 arrives as a stand-in character, which no key would tap.
 fn key_named(argument: Str) -> TypeKey? {
-  [char] = (try system.raw_name_bytes(argument).into_text()).char_list() else return none
+  [char] = argument.char_list() else return none
   key_for(char)
 }
 
