@@ -81,6 +81,13 @@ pub fn Tally.group_of(self, key: TypeKey) -> Group {
 pub fn Tally.leaves_types_out(self) -> Bool { not @moved_out.is_empty() or @marker is not none }
 
 pub fn Tally.grains_in(self, group: Group) -> List<TypeKey> {
+  claim result == @grains().filter(key => @group_of(key) == group)
+
+  // Each tap redraws the screen, so a count with nothing left out skips this pass.
+  if not @leaves_types_out() {
+    return if group is :sum { @grains() } else { [] }
+  }
+
   @grains().filter(key => @group_of(key) == group)
 }
 
