@@ -39,6 +39,8 @@ pub fn break_down(tally: Tally) -> Breakdown {
     tally.group_of(row.key) is :outside and is_row_of(tally, row)
   }
 
+  claim every key in result.keys() { tally.grains().has(key) or tally.marker?.key == key }
+
   // The marker is listed even if it has none.
   claim result.marker?.key == tally.marker?.key and result.marker?.spike == tally.marker?.spike
   claim if result.marker is some(row) { row.count == tally.grains().count(key => key == row.key) }
@@ -52,12 +54,21 @@ pub fn break_down(tally: Tally) -> Breakdown {
     falls_short: row.margin > tally.precision,
   })
 
+  proof the_groups_dont_overlap(tally, tally.grains())
   outside = outside_rows(tally.grains_in(:outside), summary.total)
   marker = tally.marker.map(marker => MarkerRow {
     key: marker.key,
     count: tally.grains_in(:marker).size,
     spike: marker.spike,
   })
+
+  prove every row in summary.types { summary.ranked().has(row) }
+  prove every row in summary.ranked() { sum.any(listed => listed.key == row.key) }
+  prove every key in tally.grains_in(:sum) { sum.any(row => row.key == key) }
+  prove every row in sum { is_row_of(tally, row) } by { a_group_has_all_of_a_type(tally, row.key) }
+  prove every row in outside { is_row_of(tally, row) } by {
+    a_group_has_all_of_a_type(tally, row.key)
+  }
 
   Breakdown { summary, sum, outside, marker }
 }
@@ -66,11 +77,38 @@ spec fn is_row_of(tally: Tally, row: Row) -> Bool {
   tally.grains().has(row.key) and row.count == tally.grains().count(key => key == row.key)
 }
 
+proof fn the_groups_dont_overlap(tally: Tally, grains: [TypeKey]) {
+  claim grains.filter(key => tally.group_of(key) == :sum).size
+      + grains.filter(key => tally.group_of(key) == :outside).size
+    <= grains.size
+
+  if not grains.is_empty() { the_groups_dont_overlap(tally, grains[..grains.size - 1]) }
+}
+
+proof fn a_group_has_all_of_a_type(tally: Tally, key: TypeKey) {
+  claim tally.grains_in(tally.group_of(key)).count(grain => grain == key)
+    == tally.grains().count(grain => grain == key)
+}
+
 fn outside_rows(grains: [TypeKey], sum_total: Size) -> List<Row> {
+  proved require sum_total + grains.size <= Size.max_items()
+  claim every key in grains { result.any(row => row.key == key) }
+  claim every row in result {
+    grains.has(row.key) and row.count == grains.count(key => key == row.key)
+  }
+
+  claim every row in result {
+    row.total == sum_total + row.count
+      and row.interval == clopper_pearson(row.count, row.total)
+      and not row.falls_short
+  }
+
   Set.of(grains).keys().map(key => outside_row(grains, key, sum_total)).sorted_by(row => -row.count)
 }
 
 fn outside_row(grains: [TypeKey], key: TypeKey, sum_total: Size) -> Row {
+  require sum_total + grains.size <= Size.max_items()
+
   count = grains.count(grain => grain == key)
   total = sum_total + count
   Row { key, count, total, interval: clopper_pearson(count, total), falls_short: false }
@@ -78,6 +116,13 @@ fn outside_row(grains: [TypeKey], key: TypeKey, sum_total: Size) -> Row {
 
 // The types, in the order in which they're listed.
 pub fn Breakdown.keys(self) -> List<TypeKey> {
+  claim every key: TypeKey {
+    result.has(key)
+      == (@sum.any(row => row.key == key)
+        or @outside.any(row => row.key == key)
+        or @marker?.key == key)
+  }
+
   var keys = @sum.map(row => row.key) + @outside.map(row => row.key)
   if @marker is some(row) { keys.push(row.key) }
   keys

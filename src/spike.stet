@@ -45,10 +45,37 @@ pub fn Spike.concentration(self, count: Size, marker_count: Size) -> Concentrati
   }
 
   share = clopper_pearson(count, count + marker_count)
-  Concentration {
-    estimate: try @scaled(count, marker_count, :half_up),
-    low: try @scaled(share.low, 1000 - share.low, :floor),
-    high: @scaled(share.high, 1000 - share.high, :ceiling),
+  estimate = try @scaled(count, marker_count, :half_up)
+  low = try @scaled(share.low, 1000 - share.low, :floor)
+  high = @scaled(share.high, 1000 - share.high, :ceiling)
+  proof rounding_keeps_order(self, low, share.low, 1000 - share.low, estimate, count, marker_count)
+  prove if high is some(end) { estimate <= end } by {
+    if high is some(end) {
+      rounding_keeps_order(self, estimate, count, marker_count, end, share.high, 1000 - share.high)
+    }
+  }
+
+  Concentration { estimate, low, high }
+}
+
+// If one ratio is no more than another, rounding can only swap them by taking the first up and the
+// second down.
+proof fn rounding_keeps_order(spike: Spike, x: Int, a: Int, b: Int, y: Int, c: Int, d: Int) {
+  require b > 0, d > 0, a * d <= c * b
+  claim if is_floor(x, spike, a, b) and is_nearest(y, spike, c, d) { x <= y }
+  claim if is_nearest(x, spike, a, b) and is_ceiling(y, spike, c, d) { x <= y }
+
+  (n, v) = (1000 * spike.added, spike.volume.units)
+  prove a * n * d <= c * n * b
+  prove b * d * v > 0
+  if is_floor(x, spike, a, b) and is_nearest(y, spike, c, d) {
+    prove x * (b * d * v) <= a * n * d
+    prove 2 * c * n * b < (2 * y + 1) * (b * d * v)
+  }
+
+  if is_nearest(x, spike, a, b) and is_ceiling(y, spike, c, d) {
+    prove (2 * x - 1) * (b * d * v) <= 2 * a * n * d
+    prove c * n * b <= y * (b * d * v)
   }
 }
 

@@ -9,7 +9,8 @@ proof fn a_line_reads_back(line: [u8], change: Change) {
     :grain(key) => a_grain_reads_back(line, key)
     :set_precision(wanted) => a_precision_reads_back(line, wanted)
     :name(key, name) => a_name_reads_back(line, key, name)
-    :undo | :put_back(_) | :move_out(_) | :move_in(_) | :set_marker(_) | :remove_marker => {}
+    :set_marker(marker) => a_marker_reads_back(line, marker)
+    :undo | :put_back(_) | :move_out(_) | :move_in(_) | :remove_marker => {}
   }
 }
 
@@ -37,6 +38,25 @@ proof fn a_name_reads_back(line: [u8], key: TypeKey, name: Name) {
   utf8_join("name ".bytes + utf8_of(Int(key)) + " ".bytes, name.bytes)
   prove line == "name ".bytes + utf8_of(Int(key)) + " ".bytes + name.bytes
   prove is_utf8(line)
+}
+
+proof fn a_marker_reads_back(line: [u8], marker: Marker) {
+  require line == line_of(:set_marker(marker))
+  claim parse_line(line) == :set_marker(marker)
+
+  added = "{marker.spike.added}"
+  volume = marker.spike.volume.text()
+  prove parse_added(added) == marker.spike.added
+  prove parse_volume(volume) == marker.spike.volume
+  numbers = "{added} {volume}"
+  prove numbers.cut(' ') is (first, some(second)) and first == added and second == volume
+  rest = "{marker.key} {numbers}"
+  prove rest.cut(' ') is (first, some(second)) and first == "{marker.key}" and second == numbers
+  prove parse_marker(rest) == marker
+  whole = "marker {rest}"
+  prove line == whole.bytes
+  prove line.utf8() is some(text) and text == whole
+  prove whole.cut(' ') is (first, some(second)) and first == "marker" and second == rest
 }
 
 proof fn a_name_has_no_break(name: Name) {
