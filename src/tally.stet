@@ -75,6 +75,10 @@ pub fn Tally.new() -> Tally { Tally {} }
 pub fn Tally.grains(self) -> List<TypeKey> { @taps.filter(tap => tap.counts()).map(tap => tap.key) }
 
 pub fn Tally.group_of(self, key: TypeKey) -> Group {
+  // The marker is always outside the sum, and any other type is in it until it's moved out.
+  claim (result is :marker) == (@marker is some(marker) and marker.key == key)
+  claim (result is :sum) == (result is not :marker and not @moved_out.has(key))
+
   if @marker?.key == key { :marker } else if @moved_out.has(key) { :outside } else { :sum }
 }
 
@@ -158,6 +162,11 @@ pub proof fn replays_join(start: Tally, earlier: [Change], later: [Change]) {
 
 fn Tally.add_grain(edit self, key: TypeKey) {
   claim @grains() == (old self).grains() + [key]
+
+  // To the sum, a marker or another outside grain is as if it had never been tapped.
+  claim if @moved_out.has(key) or @marker?.key == key {
+    @grains_in(:sum) == (old self).grains_in(:sum)
+  }
 
   @taps.push(Tap { key })
 }
