@@ -7,6 +7,7 @@ turns from a thin blue line to solid green when the sample has been counted far 
     stet release -o out/pollen-tally
     out/pollen-tally core7.tally
     out/pollen-tally core7.tally --precision 2.5
+    out/pollen-tally core7.tally --marker l --added 20848 --volume 1.5
 
 Each tap is saved in the file as it comes, and the same command resumes the count later. Quitting
 prints the table, with tabs between its columns. The screen is at its best from 80 by 24 up.
@@ -18,13 +19,14 @@ prints the table, with tabs between its columns. The screen is at its best from 
 | A letter, digit or symbol | Counts a grain. A key that's new starts a new type, with no question asked. |
 | Backspace | Undoes the latest grain. |
 | ↑ or ↓, then Ctrl-N | Names a type, and Enter saves the name. If you typed grains into the name by mistake, Ctrl-T counts them. |
+| ↑ or ↓, then Ctrl-O | Moves a type out of the pollen sum, or back in. |
 | ← or →, then Ctrl-P | Changes the precision. |
 | Ctrl-R, →, then Enter | Puts back a run of undone grains. Press Ctrl-R again for an older run. |
 | Ctrl-Q, →, then Enter | Quits. Ctrl-C and Ctrl-D ask the same question. |
 
-If you hit one of the last four by accident, just keep counting: your next tap counts, and dismisses
-the question. The bell rings for a new type, a question or a key that has no job, for each key
-while a name is open, and for each grain while the file can't be saved.
+If you hit one of the last five by accident, just keep counting: your next tap counts, and dismisses
+the question. The bell rings for a new type, a question, a move or a key that has no job, for
+each key while a name is open, and for each grain while the file can't be saved.
 
 The questions to put back and to quit open on No, and → moves to Yes. Enter on No dismisses the
 question and rings the bell, and asking again starts again on No. So letters that you tap with a hand
@@ -44,7 +46,8 @@ nothing, and nor may the taps that follow before you pause for a second.
 
 ## When it says to stop
 
-Both of these have to hold, and the advice is withdrawn as soon as one doesn't.
+Both of these have to hold, and the advice is withdrawn as soon as one doesn't. Only the grains in the
+sum count toward them.
 
 - **Your precision is reached.** No type's interval reaches further from its percentage than that,
   on either side. It starts at ±5 points, which takes up to about 400 grains. The types that fall
@@ -56,6 +59,32 @@ The intervals are 95% Clopper–Pearson exact intervals, rounded outward. Twenty
 83.1–100%. The 95% is for each type by itself, not for all of them at once, and it assumes that the
 grains are a random sample of the slide. It's exact for a total that's fixed in advance. If you stop
 the moment that the border turns green, it can be a few tenths of a point lower.
+
+## Types outside the sum
+
+Fern spores and aquatics are tapped, named, undone and put back like any grain, but Ctrl-O takes them
+out of the pollen sum. The move covers the type's earlier and later grains, and is saved. Backspace
+doesn't undo it, but the same keys move the type back.
+
+The total, the curve, the advice and the sum's percentages and intervals are then just as if those
+grains had never been tapped. An outside type is listed under "Outside the sum". Its percentage and
+interval are of the sum plus its own grains, and it's never yellow.
+
+## The marker and the concentration
+
+`--marker KEY --added N --volume V` says that KEY counts marker spores, and that N of them were added
+to V cm³ of sample. N is whole, from 1 to 100000000. V is from 0.001 to 1000, with at most three
+decimals. The three are saved. Giving them again replaces them, and `--no-marker` removes them. The
+marker is always outside the sum, and a former marker goes back to where it was before.
+
+With M markers counted, C grains have a concentration of C ÷ M × N ÷ V per cm³, to the nearest whole
+number. Its interval comes from the one for C grains out of C + M: each end, P percent, becomes
+P ÷ (100 − P) × N ÷ V, rounded outward. If P is 100 there's no upper end, and until a marker is
+counted there's no concentration. **The interval leaves out any error in N and V,** such as the
+spread among marker tablets.
+
+The screen shows the sum's concentration, and the printed table has each type's too. The advice to
+stop doesn't look at the concentration, so with few markers it can be rough under a green border.
 
 ## What's proved, and what's tested
 
@@ -74,6 +103,9 @@ Proved, for each key that reaches the program's rules:
 - While you're counting, no run of letters with Ctrl held ends the session or puts back a grain, and
   any that undoes one asks for the bell. That includes Ctrl-M, which a terminal sends as Enter. It
   does confirm a question that you've already moved to Yes.
+- After ↑ or ↓, Ctrl-O moves the selected type out of the sum or back in, unless it's the marker. It
+  asks for the bell and closes the question. No other key moves a type, and no key changes the
+  marker. Neither a move nor a change of marker changes the grains.
 - While a name stays open, every key asks for the bell. Each tap is added to the name, and Ctrl-T
   counts each of the name's letters once, in order.
 - No key makes these rules panic.
@@ -83,17 +115,24 @@ Proved, about saving:
 - Each change that a key makes waits to be saved, once and in order. It stops waiting only after
   it has been added to the file, just behind what was saved before, and the file has been synced.
 - The count is held to be saved only when no change is waiting and no name is open.
-- A file that the program wrote reads back as the same count, even with an unfinished line at its
-  end that holds up to 512 zero bytes. Reading never leaves out more zeros than that.
+- A file that the program wrote reads back as the same count, with the same marker and the same
+  types outside the sum, even with an unfinished line at its end that holds up to 512 zero bytes.
+  Reading never leaves out more zeros than that.
 - No more than one sector is written between syncs, and an unfinished line is cut off a sector at a
   time, so that a power cut can spoil only the end. This takes it on trust that the disk keeps what
   was synced, and writes a sector whole or not at all.
 
 Proved, for any list of grains:
 
-- Each type has one row, with the right count, and its interval contains the percentage seen. There
-  are no other rows.
+- Each type in the sum has one row, with the right count, and its interval contains the percentage
+  seen. The sum has no other rows.
 - The advice is to stop exactly when the two conditions above hold, for the intervals as computed.
+- The total, the advice, the figures behind the curve and the sum's intervals are worked out from the
+  sum's grains alone. Each type is listed in its own group, with all of its grains, and an outside
+  type's interval is of the sum plus those.
+- Given C, M, N and V, a concentration and its interval follow the rules above exactly, and the
+  interval contains the concentration. That the screen and the table pass the right C and M is only
+  tested.
 
 Only tested:
 
@@ -110,6 +149,9 @@ Only tested:
   fails again while the count is being resumed.
 - Noticing that another program has removed or changed the file, and then writing the count again or
   leaving the file alone. Until that's noticed, within a second, the title can still say "saved".
+- Reading the marker's options, and refusing bad ones.
+- The order of the types, for the table and the arrows. The printed table is compared with a plain
+  version, over random taps, undos, moves and markers.
 - Refusing a damaged file, and reading one whose line endings an editor has changed.
 - All that's drawn, printed or rung, including the border's color and the title's "saved", and that
   drawing doesn't panic.
