@@ -431,6 +431,8 @@ fn App.count(edit self, key: TypeKey) -> Feedback {
 fn App.count_all(edit self, keys: [TypeKey]) {
   claim @tally.grains() == (old @tally).grains() + keys
   claim @unsaved == old @unsaved + keys.map(key => Change.grain(key))
+  claim @tally.precision == old @tally.precision
+  claim @tally.marker == old @tally.marker and @tally.moved_out == old @tally.moved_out
 
   for key in keys { @record(:grain(key)) }
 }
