@@ -128,7 +128,6 @@ fn App.move_selection(self, rows: Int) -> Input {
   start = @tally.grains().last() else @tally.marker?.key else return :stray
   selected = @selection() else return :ask(:name(start))
   keys = break_down(@tally).keys()
-  prove keys.has(selected)
   at = keys.find(selected) else panic("a selected type is in the table")
   :ask(:name(keys[(at + rows).floor_mod(keys.size)]))
 }

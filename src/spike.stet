@@ -64,19 +64,6 @@ proof fn rounding_keeps_order(spike: Spike, x: Int, a: Int, b: Int, y: Int, c: I
   require b > 0, d > 0, a * d <= c * b
   claim if is_floor(x, spike, a, b) and is_nearest(y, spike, c, d) { x <= y }
   claim if is_nearest(x, spike, a, b) and is_ceiling(y, spike, c, d) { x <= y }
-
-  (n, v) = (1000 * spike.added, spike.volume.units)
-  prove a * n * d <= c * n * b
-  prove b * d * v > 0
-  if is_floor(x, spike, a, b) and is_nearest(y, spike, c, d) {
-    prove x * (b * d * v) <= a * n * d
-    prove 2 * c * n * b < (2 * y + 1) * (b * d * v)
-  }
-
-  if is_nearest(x, spike, a, b) and is_ceiling(y, spike, c, d) {
-    prove (2 * x - 1) * (b * d * v) <= 2 * a * n * d
-    prove c * n * b <= y * (b * d * v)
-  }
 }
 
 // The grains per cm³, if there are this many for so many markers. It's none for no markers.
