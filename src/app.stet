@@ -6,6 +6,7 @@
 import extra/tui { Event }
 import ./breakdown { break_down }
 import ./precision { Precision, looser, tighter }
+import ./setup { Setup }
 import ./tally { Change, Marker, Name, Tally, TypeKey, is_one_line, key_for, replayed, restored }
 
 // A terminal sends Ctrl-M as Enter, so a question that Enter confirms opens on No. It takes an
@@ -402,6 +403,45 @@ pub fn App.set_marker(edit self, marker: Marker?) {
   claim @tally.taps == old @tally.taps and @tally.moved_out == old @tally.moved_out
 
   @record(if marker is some(given) { :set_marker(given) } else { :remove_marker })
+}
+
+// Fills in what this count hasn't used or set. The same setup is given each time that the count is
+// resumed, so it mustn't overrule what the analyst has done since.
+pub fn App.adopt(edit self, setup: Setup) {
+  // No grain or marker comes along, and the sum keeps just the grains that it had.
+  claim @tally.taps == old @tally.taps and @tally.marker == old @tally.marker
+  claim @tally.grains_in(:sum) == (old @tally).grains_in(:sum)
+
+  // A key that's in use keeps its name and its place, and any other gets the setup's.
+  claim every key: TypeKey {
+    if (old @tally).used_keys().has(key) {
+      @tally.names.get(key) == (old @tally.names).get(key)
+        and @tally.moved_out.has(key) == (old @tally.moved_out).has(key)
+    } else {
+      @tally.names.get(key) == setup.names.get(key)
+        and @tally.moved_out.has(key) == (setup.outside.has(key) or (old @tally.moved_out).has(key))
+    }
+  }
+
+  claim @tally.precision
+    == if old @tally.is_precision_set or not @tally.taps.is_empty() {
+      old @tally.precision
+    } else {
+      setup.precision
+    }
+
+  // A name puts its key in use, so the moves go first. Then if a crash cuts the save short, the
+  // next session fills in the rest.
+  used = @tally.used_keys()
+  for key in setup.outside {
+    if not used.has(key) and not @tally.moved_out.has(key) { @record(:move_out(key)) }
+  }
+
+  for key, name in setup.names {
+    if not used.has(key) { @record(:name(key, name)) }
+  }
+
+  if @tally.taps.is_empty() and not @tally.is_precision_set { @set_precision(setup.precision) }
 }
 
 pub fn App.note_saved(edit self) {

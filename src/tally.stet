@@ -62,6 +62,8 @@ pub type Group = sum | outside | marker
 pub type Tally {
   pub readonly taps: List<Tap> = [],
   pub readonly precision: Precision = default_precision,
+  // This tells a precision that was set to the default from one that was never set.
+  pub readonly is_precision_set: Bool = false,
   pub readonly names: Map<TypeKey, Name> = Map(),
   // The types that have been moved out of the sum, whether or not they have grains. Being the
   // marker doesn't change this, so a former marker goes back to where it was.
@@ -104,6 +106,15 @@ pub fn Tally.has_found(self, key: TypeKey) -> Bool {
   @taps.any(tap => tap.counts() and tap.key == key)
 }
 
+// The keys that have a name or a tap, even an undone one.
+pub fn Tally.used_keys(self) -> Set<TypeKey> {
+  claim every key: TypeKey {
+    result.has(key) == (@names.has(key) or @taps.any(tap => tap.key == key))
+  }
+
+  Set.of(@names.keys() + @taps.map(tap => tap.key))
+}
+
 // Each run of undos that can be put back, the earliest first.
 pub fn Tally.undone_runs(self) -> List<Size> {
   claim result.is_sorted()
@@ -131,7 +142,7 @@ pub fn Tally.apply(edit self, change: Change) {
   match change {
     :grain(key) => @add_grain(key)
     :undo => @undo()
-    :set_precision(wanted) => @precision = wanted
+    :set_precision(wanted) => (@precision, @is_precision_set) = (wanted, true)
     :put_back(run) => @put_back(run)
     :name(key, name) => @names[key] = name
     :move_out(key) => @moved_out.add(key)

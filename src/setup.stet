@@ -1,0 +1,15 @@
+// What one count can pass on to another. It has no place for a grain or a marker.
+import ./precision { Precision }
+import ./tally { Name, Tally, TypeKey }
+
+pub data Setup { names: Map<TypeKey, Name>, outside: Set<TypeKey>, precision: Precision }
+
+// Each sample has its own spike, so the marker's key is passed on as a type outside the sum.
+pub fn setup_of(tally: Tally) -> Setup {
+  claim result.names == tally.names and result.precision == tally.precision
+  claim every key: TypeKey { result.outside.has(key) == (tally.group_of(key) is not :sum) }
+
+  var outside = tally.moved_out
+  if tally.marker is some(marker) { outside.add(marker.key) }
+  Setup { names: tally.names, outside, precision: tally.precision }
+}
