@@ -41,6 +41,17 @@ pub fn open(path: Path) -> Opened {
   }
 }
 
+// Reads a count that may be open in another session, so it takes no lock and cuts nothing off.
+pub fn peek(path: Path) -> Tally {
+  claim never uses files except [files.read]
+
+  file = io.open(path)
+
+  // `open` refuses a pipe or a device too, and reading one might never end.
+  if file.stat().kind is not :file { fail file.error(:not_file) }
+  journal.read(file.read_all()).tally
+}
+
 // Takes off a sector at a time, so that a power cut can't leave more zeros than a count may end in.
 fn cut_back(edit log: io.Appender, size: Size) {
   // Each cut is synced before the next.

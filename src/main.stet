@@ -13,6 +13,7 @@ import ./journal
 import ./keyboard { Keyboard, Typed }
 import ./precision { Precision, parse_precision }
 import ./report { report }
+import ./setup { Setup, setup_of }
 import ./spike { Spike, parse_added, parse_volume }
 import ./tally { Marker, TypeKey, key_for }
 import ./view
@@ -20,6 +21,7 @@ import ./view
 // Counts pollen grains by touch. Each tap is saved in FILE, and a FILE that exists is resumed.
 data Options {
   file: cli.File,
+  like: cli.File?,   // take OTHER's names, outside types and precision, where FILE lacks its own
   precision: Text?,  // how far an interval may reach each way, from 0.5 to 50 points (5 at first)
   marker: Text?,     // the key that counts marker spores, given with --added and --volume
   added: Text?,      // how many marker spores were added, from 1 to 100000000
@@ -29,6 +31,7 @@ data Options {
 
 Options is cli.Cli {
   file as "FILE",
+  like as "--like OTHER",
   precision as "-p --precision POINTS",
   marker as "--marker KEY",
   added as "--added N",
@@ -74,6 +77,31 @@ fn open(path: Path) -> Opened {
       },
     }
   }
+}
+
+// Reads the setup that `other` passes on to the count at `path`.
+fn read_setup(other: Path, path: Path) -> Setup {
+  // Counting into the other file would change it, and would count its grains.
+  claim if succeeds { io.is_same_file(other, path) returned false }
+
+  found = count_file.peek(other) catch e {
+    problem: LogLine = match e {
+      io.Error { reason, .. } => "{reason}"
+      journal.Unreadable(damage) => "{damage}"
+    }
+
+    fail Failure { message: "can't take the keys of {other.display()}: {problem}" }
+  }
+
+  is_own_file = io.is_same_file(other, path) catch e {
+    fail Failure { message: "can't open the count: {e}" }
+  }
+
+  if is_own_file {
+    fail Failure { message: "{other.display()} is this count's own file, so leave out --like" }
+  }
+
+  setup_of(found)
 }
 
 // Another program may have removed or changed the file since the last tap.
@@ -125,7 +153,12 @@ fn run_on_screen(edit app: App, edit file: CountFile) {
   if received is some(signal) { Signals.exit_with_signal(signal) }
 }
 
-fn run(path: Path, precision: Precision?, marker: MarkerChoice) {
+fn run(path: Path, like: Path?, precision: Precision?, marker: MarkerChoice) {
+  // No file is made or changed until the other count has been accepted.
+  claim before count_file.open(opened_path) {
+    if like is some(other) { read_setup(other, opened_path) returned _ }
+  }
+
   // This comes first, so that a run that can't begin leaves no file behind.
   if not Terminal.is_terminal(:output) {
     fail Failure { message: "can't use the terminal: the output goes somewhere else" }
@@ -135,6 +168,7 @@ fn run(path: Path, precision: Precision?, marker: MarkerChoice) {
     fail Failure { message: "can't use the terminal: the input comes from somewhere else" }
   }
 
+  offered = if like is some(other) { read_setup(other, path) } else { none }
   opened = open(path)
   var app = App.new(opened.tally, title: path.display()), file = take opened.file
   if opened.had_unfinished_line {
@@ -147,6 +181,9 @@ fn run(path: Path, precision: Precision?, marker: MarkerChoice) {
     :replace(given) => app.set_marker(given)
     :remove => app.set_marker(none)
   }
+
+  // This comes after --precision, which it then leaves alone.
+  if offered is some(given) { app.adopt(given) }
 
   run_on_screen(edit app, edit file)
   save_at_end(app, edit file)
@@ -194,7 +231,7 @@ fn main() -> u8 {
   }
 
   marker = options.marker_choice() catch e { return cli.report(cli.invalid(program, e.message)) }
-  run(options.file.path(), precision, marker) catch e {
+  run(options.file.path(), options.like?.path(), precision, marker) catch e {
     return io.report(1, "pollen-tally: {e.message}")
   }
 
