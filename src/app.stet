@@ -442,6 +442,10 @@ pub fn App.adopt(edit self, setup: Setup) {
   }
 
   if @tally.taps.is_empty() and not @tally.is_precision_set { @set_precision(setup.precision) }
+
+  if @notice.is_empty() and not setup.has_same_keys(@tally) {
+    @notice = "Some of this count's keys differ from --like's, and stay as you left them."
+  }
 }
 
 pub fn App.note_saved(edit self) {

@@ -402,6 +402,21 @@ test "a count that's resumed with --like keeps its own names, sum and precision"
   })
 }
 
+test "it says so if the count keeps a key that differs from the other's" with scenarios {
+  scenarios.run(main, autostart: false, () => {
+    _ = count_first_sample()
+    (arguments, keys, differs) = each(
+      (like_first, tap_and_name('p', "Picea"), true),
+      (like_first, "p{up}{ctrl_o}", true),
+      (like_first, "f{up}{ctrl_o}", true),
+      ("b.tally", "p", true),
+      (like_first, "pfl" + tap_and_name('a', "Alnus"), false),
+    )
+    _ = table_after(arguments, keys)
+    expect shows(begin(like_first), "and stay as you left them.") == differs
+  })
+}
+
 test "the other count may be open, and goes on saving" with scenarios {
   scenarios.run(main, autostart: false, () => {
     original = count_first_sample()

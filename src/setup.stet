@@ -13,3 +13,9 @@ pub fn setup_of(tally: Tally) -> Setup {
   if tally.marker is some(marker) { outside.add(marker.key) }
   Setup { names: tally.names, outside, precision: tally.precision }
 }
+
+// Whether each of these keys has the same name and place in the count. It may have other keys too.
+pub fn Setup.has_same_keys(self, tally: Tally) -> Bool {
+  @names.all((key, name) => tally.names.get(key) == name)
+    and (@names.keys() + @outside.keys()).all(key => tally.moved_out.has(key) == @outside.has(key))
+}
