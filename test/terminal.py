@@ -9,6 +9,7 @@ import struct
 import termios
 import threading
 import time
+from pathlib import Path
 
 KEYS = "abcdefghijklmnopqrstuvwxyz0123456789`-=[]\\;',./"
 # Ctrl with C, D, O, Q, S, Z and \, and then Tab, Space, Up, Left, Delete, Up with Enter, and Ctrl
@@ -19,7 +20,7 @@ QUIT = "\x11\x1b[C\r"
 
 
 class Session:
-    def __init__(self, path, *options):
+    def __init__(self, path, *options, first_shown="Pollen tally"):
         self.output = bytearray()
         self.pid, self.terminal = pty.fork()
         if self.pid == 0:
@@ -28,7 +29,7 @@ class Session:
             os.execve(program, [program, path, *options], {**os.environ, "TERM": "xterm"})
         self.reader = threading.Thread(target=self.read, daemon=True)
         self.reader.start()
-        self.wait_for("Pollen tally")
+        self.wait_for(first_shown)
 
     def read(self):
         try:
@@ -104,6 +105,45 @@ def a_million_grains_have_a_concentration_at_the_largest_spike():
     assert b"Outside the sum\r\nf\t2\t" in session.output and b"\nEnough for" in session.output
 
 
+def an_open_count_of_a_million_grains_passes_on_only_its_keys():
+    names = "".join(f"name {key} Taxon {key}\n" for key in KEYS)
+    original = f"pollen-tally 1\n{names}move-out f\n" + "grain p\n" * 1_000_000
+    os.mkdir("core")
+    Path("core/first.tally").write_text(original)
+    first = Session("core/first.tally")
+
+    second = Session("second.tally", "--like", "core/first.tally")
+    second.type("pf" + QUIT)
+    assert second.exit_code() == 0
+    assert b"Total\t1\r\nOutside the sum\r\nf Taxon f\t1\t" in second.output
+
+    first.type("b" + QUIT)
+    assert first.exit_code() == 0 and Path("core/first.tally").read_text() == original + "grain b\n"
+
+
+def a_count_is_not_like_itself_under_any_name():
+    original = "pollen-tally 1\ngrain p\ngra"
+    Path("own.tally").write_text(original)
+    os.symlink("own.tally", "soft.tally")
+    os.link("own.tally", "hard.tally")
+    for alias in ["own.tally", os.path.abspath("own.tally"), "soft.tally", "hard.tally"]:
+        for path, other in [(alias, "own.tally"), ("own.tally", alias)]:
+            session = Session(path, "--like", other, first_shown="this count's own file")
+            assert session.exit_code() == 1 and Path("own.tally").read_text() == original
+
+
+def only_a_file_can_pass_on_keys():
+    os.mkdir("folder")
+    os.mkfifo("pipe")
+    os.symlink("unmade.tally", "dangling")
+    for other in ["folder", "pipe", "dangling", "missing.tally", "nowhere/missing.tally"]:
+        session = Session("unmade.tally", "--like", other, first_shown=other)
+        assert session.exit_code() == 1 and not os.path.exists("unmade.tally")
+
+
 a_burst_counts_once_and_survives_a_kill()
 a_million_grains_can_be_resumed()
 a_million_grains_have_a_concentration_at_the_largest_spike()
+an_open_count_of_a_million_grains_passes_on_only_its_keys()
+a_count_is_not_like_itself_under_any_name()
+only_a_file_can_pass_on_keys()
