@@ -433,19 +433,69 @@ pub fn App.adopt(edit self, setup: Setup) {
   // A name puts its key in use, so the moves go first. Then if a crash cuts the save short, the
   // next session fills in the rest.
   used = @tally.used_keys()
-  for key in setup.outside {
-    if not used.has(key) and not @tally.moved_out.has(key) { @record(:move_out(key)) }
-  }
-
-  for key, name in setup.names {
-    if not used.has(key) { @record(:name(key, name)) }
-  }
-
+  @move_out_all(setup.outside, except: used)
+  @name_all(setup.names, except: used)
   if @tally.taps.is_empty() and not @tally.is_precision_set { @set_precision(setup.precision) }
+  proof only_tapped_keys_affect_the_sum(old @tally, @tally)
 
   if @notice.is_empty() and not setup.has_same_keys(@tally) {
     @notice = "Some of this count's keys differ from --like's, and stay as you left them."
   }
+}
+
+fn App.move_out_all(edit self, keys: Set<TypeKey>, except: Set<TypeKey>) {
+  claim differs_only_in_keys(old @tally, @tally) and identical(@tally.names, old @tally.names)
+  claim every key: TypeKey {
+    @tally.moved_out.has(key)
+      == ((old @tally.moved_out).has(key) or (keys.has(key) and not except.has(key)))
+  }
+
+  for key in keys {
+    if not except.has(key) and not @tally.moved_out.has(key) { @record(:move_out(key)) }
+  }
+}
+
+fn App.name_all(edit self, names: Map<TypeKey, Name>, except: Set<TypeKey>) {
+  claim differs_only_in_keys(old @tally, @tally)
+    and identical(@tally.moved_out, old @tally.moved_out)
+  claim every key: TypeKey {
+    if names.has(key) and not except.has(key) {
+      @tally.names.get(key) == names.get(key)
+    } else {
+      @tally.names.get(key) == (old @tally.names).get(key)
+    }
+  }
+
+  for key, name in names {
+    invariant every other: TypeKey {
+      if names.has(other) and not _rest.has(other) and not except.has(other) {
+        @tally.names.get(other) == names.get(other)
+      } else {
+        @tally.names.get(other) == (old @tally.names).get(other)
+      }
+    }
+
+    if not except.has(key) { @record(:name(key, name)) }
+  }
+}
+
+proof fn only_tapped_keys_affect_the_sum(before: Tally, after: Tally) {
+  require after.taps == before.taps and after.marker == before.marker
+  require every tap in before.taps {
+    after.moved_out.has(tap.key) == before.moved_out.has(tap.key)
+  }
+
+  claim after.grains_in(:sum) == before.grains_in(:sum)
+
+  prove after.grains() == before.grains()
+  prove every key in before.grains() { after.group_of(key) == before.group_of(key) }
+}
+
+spec fn differs_only_in_keys(before: Tally, after: Tally) -> Bool {
+  after.taps == before.taps
+    and after.marker == before.marker
+    and after.precision == before.precision
+    and after.is_precision_set == before.is_precision_set
 }
 
 pub fn App.note_saved(edit self) {
