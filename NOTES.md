@@ -1,7 +1,7 @@
 # Notes
 
 ## Open questions
-- What should `--like` do to a count that's already saved? The ticket gives the count OTHER's keys, but the option stays in the command that resumes it, and rules 6 and 12 say that it comes back as I left it. So for now `--like` only fills in what the count hasn't used or set (see Other rules). The price: if I tap a key before I first give `--like`, I have to name and move that one by hand, and set the precision.
+- What should `--like` do to a count that's already saved? The ticket gives the count OTHER's keys, but the option stays in the command that resumes it, and rules 6 and 12 say that it comes back as I left it. So for now `--like` only fills in what the count hasn't used or set (README.md has the rule). The price: if I tap a key before I first give `--like`, I have to name and move that one by hand, and set the precision.
 
 ## Rules that must always hold
 1. Every tap counts exactly once, however fast I type, and even if its key is new.
@@ -32,8 +32,7 @@
 - Undo and put-back reach into earlier sessions. They don't apply to names, moves, the marker or the precision.
 - The precision is from ±0.5 to ±50 points, and is saved with the count. `--precision` replaces the saved one.
 - A capital given to `--marker` stands for its small letter. `--volume` is read as `--precision` is, so zeros after the last decimal don't count against it. `--no-marker` on a count that has no marker isn't an error.
-- `--like` gives a name and a place outside the sum only to keys that the count has neither tapped nor named. An undone tap is a tap. If that leaves one of OTHER's keys with another name or place, a notice says so. It gives the precision only to a count that has no taps, and whose precision has never been set.
-- `--like` is refused with exit code 1 if OTHER is the count's own file, under any name, since counting would change it. A missing or damaged OTHER is refused even if the count already has its keys. OTHER's unfinished last line is left out with no notice.
+- For `--like`, a key whose taps were all undone has still been tapped. A missing or damaged OTHER is refused even if the count already has its keys. OTHER's unfinished last line is left out with no notice.
 - The screen's count of grains outside the sum includes the markers, and says how many of them there are. It's shown once there's a marker or a type has been moved out.
 - An Esc that's followed by 10 ms of quiet, at once or after one more key, is the Esc key. So on a link that splits an arrow's bytes by longer than that, the arrow counts as `[` and a letter. Taps that follow an Esc faster than that can be lost, as README.md says under Keys.
 - The file is text, with a line for each change. A last line with no line break is taken for one that a crash cut short, and is dropped with a notice. But if it holds more than 512 zero bytes, the file is refused as damaged at that line, or as not a saved count if it has no line break. Any other damage is refused by its line number, and a file that's refused is left alone, with exit code 1.

@@ -8,6 +8,7 @@ turns from a thin blue line to solid green when the sample has been counted far 
     out/pollen-tally core7.tally
     out/pollen-tally core7.tally --precision 2.5
     out/pollen-tally core7.tally --marker l --added 20848 --volume 1.5
+    out/pollen-tally 20cm.tally --like 10cm.tally
 
 Each tap is saved in the file as it comes, and the same command resumes the count later. Quitting
 prints the table, with tabs between its columns. The screen is at its best from 80 by 24 up.
@@ -86,6 +87,25 @@ spread among marker tablets.
 The screen shows the sum's concentration, and the printed table has each type's too. The advice to
 stop doesn't look at the concentration, so with few markers it can be rough under a green border.
 
+## The same keys as another count
+
+`--like OTHER` gives a new count OTHER's names, its types outside the sum and its precision, and saves
+them at once. No grain comes along, and a type isn't listed until you tap it. OTHER's marker doesn't
+come along either, but its key keeps its name and is put outside the sum. The other options work as
+ever, and `--precision` wins over OTHER's.
+
+You can keep the option in the command that resumes the count, since it only fills in what's missing:
+
+- A key that the count has tapped or named keeps its name, or its lack of one, and its place in or
+  out of the sum. A notice says so if that differs from OTHER. Any other key takes OTHER's name, and
+  goes outside the sum if it's outside there.
+- The precision is taken only if the count has no taps, and its precision has never been set.
+
+OTHER is only read, and may be open in another terminal. If its last line was cut short, that line is
+left out. If it's missing, unreadable or damaged, the program says so, exits with code 1, and makes
+and changes no file. The same goes if OTHER is the count's own file, so leave the option out when you
+resume the first sample.
+
 ## What's proved, and what's tested
 
 Proved, for each key that reaches the program's rules:
@@ -122,6 +142,14 @@ Proved, about saving:
   time, so that a power cut can spoil only the end. This takes it on trust that the disk keeps what
   was synced, and writes a sector whole or not at all.
 
+Proved, about `--like`, once the two counts have been read:
+
+- It adds no grain and no marker, and the sum keeps just the grains that it had.
+- The count gets OTHER's names, outside types and precision, and keeps its own, just as described
+  above.
+- Reading OTHER writes to no file. The count's own file is opened only after that has succeeded, and
+  the system has said that they're two different files.
+
 Proved, for any list of grains:
 
 - Each type in the sum has one row, with the right count, and its interval contains the percentage
@@ -150,6 +178,7 @@ Only tested:
 - Noticing that another program has removed or changed the file, and then writing the count again or
   leaving the file alone. Until that's noticed, within a second, the title can still say "saved".
 - Reading the marker's options, and refusing bad ones.
+- What `--like` reads from OTHER and passes to those rules, which files it refuses, and its notice.
 - The order of the types, for the table and the arrows. The printed table is compared with a plain
   version, over random taps, undos, moves and markers.
 - Refusing a damaged file, and reading one whose line endings an editor has changed.
