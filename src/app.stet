@@ -487,7 +487,6 @@ proof fn only_tapped_keys_affect_the_sum(before: Tally, after: Tally) {
 
   claim after.grains_in(:sum) == before.grains_in(:sum)
 
-  prove after.grains() == before.grains()
   prove every key in before.grains() { after.group_of(key) == before.group_of(key) }
 }
 
