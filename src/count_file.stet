@@ -46,9 +46,11 @@ pub fn peek(path: Path) -> Tally {
   claim never uses files except [files.read]
 
   file = io.open(path)
+  kind = file.stat().kind
+  if kind is :folder { fail file.error(:is_folder) }
 
   // `open` refuses a pipe or a device too, and reading one might never end.
-  if file.stat().kind is not :file { fail file.error(:not_file) }
+  if kind is not :file { fail file.error(:not_file) }
   journal.read(file.read_all()).tally
 }
 

@@ -139,6 +139,7 @@ def only_a_file_can_pass_on_keys():
     for other in ["folder", "pipe", "dangling", "missing.tally", "nowhere/missing.tally"]:
         session = Session("unmade.tally", "--like", other, first_shown=other)
         assert session.exit_code() == 1 and not os.path.exists("unmade.tally")
+        assert (b"a pipe" in session.output) == (other == "pipe")
 
 
 a_burst_counts_once_and_survives_a_kill()
