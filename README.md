@@ -108,7 +108,11 @@ resume the first sample.
 
 ## What's proved, and what's tested
 
-Proved, for each key that reaches the program's rules:
+The proofs about keys and saving begin when the program handles a key. They don't say that every key
+is handled, or how soon. While the terminal takes no output, taps wait unhandled and unsaved, even
+under the title "saved", and can be lost (bug 1 in REVIEWS.md).
+
+Proved, for each key that's handled:
 
 - Unless a name is being typed, a tap adds exactly one grain of its type, and Backspace or Ctrl-H
   takes back just the latest. No other key changes the grains, not even Space, apart from a confirmed
@@ -116,7 +120,8 @@ Proved, for each key that reaches the program's rules:
 - A character that counts does so as its small letter, as the Unicode library gives it. That every
   visible character beyond ASCII counts is only tested, on all of them.
 - No key removes a tap from the record or changes its type. Ctrl-R offers each run of undone grains
-  in turn, and → and Enter restore just the run on offer, in its old places.
+  in turn, and → and Enter restore just the run on offer, in its old places. Which undos make up a
+  run is only tested.
 - No run of keys without Ctrl can start a name, change the precision or end the session. Quitting
   takes its own key, → and then Enter, and starting a name takes an arrow and then Ctrl-N, each with
   no tap between them. The precision changes only when Ctrl-P confirms it.
@@ -134,7 +139,7 @@ Proved, about saving:
 
 - Each change that a key makes waits to be saved, once and in order. It stops waiting only after
   it has been added to the file, just behind what was saved before, and the file has been synced.
-- The count is held to be saved only when no change is waiting and no name is open.
+- The program takes the count to be saved only when no change is waiting and no name is open.
 - A file that the program wrote reads back as the same count, with the same marker and the same
   types outside the sum, even with an unfinished line at its end that holds up to 512 zero bytes.
   Reading never leaves out more zeros than that.
@@ -142,18 +147,20 @@ Proved, about saving:
   time, so that a power cut can spoil only the end. This takes it on trust that the disk keeps what
   was synced, and writes a sector whole or not at all.
 
-Proved, about `--like`, once the two counts have been read:
+Proved, about `--like`:
 
 - It adds no grain and no marker, and the sum keeps just the grains that it had.
-- The count gets OTHER's names, outside types and precision, and keeps its own, just as described
-  above.
-- Reading OTHER writes to no file. The count's own file is opened only after that has succeeded, and
-  the system has said that they're two different files.
+- A key that the count has tapped or named keeps its name and place. Any other takes OTHER's name,
+  and goes outside the sum if it's outside there. The precision is taken just when the count has no
+  taps and its own was never set.
+- Reading OTHER writes to no file. At the start, the count's own file is opened only after that has
+  succeeded, and the system has said that they're two different files. That OTHER stays unchanged
+  for the rest of the session isn't proved (bug 3 in REVIEWS.md).
 
 Proved, for any list of grains:
 
-- Each type in the sum has one row, with the right count, and its interval contains the percentage
-  seen. The sum has no other rows.
+- Each type in the sum has the right count, and an interval that contains the percentage seen. The
+  sum has no other types.
 - The advice is to stop exactly when the two conditions above hold, for the intervals as computed.
 - The total, the advice, the figures behind the curve and the sum's intervals are worked out from the
   sum's grains alone. Each type is listed in its own group, with all of its grains, and an outside
@@ -179,8 +186,8 @@ Only tested:
   leaving the file alone. Until that's noticed, within a second, the title can still say "saved".
 - Reading the marker's options, and refusing bad ones.
 - What `--like` reads from OTHER and passes to those rules, which files it refuses, and its notice.
-- The order of the types, for the table and the arrows. The printed table is compared with a plain
-  version, over random taps, undos, moves and markers.
+- That the table and the arrows have each type just once, and in the right order. The printed table
+  is compared with a plain version, over random taps, undos, moves and markers.
 - Refusing a damaged file, and reading one whose line endings an editor has changed.
 - All that's drawn, printed or rung, including the border's color and the title's "saved", and that
   drawing doesn't panic.
