@@ -68,3 +68,88 @@ README.md or NOTES.md allows each of these. Each was seen, and could hurt an ana
   is dropped too. The first tap clears the notice.
 - **A green border says nothing about the concentration.** One marker and 101 grains give "Enough"
   beside 2,105,648 per cm³, in an interval from 365,226 with no upper end.
+
+## 2027-01-06, a second review, at c501c52
+
+### What was tried
+This one looked where the first didn't, again with the built program on a pseudo-terminal or in tmux.
+Other terminals' keys were sent as bytes, and disk faults were injected with `strace -e inject`.
+
+- All 232 keys that terminfo gives as Esc sequences for 13 terminals, Alt with each ASCII symbol, digit
+  and letter, and keys just behind a quit. Pastes of up to 20 MB, and ones that stall or never end.
+- Writes, syncs, cuts and reads that fail and then work again, and a quit or a signal in a slow sync.
+- 3,000 resizes among taps, sizes from 0 by 0 to 1000 by 500, other values of TERM, and nine signals.
+- Options before the file, odd paths, a renamed folder, a file joined to itself, 100,000 undos in a
+  row, and questions that close by themselves.
+
+### Bugs, worst first
+The numbers go on from the first review's. The program hasn't changed since then.
+
+**4. After a paste that's cut off, no key works, and the title still says "saved".**
+- Input: in tmux, tap `ppp`. Send the start of a paste, `\e[200~Pinus syl`, and hang up the tmux client
+  before the paste's end, as a dropped link would. Attach again, wait 3 seconds and tap `b` 20 times,
+  0.3 seconds apart.
+- Right answer: 23 grains. Every tap counts, and nothing stray stops the next ones (rules 1 and 2).
+- What it did: it stayed at 3 grains, with no bell. Esc, Ctrl-L and the keys to quit didn't get it out.
+  A second, whole paste did, but the 20 taps were gone.
+- Without tmux it's the same, even after a pause of 70 seconds.
+
+**5. After a brief disk fault, saving can go on failing although the disk is well again.** This takes
+a particular order of faults. Failing every sync, or every sync and cut, for a while did no harm.
+- Input: tap `ppp`. For the count's file, make each `fsync` and only the second `ftruncate` fail
+  (`strace -f -p PID -P FILE -e inject=fsync:error=EIO -e inject=ftruncate:error=EIO:when=2`). Tap `q`,
+  and stop strace 1.5 seconds later. Tap `b` 60 times over 30 seconds, send SIGHUP, and resume.
+- Right answer: 64 grains. A failed save is tried again each second (NOTES.md), the disk worked for the
+  last 30 seconds, and no other program touched the file.
+- What it did: it rang, and said "NOT SAVED: it has changed since it was read", to the end. The file
+  held three grains and a zero byte that the program itself had written. The count resumed with 3.
+- Quitting failed to save too, with exit code 1. Moving the file out of the way first saved all 64.
+
+**6. A stray Shift-F11 or Shift-F12, as rxvt and Eterm send it, swallows the next taps.**
+- Input, with half a second between keys: tap `p1`, Shift-F11 (`\e[23$`), `ppp`, Shift-F11 again, and
+  `1` ten times. Shift-F12 (`\e[24$`) does the same.
+- Right answer: 15 grains, and a bell for each stray key (rule 2). README.md's "one way to lose taps"
+  takes Esc and two more keys within 10 ms of each other, and this is a single key.
+- What it did: 4 grains, and neither stray key rang. It lost the first `p` after the key, and all ten
+  taps of `1`. Nothing is lost if the next tap waits for over a second.
+
+**7. Keys on the numeric keypad can count nothing, and not ring.**
+- Input: in tmux, run `tput smkx`, which leaves the keypad as a full-screen program that was killed
+  can. Start a count, and tap `p`, the keypad's `1`, `2` and `+`, and `p`.
+- Right answer: 5 grains, since a digit or symbol counts. Failing that, a key with no job rings.
+- What it did: 2 grains. Those keys (`\eOq`, `\eOr` and `\eOk`) don't ring. Nor does the keypad's 5
+  with Num Lock off (`\e[E`, or `\e[G` on Linux's console), which needs no `tput`.
+
+**8. The text that's printed to rescue an unsaved count can have a stray line in it.**
+- Input: tap `ppp`, make each `fsync` fail with ENOSPC, tap `bb` and quit. Do as it says, and "copy the
+  lines above into a new file".
+- Right answer: the new file resumes with 5 grains.
+- What it did: the last of the lines above was "A file failed to close as it was dropped, so its last
+  writes may be lost. To handle that, call Disk.close. (said once an hour)". The new file was refused
+  with "line 7 is damaged". All five grains were there, above that line.
+
+**9. A type whose key is a combining mark has no label on the screen.**
+- Input: tap `ี` (U+0E35) twice and `่` (U+0E48) once. Each is a plain key on a Thai keyboard.
+- Right answer: the table and the latest taps show which key each is, as for any other that counts.
+- What it did: the counts were right, but both rows and all three entries under "Latest" were blank
+  where the key should be.
+
+### For the owner to decide
+README.md or NOTES.md allows each of these, or doesn't rule it out. Each was seen.
+
+- **A held key counts each repeat, with no warning.** One key repeating 30 times a second gave 101
+  grains and a green border in 4 seconds. Only the first rang, as a new type.
+- **A save that hangs doesn't ring, and a signal then loses the taps behind it.** With a sync held up,
+  40 taps in 16 seconds changed nothing on the screen, which said "saving". SIGHUP or SIGTERM then lost
+  all 40, and they weren't printed. Without the signal, all were saved once the sync returned.
+- **The same command can turn "Not yet enough" into "Enough".** Start with `--precision 10`, tap `pb` 60
+  times, change to ±2 by Ctrl-P and quit. That command resumes it at ±10, as enough.
+- **`--marker` takes over a key that already counts pollen.** On a count with 80 of p and 40 of
+  "l Larix", `--marker l` made those 40 into markers, without asking. p went from 66.7% to 100%.
+- **A name can be counted as grains.** Press ↑, wait over 10 seconds, and type Ctrl-N, `Pinus` and
+  Enter. That adds five grains and four types. The late Ctrl-N rings just as one in time does.
+- **A file that's renamed during a count is left behind, with no bell.** It kept 3 grains and the old
+  name had all 6, so resuming the new name gives a short count. If the folder in its path is renamed,
+  saving fails.
+- **The table for a spreadsheet can't be sent to a file.** `pollen-tally c.tally > c.tsv` is refused, so
+  it has to be copied off the terminal.
