@@ -1,67 +1,17 @@
 #!/usr/bin/env python3
 """Types into the built program, PROGRAM, on a real pseudo-terminal."""
-import fcntl
 import os
-import pty
 import random
 import signal
-import struct
-import termios
-import threading
-import time
 from pathlib import Path
+
+from session import QUIT, Session, saved_grains, wait_until
 
 KEYS = "abcdefghijklmnopqrstuvwxyz0123456789`-=[]\\;',./"
 # Ctrl with C, D, O, Q, S, Z and \, and then Tab, Space, Up, Left, Delete, Up with Enter, and Ctrl
 # with C and M.
 STRAYS = ["\x03", "\x04", "\x0f", "\x11", "\x13", "\x1a", "\x1c", "\t", " ", "\x1b[A", "\x1b[D",
           "\x1b[3~", "\x1b[A\r", "\x03\r"]
-QUIT = "\x11\x1b[C\r"
-
-
-class Session:
-    def __init__(self, path, *options, first_shown="Pollen tally"):
-        self.output = bytearray()
-        self.pid, self.terminal = pty.fork()
-        if self.pid == 0:
-            fcntl.ioctl(0, termios.TIOCSWINSZ, struct.pack("HHHH", 24, 80, 0, 0))
-            program = os.environ["PROGRAM"]
-            os.execve(program, [program, path, *options], {**os.environ, "TERM": "xterm"})
-        self.reader = threading.Thread(target=self.read, daemon=True)
-        self.reader.start()
-        self.wait_for(first_shown)
-
-    def read(self):
-        try:
-            while piece := os.read(self.terminal, 65536):
-                self.output.extend(piece)
-        except OSError:  # This is how Linux says that the program has ended.
-            pass
-
-    def wait_for(self, text):
-        wait_until(lambda: text.encode() in self.output, f"the screen shows {text}")
-
-    def type(self, keys):
-        rest = keys.encode()
-        while rest:
-            rest = rest[os.write(self.terminal, rest):]
-
-    def exit_code(self):
-        _, status = os.waitpid(self.pid, 0)
-        self.reader.join()
-        return os.waitstatus_to_exitcode(status)
-
-
-def wait_until(condition, what):
-    deadline = time.monotonic() + 60
-    while not condition():
-        assert time.monotonic() < deadline, f"gave up waiting until {what}"
-        time.sleep(0.02)
-
-
-def saved_grains(path):
-    with open(path) as file:
-        return "".join(line[6] for line in file if line.startswith("grain ") and line.endswith("\n"))
 
 
 def a_burst_counts_once_and_survives_a_kill():

@@ -1,0 +1,55 @@
+"""Runs the built program, PROGRAM, on a real pseudo-terminal, for the scripts beside this file."""
+import fcntl
+import os
+import pty
+import struct
+import termios
+import threading
+import time
+
+QUIT = "\x11\x1b[C\r"
+
+
+class Session:
+    def __init__(self, path, *options, first_shown="Pollen tally"):
+        self.output = bytearray()
+        self.pid, self.terminal = pty.fork()
+        if self.pid == 0:
+            fcntl.ioctl(0, termios.TIOCSWINSZ, struct.pack("HHHH", 24, 80, 0, 0))
+            program = os.environ["PROGRAM"]
+            os.execve(program, [program, path, *options], {**os.environ, "TERM": "xterm"})
+        self.reader = threading.Thread(target=self.read, daemon=True)
+        self.reader.start()
+        self.wait_for(first_shown)
+
+    def read(self):
+        try:
+            while piece := os.read(self.terminal, 65536):
+                self.output.extend(piece)
+        except OSError:  # This is how Linux says that the program has ended.
+            pass
+
+    def wait_for(self, text):
+        wait_until(lambda: text.encode() in self.output, f"the screen shows {text}")
+
+    def type(self, keys):
+        rest = keys.encode()
+        while rest:
+            rest = rest[os.write(self.terminal, rest):]
+
+    def exit_code(self):
+        _, status = os.waitpid(self.pid, 0)
+        self.reader.join()
+        return os.waitstatus_to_exitcode(status)
+
+
+def wait_until(condition, what):
+    deadline = time.monotonic() + 60
+    while not condition():
+        assert time.monotonic() < deadline, f"gave up waiting until {what}"
+        time.sleep(0.02)
+
+
+def saved_grains(path):
+    with open(path) as file:
+        return "".join(line[6] for line in file if line.startswith("grain ") and line.endswith("\n"))
