@@ -136,7 +136,13 @@ fn run_view(edit app: App, edit file: CountFile) {
 }
 
 // Takes over the terminal, runs the view until it ends, and then puts the terminal back.
-fn run_on_screen(edit app: App, edit file: CountFile) {
+//
+// A terminal may stop taking output, and saving mustn't wait for it. So this can't use the real
+// Stdout, or Console.
+fn run_on_screen(edit app: App, edit file: CountFile)
+    uses files, settings, tasks, Clock, Log, Random, Timer, Stdin, Terminal,
+      Terminal.set_input_mode, Signals.catch, Signals.received, Signals.release,
+      Signals.exit_with_signal, ScreenIo.implement {
   (_, received) = terminal.full_screen(time_to_stop, screen => with ScreenIo = screen.io() {
     with Typed = keyboard.new_queue() {
       // A signal only stops the listening, so the view still counts the taps that were waiting.

@@ -10,12 +10,14 @@ QUIT = "\x11\x1b[C\r"
 
 
 class Session:
-    def __init__(self, path, *options, first_shown="Pollen tally"):
+    def __init__(self, path, *options, first_shown="Pollen tally", is_stopped=False):
         self.output = bytearray()
         self.is_reading = threading.Event()
         self.is_reading.set()
         self.terminal, device = os.openpty()
         self.device_name = os.ttyname(device)
+        if is_stopped:
+            self.set_flow(termios.TCOOFF)
         self.pid = os.fork()
         if self.pid == 0:
             os.login_tty(device)
@@ -25,7 +27,8 @@ class Session:
         os.close(device)
         self.reader = threading.Thread(target=self.read, daemon=True)
         self.reader.start()
-        self.wait_for(first_shown)
+        if not is_stopped:
+            self.wait_for(first_shown)
 
     def read(self):
         try:
@@ -53,8 +56,11 @@ class Session:
         os.close(device)
 
     def quit(self):
-        """Returns the table's rows, with a bar for each tab."""
         self.type(QUIT)
+        return self.printed_rows()
+
+    def printed_rows(self):
+        """Waits for the end, and returns the table's rows with a bar for each tab."""
         assert self.exit_code() == 0
         printed = self.output[self.output.rindex(b"Type\t"):].decode()
         return printed.replace("\t", "|").splitlines()[1:-1]
