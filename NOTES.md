@@ -18,6 +18,7 @@
 12. A saved count comes back with the same sum, marker and concentration.
 13. The OTHER of `--like OTHER` is never changed or created.
 14. None of OTHER's grains ever counts in this sample, or toward its advice.
+15. While the disk works, saving a tap or any other change never waits for the screen.
 
 ## Other rules
 - New types are rare after 100 of the sum's grains without one, so one new type in the sum withdraws the advice for the next 100.
@@ -37,6 +38,7 @@
 - An Esc that's followed by 10 ms of quiet, at once or after one more key, is the Esc key. So on a link that splits an arrow's bytes by longer than that, the arrow counts as `[` and a letter. Taps that follow an Esc faster than that can be lost, as README.md says under Keys.
 - The file is text, with a line for each change. A last line with no line break is taken for one that a crash cut short, and is dropped with a notice. But if it holds more than 512 zero bytes, the file is refused as damaged at that line, or as not a saved count if it has no line break. Any other damage is refused by its line number, and a file that's refused is left alone, with exit code 1.
 - In the table that's printed at the end, a type whose key or name could confuse a spreadsheet is put in quotes, with a `'` in front if it would be taken for a formula.
+- When a terminal that had stopped takes output again, the bells that were due ring, and the screen shows the count as it then stands. A quit saves at once, but waits for the terminal before it prints the table. After a signal, the program waits for it for 5 seconds at most.
 - Only one session can have a file open.
 - The file is looked at before each save, each second and at the end. If it's been removed, moved, cut short or replaced by an earlier copy, the whole count is written under its name again. If it holds anything else, it's left alone, and saving fails until it's moved out of the way.
 - If a save fails, counting goes on under "NOT SAVED", and it's tried again each second. If it still fails at the end, the whole file's text is printed, and the exit code is 1. There's no second file, so if the terminal closes under "NOT SAVED", the grains since the last save are lost.

@@ -10,8 +10,9 @@ turns from a thin blue line to solid green when the sample has been counted far 
     out/pollen-tally core7.tally --marker l --added 20848 --volume 1.5
     out/pollen-tally 20cm.tally --like 10cm.tally
 
-Each tap is saved in the file as it comes, and the same command resumes the count later. Quitting
-prints the table, with tabs between its columns. The screen is at its best from 80 by 24 up.
+Each tap is saved in the file as it comes, even while the terminal takes no output, and the same
+command resumes the count later. Quitting prints the table, with tabs between its columns. The screen
+is at its best from 80 by 24 up.
 
 ## Keys
 
@@ -109,8 +110,8 @@ resume the first sample.
 ## What's proved, and what's tested
 
 The proofs about keys and saving begin when the program handles a key. They don't say that every key
-is handled, or how soon. While the terminal takes no output, taps wait unhandled and unsaved, even
-under the title "saved", and can be lost (bug 1 in REVIEWS.md).
+is handled, or how soon. The compiler does check that the code that counts and saves never uses
+standard output itself.
 
 Proved, for each key that's handled:
 
@@ -180,6 +181,7 @@ Only tested:
 - That a save comes soon after each tap and at the end, and that a session starts from the count
   that was read. The tests have kills, power cuts and a failing disk in the middle of a save, a
   second session, and a count of a million grains.
+- That saving goes on while the terminal takes no output, and that the screen then catches up.
 - That what a power cut leaves has no more than 512 zeros and so still opens, even if the power
   fails again while the count is being resumed.
 - Noticing that another program has removed or changed the file, and then writing the count again or

@@ -4,6 +4,7 @@
 import cli
 import io
 import screen_io { ScreenIo }
+import system { Stdout }
 import tasks
 import terminal
 import extra/term_ui as ui
@@ -11,6 +12,7 @@ import ./app { App }
 import ./count_file { CountFile, Opened }
 import ./journal
 import ./keyboard { Keyboard, Typed }
+import ./outbox { Backlog, Buffered, Outbox }
 import ./precision { Precision, parse_precision }
 import ./report { report }
 import ./setup { Setup, setup_of }
@@ -130,9 +132,13 @@ fn run_view(edit app: App, edit file: CountFile) {
   with ScreenIo = Keyboard {} {
     _ = ui.run_without_undo(ui_options, (edit provider) => with ui.View = edit provider {
       if view.is_save_due(app) and needs_saving(app, file) { save(edit app, edit file) }
+      if Outbox.drop_stale_frames() { ui.repaint() }
       if view.show(edit app) is :bell { ScreenIo.write("\x07") }
     })
   }
+
+  // The last taps mustn't wait for the outbox to empty.
+  if needs_saving(app, file) { save(edit app, edit file) }
 }
 
 // Takes over the terminal, runs the view until it ends, and then puts the terminal back.
@@ -142,17 +148,19 @@ fn run_view(edit app: App, edit file: CountFile) {
 fn run_on_screen(edit app: App, edit file: CountFile)
     uses files, settings, tasks, Clock, Log, Random, Timer, Stdin, Terminal,
       Terminal.set_input_mode, Signals.catch, Signals.received, Signals.release,
-      Signals.exit_with_signal, ScreenIo.implement {
-  (_, received) = terminal.full_screen(time_to_stop, screen => with ScreenIo = screen.io() {
-    with Typed = keyboard.new_queue() {
-      // A signal only stops the listening, so the view still counts the taps that were waiting.
-      tasks.cancel_when(
-        () => tasks.uncanceled(forever, () => run_view(edit app, edit file)),
-        keyboard.listen,
-      )
+      Signals.exit_with_signal, ScreenIo.implement, Stdout.implement, Outbox {
+  (_, received) = with Stdout = Buffered {} {
+    terminal.full_screen(time_to_stop, screen => with ScreenIo = screen.io() {
+      with Typed = keyboard.new_queue() {
+        // A signal only stops the listening, so the view still counts the taps that were waiting.
+        tasks.cancel_when(
+          () => tasks.uncanceled(forever, () => run_view(edit app, edit file)),
+          keyboard.listen,
+        )
+      }
+    }) catch e {
+      fail Failure { message: "can't use the terminal: {e}" }
     }
-  }) catch e {
-    fail Failure { message: "can't use the terminal: {e}" }
   }
 
   // If a signal stopped the program, it exits by that signal once main has returned.
@@ -191,7 +199,7 @@ fn run(path: Path, like: Path?, precision: Precision?, marker: MarkerChoice) {
   // This comes after --precision, which it then leaves alone.
   if offered is some(given) { app.adopt(given) }
 
-  run_on_screen(edit app, edit file)
+  with Outbox = Backlog.new() { outbox.send_while(() => run_on_screen(edit app, edit file)) }
   save_at_end(app, edit file)
   if app.mode is :ended { Console.print(report(app.tally)) }
 }

@@ -538,6 +538,44 @@ test "however slow the disk is, every tap up to a hangup is in the file" (
   })
 }
 
+// A terminal that takes this long over each write.
+data SlowOutput { delay: Duration }
+
+SlowOutput is Stdout {
+  forward write, flush
+
+  fn write_unbuffered(self, data: [u8], more_ms: Int) -> Stdout.write_unbuffered {
+    _ = tasks.sleep(@delay)
+    Stdout.write_unbuffered(data, more_ms)
+  }
+}
+
+fn main_with_slow_output() -> u8 {
+  with Stdout = SlowOutput { delay: 10s } { main() }
+}
+
+test "a screen that has fallen behind catches up, and loses no bell" with scenarios {
+  scenarios.run(main_with_slow_output, autostart: false, () => {
+    session = start_command("core.tally", has_terminal: true)
+    wait(1s)
+    taps = "abcdefghij".repeat(each(1, 4))
+    for char in taps.chars {
+      session.type_text("{char}")
+      wait(100ms)
+    }
+
+    expect saved_grains() == taps and not screen_of(session).contains("grains")
+    wait(30s)
+    caught_up = screen_of(session)
+    expect caught_up.contains(" {taps.size} grains") and caught_up.contains(" saved ")
+    expect bell_count(session) == 10
+
+    session.type_text(with_ctrl("l"))
+    wait(30s)
+    expect screen_of(session) == caught_up
+  })
+}
+
 test "the taps after a stray Esc count, even if they spell a special key" with scenarios {
   scenarios.run(main, autostart: false, () => {
     session = begin()
