@@ -155,10 +155,14 @@ test "a count that was saved with both Ä and ä keeps them, and a new Ä counts
   })
 }
 
-// Types the keys and quits. Returns the table that's printed, with a bar for each tab.
 fn table_after(arguments: Str, keys: Str = "") -> List<Text> {
   session = begin(arguments)
   session.type_text(keys)
+  table_at_quit(session)
+}
+
+// Quits, and returns the table that's printed, with a bar for each tab.
+fn table_at_quit(session: HostProcess) -> List<Text> {
   expect quit(session) == 0
   output = session.terminal_output()
   start = output.find_bytes("Type\t") else panic("no table was printed")
@@ -631,6 +635,47 @@ test "an arrow or a paste that arrives in pieces counts nothing" with scenarios 
     wait(gap)
     session.type_text("{rest}q")
     expect quit(session) == 0 and saved_grains() == "pq"
+  })
+}
+
+fn type_slowly(session: HostProcess, keys: Str, gap: Duration) {
+  for char in keys.chars {
+    session.type_text("{char}")
+    wait(gap)
+  }
+}
+
+test "a paste that's cut off ends with the bell, and its late end counts nothing" with scenarios {
+  scenarios.run(main, autostart: false, () => {
+    session = begin()
+    session.type_text("ppp\x1b[200~Pinus syl")
+    wait(3s)
+    expect bell_count(session) == 2
+
+    type_slowly(session, "b".repeat(10), 300ms)
+    session.type_text("\x1b[201~")
+    type_slowly(session, "b".repeat(10), 300ms)
+    expect bell_count(session) == 3
+    expect table_at_quit(session)[1..]
+      == ["b|20|87.0|66.4|97.3", "p|3|13.0|2.7|33.6", "Total|23", not_enough]
+  })
+}
+
+test "a slow paste is still a paste, and one that's cut off still fills in a name" with scenarios {
+  scenarios.run(main, autostart: false, () => {
+    session = begin()
+    session.type_text("p\x1b[200~")
+    gap = each(300ms, 950ms)
+    for _ in 0..10 {
+      session.type_text("abc")
+      wait(gap)
+    }
+
+    session.type_text("\x1b[201~b{up}{ctrl_n}\x1b[200~Betula{each("", "\x1b", "\x1b[201")}")
+    wait(3s)
+    session.type_text(enter)
+    expect table_at_quit(session)[1..]
+      == ["p|1|50.0|1.2|98.8", "b Betula|1|50.0|1.2|98.8", "Total|2", not_enough]
   })
 }
 
