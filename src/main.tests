@@ -679,6 +679,22 @@ test "a slow paste is still a paste, and one that's cut off still fills in a nam
   })
 }
 
+test "wherever a paste is cut off, it rings, and taps count after a quiet second" with scenarios {
+  set_time_limit(120s)
+  scenarios.run(main, autostart: false, () => {
+    session = begin()
+    whole = "\x1b[200~ø\r\x1b[A\x1b[201~".bytes
+    session.type_bytes(whole[..each(6..whole.size)])
+    wait(1.1s)
+    expect bell_count(session) == 1
+
+    // These would carry on from some of the cuts.
+    taps = each("0~p", "~p", "[201~p", "1~p")
+    type_slowly(session, taps, 100ms)
+    expect quit(session) == 0 and saved_grains() == taps
+  })
+}
+
 test "what the screen calls saved survives a kill or a power cut" with scenarios {
   scenarios.run(main, autostart: false, () => {
     session = begin()
