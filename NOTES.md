@@ -5,7 +5,7 @@
 
 ## Rules that must always hold
 1. Every tap counts exactly once, however fast I type, and even if its key is new.
-2. No stray key ends my session, or stops my next taps from counting.
+2. No stray key ends my session, or stops my next taps from counting. Nor does a paste that's cut off, after a quiet second.
 3. Undo takes back my last grain and no other, and no key erases a grain for good.
 4. The intervals are honest: at a total that's fixed in advance, each holds the true percentage at least 95% of the time, even for a rare type or a small total.
 5. I'm told to stop only while my precision is reached and new types are rare. Twenty identical grains are never enough, and later grains can withdraw the advice.
@@ -23,6 +23,7 @@
 ## Other rules
 - New types are rare after 100 of the sum's grains without one, so one new type in the sum withdraws the advice for the next 100.
 - Space counts nothing, and nor does a paste. Alt and a letter counts as that letter. Ctrl-Z doesn't suspend the program. Ctrl-L redraws the screen, and doesn't ring. It dismisses the questions to quit and to put back, and no other.
+- A paste that a quiet second ends is treated as any paste is, so it goes into a name that's open. An end marker that comes late does nothing, and doesn't ring.
 - A count that was saved with a capital beyond A to Z, such as Ä, keeps it as a type of its own. Those grains can be named, undone and put back, but each new tap of Ä counts as ä. So does an Ä that Ctrl-T counts from a name.
 - A mistyped key can't be told from a new type, so it counts, rings the bell and can be undone.
 - In the questions to quit and to put back, more presses of → leave the choice on Yes. Any key but → and Enter dismisses them and does its usual job, so ← proposes a precision.

@@ -41,7 +41,11 @@ Names keep their capitals. Letters are paired by Unicode's one-for-one mapping, 
 language, so a keyboard whose capitals pair differently, as Turkish ı and I do, can still split a
 type.
 
-One way to lose taps remains. A terminal sends its special keys as Esc, one of `[ ] O P _` and more
+A paste counts nothing, and rings the bell. A slow one can't be told from one whose end was lost, so a
+paste also ends after a second in which nothing arrives. Taps that come before that quiet second are
+lost, and the rest of a paste that stalls for longer is taken for keys.
+
+Taps can be lost after an Esc too. A terminal sends its special keys as Esc, one of `[ ] O P _` and more
 characters. If you type those three keys with under 10 ms between each, or all while the program is
 frozen, as by a network drive that has hung, they can't be told from a special key. They count
 nothing, and nor may the taps that follow before you pause for a second.
@@ -177,7 +181,7 @@ Only tested:
   coverage is summed for totals up to 300, and its average is checked for a simulated analyst who
   follows the advice.
 - Reading keys from the terminal and passing them to the rules, including taps just after an Esc,
-  taps during a slow save and a burst of 5,000 taps mixed with stray keys.
+  after a paste that's cut off and during a slow save, and a burst of 5,000 taps mixed with stray keys.
 - That a save comes soon after each tap and at the end, and that a session starts from the count
   that was read. The tests have kills, power cuts and a failing disk in the middle of a save, a
   second session, and a count of a million grains.

@@ -20,6 +20,11 @@ const openers = ascii_set("[O]P_")
 // Longer than a gap inside a terminal's sequence, and shorter than the one between two taps.
 const pause = 10ms
 
+const paste_end = "\x1b[201~"
+
+// A slow paste can't be told from one whose end was lost, so this much quiet ends either.
+const paste_pause = 1s
+
 const read_size = 4096
 
 // `held` is an Esc, perhaps with an opener, that has just arrived. `parser` follows what the
@@ -53,10 +58,10 @@ pub Keyboard is ScreenIo {
 pub fn listen() {
   var filter = Filter.new()
   loop {
-    limit = if filter.is_holding() { pause } else { forever }
-    ready = match tasks.limit_waits(limit, () => ScreenIo.read(read_size)) {
+    limit = filter.time_to_settle()
+    ready = match tasks.limit_waits(limit else forever, () => ScreenIo.read(read_size)) {
       :bytes(bytes) => filter.receive(bytes)
-      else => if filter.is_holding() { filter.settle() } else { break }
+      else => if limit is none { break } else { filter.settle() }
     }
 
     // Once this task is canceled, only `try_put` adds anything.
@@ -69,6 +74,12 @@ pub fn listen() {
 fn Filter.new() -> Filter { Filter {} }
 
 fn Filter.is_holding(self) -> Bool { not @held.is_empty() }
+
+// How long to wait for the rest of what has begun. This is none if nothing has.
+fn Filter.time_to_settle(self) -> Duration? {
+  if @parser.bytes_to_end_paste() is not none { return paste_pause }
+  if @is_holding() { pause } else { none }
+}
 
 // Returns the bytes that can be passed on now.
 fn Filter.receive(edit self, bytes: [u8]) -> List<u8> {
@@ -95,8 +106,12 @@ fn undecided_size(bytes: [u8]) -> Size {
   0
 }
 
-// Nothing more has come, so what's held was typed.
+// Nothing more has come, so a paste is over, and what's held was typed.
 fn Filter.settle(edit self) -> List<u8> {
+  if @parser.bytes_to_end_paste() is some(missing) {
+    return @receive(paste_end.last_bytes(missing))
+  }
+
   if @held.strip_prefix(escape) is some(rest) { @held = concat([whole_escape, rest]) }
   @release()
 }
