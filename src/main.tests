@@ -695,6 +695,26 @@ test "wherever a paste is cut off, it rings, and taps count after a quiet second
   })
 }
 
+test "the keypad counts as an earlier program left it, and its 5 rings with Num Lock off"
+    with scenarios {
+  scenarios.run(main, autostart: false, () => {
+    session = begin()
+    press(session, "p\x1bOq\x1bOr\x1bOk1p", "6 grains, 4 types")
+    session.type_text("\x1b[E")
+    expect becomes_true(1s, () => bell_count(session) == 5)
+
+    session.type_text("\x1b[G")
+    expect becomes_true(1s, () => bell_count(session) == 6)
+    expect table_at_quit(session)[1..6] == [
+      "p|2|33.3|4.3|77.8",
+      "1|2|33.3|4.3|77.8",
+      "2|1|16.7|0.4|64.2",
+      "+|1|16.7|0.4|64.2",
+      "Total|6",
+    ]
+  })
+}
+
 test "what the screen calls saved survives a kill or a power cut" with scenarios {
   scenarios.run(main, autostart: false, () => {
     session = begin()
