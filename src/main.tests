@@ -715,6 +715,50 @@ test "the keypad counts as an earlier program left it, and its 5 rings with Num 
   })
 }
 
+test "each of the keypad's digits and symbols counts as on the main keys, or goes into a name"
+    with scenarios {
+  scenarios.run(main, autostart: false, () => {
+    session = begin()
+
+    // This asks for plain characters, since not all terminals agree on the codes below.
+    expect session.terminal_output().contains("\x1b>")
+
+    keypad = "pqrstuvwxyjklmnoX".char_list().map(code => "\x1bO{code}").join("")
+    press(session, "{keypad}{up}{ctrl_n}{keypad}{enter}", "│ = 0123456789*+,-./= ")
+    expect quit(session) == 0 and saved_grains() == "0123456789*+,-./="
+  })
+}
+
+// Sends a key, and a tap soon after it.
+fn expect_key_is_heard(session: HostProcess, key: [u8]) {
+  (bells, grains) = (bell_count(session), saved_grains())
+  session.type_bytes(key)
+  wait(100ms)
+  counted = saved_grains()
+  expect (key, bell_count(session) > bells or counted != grains) == (key, true)
+
+  session.type_text("p")
+  wait(100ms)
+  expect (key, saved_grains()) == (key, counted + "p")
+}
+
+test "whatever sequence a key sends, it counts or rings, and the next tap counts" with scenarios {
+  set_time_limit(120s)
+  scenarios.run(main, autostart: false, () => {
+    session = begin()
+    press(session, "p", "1 grain")
+    wait(100ms)
+    start = each("\x1bO", "\x1bO2", "\x1b[", "\x1b[1;5", "\x1b[23")
+    for code in 0x40..0x7f {
+      key = "{start}{Char(u8(code))}"
+
+      // The first two report the window's focus, and the others begin longer sequences.
+      if key is "\x1b[I" | "\x1b[O" | "\x1b[M" | "\x1b[[" { continue }
+      expect_key_is_heard(session, key)
+    }
+  })
+}
+
 test "what the screen calls saved survives a kill or a power cut" with scenarios {
   scenarios.run(main, autostart: false, () => {
     session = begin()
