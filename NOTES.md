@@ -24,6 +24,7 @@
 - New types are rare after 100 of the sum's grains without one, so one new type in the sum withdraws the advice for the next 100.
 - Space counts nothing, and nor does a paste. Alt and a letter counts as that letter. Ctrl-Z doesn't suspend the program. Ctrl-L redraws the screen, and doesn't ring. It dismisses the questions to quit and to put back, and no other.
 - A paste that a quiet second ends is treated as any paste is, so it goes into a name that's open. An end marker that comes late does nothing, and doesn't ring.
+- A special key that the program doesn't know, such as the keypad's 5 with Num Lock off, has no job. Like a function key, it rings and dismisses a question. So do bytes that aren't UTF-8, and a special key that's cut off. The keypad is put in its plain mode at the start, and is left in it.
 - A count that was saved with a capital beyond A to Z, such as Ä, keeps it as a type of its own. Those grains can be named, undone and put back, but each new tap of Ä counts as ä. So does an Ä that Ctrl-T counts from a name.
 - A mistyped key can't be told from a new type, so it counts, rings the bell and can be undone.
 - In the questions to quit and to put back, more presses of → leave the choice on Yes. Any key but → and Enter dismisses them and does its usual job, so ← proposes a precision.

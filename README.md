@@ -41,6 +41,9 @@ Names keep their capitals. Letters are paired by Unicode's one-for-one mapping, 
 language, so a keyboard whose capitals pair differently, as Turkish ı and I do, can still split a
 type.
 
+With Num Lock on, the keypad's digits and symbols count as the same types as on the main keys, however
+an earlier program left the keypad.
+
 A paste counts nothing, and rings the bell. A slow one can't be told from one whose end was lost, so a
 paste also ends after a second in which nothing arrives. Taps that come before that quiet second are
 lost, and the rest of a paste that stalls for longer is taken for keys.

@@ -1,18 +1,26 @@
-// Tells the Esc key from the start of a special key, before the terminal library reads either.
+// Splits what the terminal sends into whole keys, before the terminal library reads any of it.
 //
 // A terminal sends an arrow as Esc, [ and a letter. The library waits 50 ms for each part, and a
 // second for the rest of a longer sequence, so it would swallow quick taps after a stray Esc. But a
 // terminal sends the parts together, and fingers can't. So an Esc that's followed by a short pause
 // is passed on in a form that can't begin anything.
+//
+// The library also drops a key that it has no name for, so that's passed on as one that it knows.
 import queue { Queue }
 import screen_io { ScreenIo }
 import tasks
-import extra/tui { InputParser }
+import extra/tui { Event, InputParser }
 
 const escape = "\x1b"
 
 // The Esc key in kitty's keyboard protocol, which the library reads from any terminal.
 const whole_escape = "\x1b[27u"
+
+// F13, which only rings.
+const key_with_no_job = "\x1b[25~"
+
+// Has the keypad send plain characters, whichever mode an earlier program left it in.
+pub const plain_keypad = "\x1b>"
 
 // What can come after Esc in a sequence.
 const openers = ascii_set("[O]P_")
@@ -27,9 +35,11 @@ const paste_pause = 1s
 
 const read_size = 4096
 
-// `held` is an Esc, perhaps with an opener, that has just arrived. `parser` follows what the
-// library has been given, to know when that's inside a paste.
+// `held` is the start of a key. `parser` has been given it too, and says where the key ends.
 type Filter { held: List<u8> = [], parser: InputParser = InputParser.new(1 << 16) }
+
+// The bytes of one event. A paste is passed on as it comes, and only its last piece has an event.
+data Piece { bytes: List<u8>, event: Event? }
 
 // The bytes that have been read, and that the library hasn't asked for yet.
 pub shared port Typed = Queue<u8> { handle }
@@ -73,28 +83,91 @@ pub fn listen() {
 
 fn Filter.new() -> Filter { Filter {} }
 
-fn Filter.is_holding(self) -> Bool { not @held.is_empty() }
-
 // How long to wait for the rest of what has begun. This is none if nothing has.
 fn Filter.time_to_settle(self) -> Duration? {
   if @parser.bytes_to_end_paste() is not none { return paste_pause }
-  if @is_holding() { pause } else { none }
+  if undecided_size(@held) > 0 { pause } else { @parser.next_timeout() }
 }
 
 // Returns the bytes that can be passed on now.
-fn Filter.receive(edit self, bytes: [u8]) -> List<u8> {
-  // No byte is lost, repeated or moved.
-  claim result + @held == old @held + bytes
+fn Filter.receive(edit self, bytes: [u8]) -> List<u8> { @split(bytes).flat_map(for_library) }
 
-  var ready = @held + bytes
-  @held = ready.split_off(ready.size - undecided_size(ready))
-  @follow(ready)
+// Nothing more has come, so a paste is over, and what's held is all that there is.
+fn Filter.settle(edit self) -> List<u8> {
+  if @parser.bytes_to_end_paste() is some(missing) {
+    return @receive(paste_end.last_bytes(missing))
+  }
 
-  // A paste whose end marker was rewritten would never end.
-  if @parser.bytes_to_end_paste() is not none { ready.append(@release()) }
-  ready
+  @end_key().flat_map(for_library)
 }
 
+spec fn joined(pieces: [Piece]) -> [u8] { pieces.flat_map(piece => piece.bytes) }
+
+fn Filter.split(edit self, bytes: [u8]) -> List<Piece> {
+  // No byte is lost, repeated or moved.
+  claim joined(result) + @held == old @held + bytes
+
+  var pieces = List<Piece>()
+  for byte in bytes {
+    @held.push(byte)
+    @parser.push([byte])
+    pieces.append(@release())
+  }
+
+  pieces
+}
+
+fn Filter.end_key(edit self) -> List<Piece> {
+  claim joined(result) + @held == old @held
+
+  @parser.flush()
+  pieces = @release()
+
+  // The old parser would still take later taps for the rest of a paste's start marker.
+  @parser = Filter.new().parser
+  pieces
+}
+
+fn Filter.release(edit self) -> List<Piece> {
+  claim joined(result) + @held == old @held
+
+  var pieces = List<Piece>()
+  while @parser.next_without_alt() is some(event) {
+    size = if event is :paste(_) { @held.size } else { @parser.last_bytes().size }
+    pieces.push(Piece { bytes: @held[..size], event })
+    @held.remove_range(0, size)
+  }
+
+  if @parser.bytes_to_end_paste() is not none {
+    pieces.push(Piece { bytes: replace(edit @held, []), event: none })
+  }
+
+  pieces
+}
+
+fn for_library(piece: Piece) -> List<u8> {
+  bytes = piece.bytes
+  match piece.event {
+    // An end marker that comes late isn't a key.
+    some(:unknown(_)) if bytes != paste_end.bytes => concat([stand_in(bytes)])
+    some(:key(..)) if undecided_size(bytes) == bytes.size => concat([whole_escape, bytes[1..]])
+    else => bytes
+  }
+}
+
+// Until the terminal has taken `plain_keypad`, the keypad may send Esc, O and one of these codes.
+const keypad_codes = "pqrstuvwxyjklmnoX"
+const keypad_chars = "0123456789*+,-./="
+
+fn stand_in(unknown: [u8]) -> Str {
+  if unknown is ['\x1b', 'O', code] and keypad_codes.bytes.find(code) is some(at) {
+    keypad_chars[at..at + 1]
+  } else {
+    key_with_no_job
+  }
+}
+
+// The size of the Esc at the end, with any opener, which may have been typed.
 fn undecided_size(bytes: [u8]) -> Size {
   if bytes.ends_with(escape) { return 1 }
   if bytes.last() is some(last)
@@ -104,25 +177,4 @@ fn undecided_size(bytes: [u8]) -> Size {
   }
 
   0
-}
-
-// Nothing more has come, so a paste is over, and what's held was typed.
-fn Filter.settle(edit self) -> List<u8> {
-  if @parser.bytes_to_end_paste() is some(missing) {
-    return @receive(paste_end.last_bytes(missing))
-  }
-
-  if @held.strip_prefix(escape) is some(rest) { @held = concat([whole_escape, rest]) }
-  @release()
-}
-
-fn Filter.release(edit self) -> List<u8> {
-  released = replace(edit @held, [])
-  @follow(released)
-  released
-}
-
-fn Filter.follow(edit self, bytes: [u8]) {
-  @parser.push(bytes)
-  while @parser.next() is not none {}
 }

@@ -129,6 +129,7 @@ fn save(edit app: App, edit file: CountFile) {
 
 // Returns at a quit, or when there are no more keys.
 fn run_view(edit app: App, edit file: CountFile) {
+  ScreenIo.write(keyboard.plain_keypad)
   with ScreenIo = Keyboard {} {
     _ = ui.run_without_undo(ui_options, (edit provider) => with ui.View = edit provider {
       if view.is_save_due(app) and needs_saving(app, file) { save(edit app, edit file) }

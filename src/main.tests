@@ -709,7 +709,7 @@ test "the keypad counts as an earlier program left it, and its 5 rings with Num 
       "p|2|33.3|4.3|77.8",
       "1|2|33.3|4.3|77.8",
       "2|1|16.7|0.4|64.2",
-      "+|1|16.7|0.4|64.2",
+      "\"'+\"|1|16.7|0.4|64.2",
       "Total|6",
     ]
   })
@@ -724,8 +724,9 @@ test "each of the keypad's digits and symbols counts as on the main keys, or goe
     expect session.terminal_output().contains("\x1b>")
 
     keypad = "pqrstuvwxyjklmnoX".char_list().map(code => "\x1bO{code}").join("")
-    press(session, "{keypad}{up}{ctrl_n}{keypad}{enter}", "│ = 0123456789*+,-./= ")
-    expect quit(session) == 0 and saved_grains() == "0123456789*+,-./="
+    session.type_text("{keypad}p{up}{ctrl_n}{keypad}{enter}")
+    expect quit(session) == 0 and saved_grains() == "0123456789*+,-./=p"
+    expect (read_file("core.tally") else "").ends_with("name p 0123456789*+,-./=\n")
   })
 }
 
