@@ -760,6 +760,23 @@ test "whatever sequence a key sends, it counts or rings, and the next tap counts
   })
 }
 
+test "Shift-F11 and Shift-F12 ring as rxvt sends them, and cost no tap" with scenarios {
+  scenarios.run(main, autostart: false, () => {
+    session = begin()
+    keys = "p 1 \x1b[23$ p p p \x1b[24$" + " 1".repeat(10)
+    gap = each(500ms, 0ms)
+    for key in keys.words() {
+      session.type_text(key)
+      if gap > 0ms { wait(gap) }
+    }
+
+    expect table_at_quit(session)[1..4] == ["1|11|73.3|44.8|92.3", "p|4|26.7|7.7|55.2", "Total|15"]
+
+    // One is for the question to quit.
+    expect bell_count(session) == 5
+  })
+}
+
 test "what the screen calls saved survives a kill or a power cut" with scenarios {
   scenarios.run(main, autostart: false, () => {
     session = begin()
