@@ -684,12 +684,14 @@ test "wherever a paste is cut off, it rings, and taps count after a quiet second
   scenarios.run(main, autostart: false, () => {
     session = begin()
     whole = "\x1b[200~ø\r\x1b[A\x1b[201~".bytes
-    session.type_bytes(whole[..each(6..whole.size)])
+
+    // Any less of it is the Esc key and a tap.
+    session.type_bytes(whole[..each(3..whole.size)])
     wait(1.1s)
     expect bell_count(session) == 1
 
     // These would carry on from some of the cuts.
-    taps = each("0~p", "~p", "[201~p", "1~p")
+    taps = each("00~p", "0~p", "~p", "[201~p", "1~p")
     type_slowly(session, taps, 100ms)
     expect quit(session) == 0 and saved_grains() == taps
   })
@@ -753,9 +755,33 @@ test "whatever sequence a key sends, it counts or rings, and the next tap counts
     for code in 0x40..0x7f {
       key = "{start}{Char(u8(code))}"
 
-      // The first two report the window's focus, and the others begin longer sequences.
-      if key is "\x1b[I" | "\x1b[O" | "\x1b[M" | "\x1b[[" { continue }
-      expect_key_is_heard(session, key)
+      // These report the window's focus.
+      if key is not "\x1b[I" | "\x1b[O" { expect_key_is_heard(session, key) }
+    }
+  })
+}
+
+// The keys of rxvt, the consoles of Linux and Mach, a keypad's Space, and a letter in Latin-1.
+fn nonstandard_keys() -> List<List<u8>> {
+  var keys = List<List<u8>>()
+  for number in 1..=34 {
+    for end in "$^@~".chars { keys.push(concat(["\x1b[{number}{end}"])) }
+  }
+
+  for letter in "ABCDE".chars { keys.push(concat(["\x1b[[{letter}"])) }
+  keys + [concat(["\x1b[9"]), concat(["\x1bO "]), [0xfc]]
+}
+
+test "so it is for a key that doesn't keep to the standard, or comes with Alt" with scenarios {
+  set_time_limit(120s)
+  scenarios.run(main, autostart: false, () => {
+    session = begin()
+    press(session, "p", "1 grain")
+    wait(100ms)
+    alt = each("", "\x1b")
+    for key in nonstandard_keys() { expect_key_is_heard(session, concat([alt, key])) }
+    for code in 0x20..0x7f {
+      expect_key_is_heard(session, concat([alt, "{Char(u8(code))}"]))
     }
   })
 }
