@@ -37,7 +37,7 @@
 - A capital given to `--marker` stands for its small letter. `--volume` is read as `--precision` is, so zeros after the last decimal don't count against it. `--no-marker` on a count that has no marker isn't an error.
 - For `--like`, a key whose taps were all undone has still been tapped. A missing or damaged OTHER is refused even if the count already has its keys. OTHER's unfinished last line is left out with no notice.
 - The screen's count of grains outside the sum includes the markers, and says how many of them there are. It's shown once there's a marker or a type has been moved out.
-- An Esc that's followed by 10 ms of quiet, at once or after one more key, is the Esc key. So on a link that splits an arrow's bytes by longer than that, the arrow counts as `[` and a letter. Taps that follow an Esc faster than that can be lost, as README.md says under Keys.
+- An Esc that's followed by 10 ms of quiet, at once or after one more key, is the Esc key. So on a link that splits an arrow's bytes by longer than that, the arrow counts as `[` and a letter. Likewise Esc and `[M`, `[[` or `[9`, which some consoles send for one key, are a key with no job after 10 ms of quiet. Taps that follow an Esc faster than that can be lost, as README.md says under Keys.
 - The file is text, with a line for each change. A last line with no line break is taken for one that a crash cut short, and is dropped with a notice. But if it holds more than 512 zero bytes, the file is refused as damaged at that line, or as not a saved count if it has no line break. Any other damage is refused by its line number, and a file that's refused is left alone, with exit code 1.
 - In the table that's printed at the end, a type whose key or name could confuse a spreadsheet is put in quotes, with a `'` in front if it would be taken for a formula.
 - When a terminal that had stopped takes output again, the bells that were due ring, and the screen shows the count as it then stands. A quit saves at once, but waits for the terminal before it prints the table. After a signal, the program waits for it for 5 seconds at most.

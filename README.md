@@ -185,6 +185,8 @@ Only tested:
   follows the advice.
 - Reading keys from the terminal and passing them to the rules, including taps just after an Esc,
   after a paste that's cut off and during a slow save, and a burst of 5,000 taps mixed with stray keys.
+- That a special key counts or rings, and that the next tap counts. The tests send the keypad's keys,
+  rxvt's, and some 600 other sequences.
 - That a save comes soon after each tap and at the end, and that a session starts from the count
   that was read. The tests have kills, power cuts and a failing disk in the middle of a save, a
   second session, and a count of a million grains.

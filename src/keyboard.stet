@@ -25,6 +25,9 @@ pub const plain_keypad = "\x1b>"
 // What can come after Esc in a sequence.
 const openers = ascii_set("[O]P_")
 
+// Keys on some terminals, though on others they only begin a sequence.
+const ambiguous_keys: List<Text> = ["\x1b[M", "\x1b[[", "\x1b[9", "\x1bO "]
+
 // Longer than a gap inside a terminal's sequence, and shorter than the one between two taps.
 const pause = 10ms
 
@@ -86,7 +89,8 @@ fn Filter.new() -> Filter { Filter {} }
 // How long to wait for the rest of what has begun. This is none if nothing has.
 fn Filter.time_to_settle(self) -> Duration? {
   if @parser.bytes_to_end_paste() is not none { return paste_pause }
-  if undecided_size(@held) > 0 { pause } else { @parser.next_timeout() }
+  may_be_whole = undecided_size(@held) > 0 or ambiguous_keys.any(key => key.bytes == @held)
+  if may_be_whole { pause } else { @parser.next_timeout() }
 }
 
 // Returns the bytes that can be passed on now.
@@ -109,22 +113,29 @@ fn Filter.split(edit self, bytes: [u8]) -> List<Piece> {
 
   var pieces = List<Piece>()
   for byte in bytes {
+    // After some starts the parser takes any byte, but an Esc always begins another key.
+    if byte == '\x1b' and @held.starts_with("\x1b[") { pieces.append(@end_key()) }
     @held.push(byte)
     @parser.push([byte])
     pieces.append(@release())
+    if is_shifted_rxvt_key(@held) { pieces.append(@end_key()) }
   }
 
   pieces
 }
 
+// Starts afresh, so that no later tap is taken for the rest of what's held. An Esc at the end of
+// that was typed, and anything before it is a key with no name.
 fn Filter.end_key(edit self) -> List<Piece> {
-  claim joined(result) + @held == old @held
+  claim joined(result) == old @held and @held.is_empty()
 
-  @parser.flush()
-  pieces = @release()
+  var front = replace(edit self, Filter.new()).held, pieces = List<Piece>()
+  end = front.split_off(front.size - undecided_size(front))
+  if not front.is_empty() { pieces.push(Piece { bytes: front, event: :unknown(front) }) }
+  if not end.is_empty() {
+    pieces.push(Piece { bytes: end, event: :key(:escape, :plain) })
+  }
 
-  // The old parser would still take later taps for the rest of a paste's start marker.
-  @parser = Filter.new().parser
   pieces
 }
 
@@ -151,6 +162,9 @@ fn for_library(piece: Piece) -> List<u8> {
     // An end marker that comes late isn't a key.
     some(:unknown(_)) if bytes != paste_end.bytes => concat([stand_in(bytes)])
     some(:key(..)) if undecided_size(bytes) == bytes.size => concat([whole_escape, bytes[1..]])
+
+    // The library would wait to see what follows the $.
+    some(:key(..)) if bytes.size > 1 and bytes.ends_with("$") => concat([key_with_no_job])
     else => bytes
   }
 }
@@ -165,6 +179,12 @@ fn stand_in(unknown: [u8]) -> Str {
   } else {
     key_with_no_job
   }
+}
+
+// rxvt ends a shifted key's number with a $, where by the standard a sequence would go on.
+fn is_shifted_rxvt_key(bytes: [u8]) -> Bool {
+  bytes.strip_prefix("\x1b[")?.strip_suffix("$") is some(number)
+    and number.all(byte => byte.is_digit())
 }
 
 // The size of the Esc at the end, with any opener, which may have been typed.
