@@ -421,6 +421,52 @@ test "it says so if the count keeps a key that differs from the other's" with sc
   })
 }
 
+const keys_differ = "Some of this count's keys differ from --like's, and stay as you left them."
+const line_cut_short = "The file's last line was cut short, and is left out."
+
+fn count_pinus_and_f() { _ = table_after("a.tally", tap_and_name('p', "Pinus") + "f") }
+
+test "a key is compared even if the other count has only tapped it" with scenarios {
+  scenarios.run(main, autostart: false, () => {
+    count_pinus_and_f()
+    (keys, differs) = each(
+      ("pf{up}{ctrl_o}", true),
+      ("p" + tap_and_name('f', "Fagus"), true),
+      ("pf" + tap_and_name('z', "Zea") + up + ctrl_o, false),
+    )
+    printed = table_after(like_first, keys)
+    resumed = begin(like_first)
+    expect shows(resumed, keys_differ) == differs and table_at_quit(resumed) == printed
+  })
+}
+
+test "it says both that keys differ and that the last line was cut short" with scenarios {
+  scenarios.run(main, autostart: false, () => {
+    count_pinus_and_f()
+    _ = table_after(like_first, tap_and_name('p', "Picea"))
+    write_file("b.tally", ((read_file("b.tally") else "").bytes) + "gra")
+    resumed = begin(like_first)
+    expect shows(resumed, keys_differ) and shows(resumed, line_cut_short)
+    expect shows(resumed, "Latest ‹ p Picea")
+
+    press(resumed, "p", "Backspace undo")
+    expect not shows(resumed, keys_differ) and not shows(resumed, line_cut_short)
+  })
+}
+
+test "a marker is compared as a key outside the sum" with scenarios {
+  scenarios.run(main, autostart: false, () => {
+    marker = "--marker l --added 100 --volume 1"
+    for path in ["c.tally", "d.tally"] { _ = table_after("{path} {marker}", "pl") }
+    same = begin("d.tally {marker} --like c.tally")
+    expect not shows(same, keys_differ) and quit(same) == 0
+
+    unmarked = begin("d.tally --no-marker --like c.tally")
+    expect shows(unmarked, keys_differ)
+    expect table_at_quit(unmarked)[1..4] == ["p|1|50.0|1.2|98.8", "l|1|50.0|1.2|98.8", "Total|2"]
+  })
+}
+
 test "the other count may be open, and goes on saving" with scenarios {
   scenarios.run(main, autostart: false, () => {
     original = count_first_sample()
