@@ -467,6 +467,63 @@ test "a marker is compared as a key outside the sum" with scenarios {
   })
 }
 
+type Line = grain | undo | pinus | picea | move_out | move_in | marker
+type Lines = List<(Line, Bool)> where it.size <= 5
+type MarkerOption = keep | replace | remove
+
+// A saved count of two keys, so that two of these have some in common.
+fn file_of(lines: Lines) -> Text {
+  var text = "pollen-tally 1\n"
+  for (line, is_p) in lines {
+    key = if is_p { "p" } else { "l" }
+    text.add(match line {
+      :grain => "grain {key}\n"
+      :undo => "undo\n"
+      :pinus => "name {key} Pinus\n"
+      :picea => "name {key} Picea\n"
+      :move_out => "move-out {key}\n"
+      :move_in => "move-in {key}\n"
+      :marker => "marker {key} 100 1\n"
+    })
+  }
+
+  text
+}
+
+test "each notice shows just when it's true of the count that the options leave" (
+  other_lines: Lines,
+  own_lines: Lines,
+  option: MarkerOption,
+  is_cut_short: Bool,
+) with scenarios {
+  set_time_limit(120s)
+  scenarios.run(main, autostart: false, () => {
+    write_file("a.tally", file_of(other_lines))
+    write_file("b.tally", file_of(own_lines) + if is_cut_short { "gra" } else { "" })
+    session = begin(
+      like_first + match option {
+        :keep => ""
+        :replace => " --marker l --added 5 --volume 1"
+        :remove => " --no-marker"
+      }
+    )
+
+    screen = screen_of(session)
+    expect quit(session) == 0
+    other = journal.read(file_of(other_lines)).tally
+    own = journal.read(read_file("b.tally") else "").tally
+    keys: [TypeKey; 2] = ['p', 'l']
+    differs = keys.any(key => {
+      theirs = (other.label(key), other.group_of(key) is :sum)
+      is_compared = other.has_found(key) or theirs != ("{key}", true)
+      is_compared and theirs != (own.label(key), own.group_of(key) is :sum)
+    })
+
+    expect screen.contains(keys_differ) == differs
+    expect screen.contains(line_cut_short) == is_cut_short
+  })
+}
+
 test "the other count may be open, and goes on saving" with scenarios {
   scenarios.run(main, autostart: false, () => {
     original = count_first_sample()

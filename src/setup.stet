@@ -19,3 +19,13 @@ pub fn Setup.has_same_keys(self, tally: Tally) -> Bool {
   @names.all((key, name) => tally.names.get(key) == name)
     and (@names.keys() + @outside.keys()).all(key => tally.moved_out.has(key) == @outside.has(key))
 }
+
+// A key is compared if the other count has grains of it, has named it or keeps it out of the sum.
+pub proof fn compared_keys_match(other: Tally, own: Tally) {
+  claim setup_of(other).has_same_keys(own) == every key: TypeKey {
+    if other.grains().has(key) or other.names.has(key) or other.group_of(key) is not :sum {
+      own.names.get(key) == other.names.get(key)
+        and (own.group_of(key) is :sum) == (other.group_of(key) is :sum)
+    }
+  }
+}
