@@ -19,6 +19,7 @@
 13. The OTHER of `--like OTHER` is never changed or created.
 14. None of OTHER's grains ever counts in this sample, or toward its advice.
 15. While the disk works, saving a tap or any other change never waits for the screen.
+16. `--like`'s notice shows exactly when a compared key differs, even if there's another notice too.
 
 ## Other rules
 - New types are rare after 100 of the sum's grains without one, so one new type in the sum withdraws the advice for the next 100.
@@ -35,7 +36,7 @@
 - Undo and put-back reach into earlier sessions. They don't apply to names, moves, the marker or the precision.
 - The precision is from ±0.5 to ±50 points, and is saved with the count. `--precision` replaces the saved one.
 - A capital given to `--marker` stands for its small letter. `--volume` is read as `--precision` is, so zeros after the last decimal don't count against it. `--no-marker` on a count that has no marker isn't an error.
-- For `--like`, a key whose taps were all undone has still been tapped. A missing or damaged OTHER is refused even if the count already has its keys. OTHER's unfinished last line is left out with no notice.
+- For `--like`, a key whose taps were all undone has still been tapped. But it has no grains, so in OTHER it's compared only if it has a name or is outside the sum. A missing or damaged OTHER is refused even if the count already has its keys. OTHER's unfinished last line is left out with no notice.
 - The screen's count of grains outside the sum includes the markers, and says how many of them there are. It's shown once there's a marker or a type has been moved out.
 - An Esc that's followed by 10 ms of quiet, at once or after one more key, is the Esc key. So on a link that splits an arrow's bytes by longer than that, the arrow counts as `[` and a letter. Likewise Esc and `[M`, `[[` or `[9`, which some consoles send for one key, are a key with no job after 10 ms of quiet. Taps that follow an Esc faster than that can be lost, as README.md says under Keys.
 - The file is text, with a line for each change. A last line with no line break is taken for one that a crash cut short, and is dropped with a notice. But if it holds more than 512 zero bytes, the file is refused as damaged at that line, or as not a saved count if it has no line break. Any other damage is refused by its line number, and a file that's refused is left alone, with exit code 1.

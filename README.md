@@ -105,9 +105,13 @@ ever, and `--precision` wins over OTHER's.
 You can keep the option in the command that resumes the count, since it only fills in what's missing:
 
 - A key that the count has tapped or named keeps its name, or its lack of one, and its place in or
-  out of the sum. A notice says so if that differs from OTHER. Any other key takes OTHER's name, and
-  goes outside the sum if it's outside there.
+  out of the sum. Any other key takes OTHER's name, and goes outside the sum if it's outside there.
 - The precision is taken only if the count has no taps, and its precision has never been set.
+
+Each key that, in OTHER, has grains, has a name or is outside the sum is then compared. A notice shows
+just when one of those has another name in your count, or another place in or out of the sum, after
+all of the options are applied. Having no name differs from having one, and a marker is outside the
+sum.
 
 OTHER is only read, and may be open in another terminal. If its last line was cut short, that line is
 left out. If it's missing, unreadable or damaged, the program says so, exits with code 1, and makes
@@ -161,6 +165,7 @@ Proved, about `--like`:
 - A key that the count has tapped or named keeps its name and place. Any other takes OTHER's name,
   and goes outside the sum if it's outside there. The precision is taken just when the count has no
   taps and its own was never set.
+- The notice is raised just when a compared key differs, and no other notice hides it or is lost.
 - Reading OTHER writes to no file. At the start, the count's own file is opened only after that has
   succeeded, and the system has said that they're two different files. That OTHER stays unchanged
   for the rest of the session isn't proved (bug 3 in REVIEWS.md).
@@ -196,7 +201,8 @@ Only tested:
 - Noticing that another program has removed or changed the file, and then writing the count again or
   leaving the file alone. Until that's noticed, within a second, the title can still say "saved".
 - Reading the marker's options, and refusing bad ones.
-- What `--like` reads from OTHER and passes to those rules, which files it refuses, and its notice.
+- What `--like` reads from OTHER and passes to those rules, and which files it refuses. That the
+  notice comes after all of the options, and is drawn.
 - That the table and the arrows have each type just once, and in the right order. The printed table
   is compared with a plain version, over random taps, undos, moves and markers.
 - Refusing a damaged file, and reading one whose line endings an editor has changed.

@@ -37,6 +37,12 @@ pub type Mode = counting | asking(Question) | naming(key: TypeKey, draft: Draft)
 // a known type or undo one by Backspace, or that grains aren't being saved.
 pub type Feedback = silent | bell
 
+// Something to tell the analyst at the start. Each fits on one row of an 80-column screen.
+pub table Notice | message: Str {
+  line_cut_short | "The file's last line was cut short, and is left out."
+  keys_differ    | "Some of this count's keys differ from --like's, and stay as you left them."
+}
+
 pub type App {
   pub readonly tally: Tally,
   pub readonly title: Text,
@@ -46,8 +52,8 @@ pub type App {
   // The changes that are in the tally, but aren't on the disk yet.
   pub readonly unsaved: List<Change> = [],
   pub readonly save_failure: Text? = none,
-  // This is shown until the next key.
-  pub notice: Text = "",
+  // These are shown until the next key.
+  pub notices: List<Notice> = [],
 }
   // Saving `unsaved` brings the saved count up to the one on the screen.
   claim identical(@tally, replayed(@saved, @unsaved))
@@ -352,7 +358,7 @@ pub fn App.handle(edit self, event: Event) -> Feedback {
   // An analyst who has left a name open hears about it at every key.
   claim if @mode is :naming(..) { result == :bell }
 
-  @notice.clear()
+  @notices.clear()
   if @mode is :naming(key, draft) {
     @edit_name(key, draft, event)
     return if @mode is :naming(..) { :bell } else { :silent }
@@ -430,6 +436,10 @@ pub fn App.adopt(edit self, setup: Setup) {
       setup.precision
     }
 
+  // It says so just when a key still differs, whatever else there is to say.
+  claim @notices
+    == if setup.has_same_keys(@tally) { old @notices } else { old @notices + [Notice.keys_differ] }
+
   // A name puts its key in use, so the moves go first. Then if a crash cuts the save short, the
   // next session fills in the rest.
   used = @tally.used_keys()
@@ -438,9 +448,7 @@ pub fn App.adopt(edit self, setup: Setup) {
   if @tally.taps.is_empty() and not @tally.is_precision_set { @set_precision(setup.precision) }
   proof only_tapped_keys_affect_the_sum(old @tally, @tally)
 
-  if @notice.is_empty() and not setup.has_same_keys(@tally) {
-    @notice = "Some of this count's keys differ from --like's, and stay as you left them."
-  }
+  if not setup.has_same_keys(@tally) { @notices.push(:keys_differ) }
 }
 
 fn App.move_out_all(edit self, keys: Set<TypeKey>, except: Set<TypeKey>) {

@@ -186,10 +186,7 @@ fn run(path: Path, like: Path?, precision: Precision?, marker: MarkerChoice) {
   offered = if like is some(other) { read_setup(other, path) } else { none }
   opened = open(path)
   var app = App.new(opened.tally, title: path.display()), file = take opened.file
-  if opened.had_unfinished_line {
-    app.notice = "The file's last line was cut short, and is left out."
-  }
-
+  if opened.had_unfinished_line { app.notices.push(:line_cut_short) }
   if precision is some(wanted) { app.set_precision(wanted) }
   match marker {
     :keep => {}
@@ -197,7 +194,7 @@ fn run(path: Path, like: Path?, precision: Precision?, marker: MarkerChoice) {
     :remove => app.set_marker(none)
   }
 
-  // This comes after --precision, which it then leaves alone.
+  // This comes last, so that it leaves --precision alone and compares the marker that was given.
   if offered is some(given) { app.adopt(given) }
 
   with Outbox = Backlog.new() { outbox.send_while(() => run_on_screen(edit app, edit file)) }

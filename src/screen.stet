@@ -12,9 +12,8 @@ import ./type_table
 
 const key_help = "Backspace undo · ^Q quit · ↑↓ name a type · ←→ precision · ^R put back"
 
-// The rows of advice above the table, and the rows below it.
+// The rows of advice above the table.
 const advice_rows = 3
-const footer_rows = 2
 
 // The table is never made narrower than this to fit the curve beside it.
 const table_width = 46
@@ -36,13 +35,15 @@ pub fn draw(edit frame: Frame, app: App) {
   totals = other_totals(breakdown, app.tally)
   for at, line in totals { inside.put(0, advice_rows + at, line, plain) }
 
+  // Below the table are the latest taps, and then the prompt or a row for each notice.
   header_rows = advice_rows + totals.size + 1
+  footer_rows = 1 + max(app.notices.size, 1)
   var body = Frame.new((inside.columns, max(inside.rows - header_rows - footer_rows, 0)))
   draw_body(edit body, breakdown, app)
   inside.put_frame(0, header_rows, body)
 
   if inside.rows > header_rows {
-    inside.put_row(0, inside.rows - 2, recent_taps(app.tally, inside.columns))
+    inside.put_row(0, inside.rows - footer_rows, recent_taps(app.tally, inside.columns))
   }
 
   if inside.rows > 1 { draw_prompt(edit inside, app) }
@@ -188,7 +189,9 @@ fn draw_prompt(edit frame: Frame, app: App) {
   row = frame.rows - 1
   frame.put(0, row, " ".repeat(frame.columns), plain)
   match app.mode {
-    :counting if not app.notice.is_empty() => frame.put(0, row, app.notice, unmet)
+    :counting if not app.notices.is_empty() => for at, notice in app.notices {
+      frame.put(0, frame.rows - app.notices.size + at, notice.message, unmet)
+    }
     :naming(key, draft) => draw_name_entry(edit frame, key, draft)
     :counting | :ended => frame.put(0, row, key_help, faint)
     :asking(question) =>
