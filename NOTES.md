@@ -1,7 +1,7 @@
 # Notes
 
 ## Open questions
-- What should `--like` do to a count that's already saved? The ticket gives the count OTHER's keys, but the option stays in the command that resumes it, and rules 6 and 12 say that it comes back as I left it. So for now `--like` only fills in what the count hasn't used or set (README.md has the rule). The price: if I tap a key before I first give `--like`, I have to name and move that one by hand, and set the precision.
+None.
 
 ## Rules that must always hold
 1. Every tap counts exactly once, however fast I type, and even if its key is new.
