@@ -86,9 +86,11 @@ pub fn listen() {
 
 fn Filter.new() -> Filter { Filter {} }
 
+fn Filter.is_in_paste(self) -> Bool { @parser.bytes_to_end_paste() is not none }
+
 // How long to wait for the rest of what has begun. This is none if nothing has.
 fn Filter.time_to_settle(self) -> Duration? {
-  if @parser.bytes_to_end_paste() is not none { return paste_pause }
+  if @is_in_paste() { return paste_pause }
   may_be_whole = undecided_size(@held) > 0 or ambiguous_keys.any(key => key.bytes == @held)
   if may_be_whole { pause } else { @parser.next_timeout() }
 }
@@ -111,12 +113,18 @@ fn Filter.split(edit self, bytes: [u8]) -> List<Piece> {
   // No byte is lost, repeated or moved.
   claim joined(result) + @held == old @held + bytes
 
-  var pieces = List<Piece>()
-  for byte in bytes {
+  var pieces = List<Piece>(), rest = bytes
+  while not rest.is_empty() {
+    invariant joined(pieces) + @held + rest == old @held + bytes
+
     // After some starts the parser takes any byte, but an Esc always begins another key.
-    if byte == '\x1b' and @held.starts_with("\x1b[") { pieces.append(@end_key()) }
-    @held.push(byte)
-    @parser.push([byte])
+    if rest.starts_with(escape) and @held.starts_with("\x1b[") { pieces.append(@end_key()) }
+
+    // A key may end at any byte, but a paste only at a ~.
+    size = if @is_in_paste() { max(rest.find_or_end('~'), 1) } else { 1 }
+    @held.extend(rest[..size])
+    @parser.push(rest[..size])
+    rest = rest[size..]
     pieces.append(@release())
     if is_shifted_rxvt_key(@held) { pieces.append(@end_key()) }
   }
@@ -149,7 +157,7 @@ fn Filter.release(edit self) -> List<Piece> {
     @held.remove_range(0, size)
   }
 
-  if @parser.bytes_to_end_paste() is not none {
+  if @is_in_paste() {
     pieces.push(Piece { bytes: replace(edit @held, []), event: none })
   }
 
