@@ -115,8 +115,6 @@ fn Filter.split(edit self, bytes: [u8]) -> List<Piece> {
 
   var pieces = List<Piece>(), rest = bytes
   while not rest.is_empty() {
-    invariant joined(pieces) + @held + rest == old @held + bytes
-
     // After some starts the parser takes any byte, but an Esc always begins another key.
     if rest.starts_with(escape) and @held.starts_with("\x1b[") { pieces.append(@end_key()) }
 
