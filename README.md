@@ -121,8 +121,8 @@ resume the first sample.
 ## What's proved, and what's tested
 
 The proofs about keys and saving begin when the program handles a key. They don't say that every key
-is handled, or how soon. The compiler does check that the code that counts and saves never uses
-standard output itself.
+is handled, or how soon. The compiler does check that, while the screen is up, the code that counts
+and saves never uses the real standard output, which could make it wait.
 
 Proved, for each key that's handled:
 
@@ -165,7 +165,7 @@ Proved, about `--like`:
 - A key that the count has tapped or named keeps its name and place. Any other takes OTHER's name,
   and goes outside the sum if it's outside there. The precision is taken just when the count has no
   taps and its own was never set.
-- The notice is raised just when a compared key differs, and no other notice hides it or is lost.
+- The notice is added just when a compared key differs, and any other notice is kept.
 - Reading OTHER writes to no file. At the start, the count's own file is opened only after that has
   succeeded, and the system has said that they're two different files. That OTHER stays unchanged
   for the rest of the session isn't proved (bug 3 in REVIEWS.md).
@@ -191,7 +191,7 @@ Only tested:
 - Reading keys from the terminal and passing them to the rules, including taps just after an Esc,
   after a paste that's cut off and during a slow save, and a burst of 5,000 taps mixed with stray keys.
 - That a special key counts or rings, and that the next tap counts. The tests send the keypad's keys,
-  rxvt's, and some 600 other sequences.
+  rxvt's, and hundreds of other sequences.
 - That a save comes soon after each tap and at the end, and that a session starts from the count
   that was read. The tests have kills, power cuts and a failing disk in the middle of a save, a
   second session, and a count of a million grains.
