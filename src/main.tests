@@ -1,5 +1,4 @@
 // These tests run the real main on a simulated machine, so waiting takes no time.
-import extra/tui
 import server/scenarios {
   HostProcess, becomes_true, power_loss, read_file, remove_file, run_command, set_disk_fault,
   start_command, wait, write_file,
@@ -8,41 +7,10 @@ import ./helpers {
   backspace, ctrl_n, ctrl_o, ctrl_p, ctrl_q, ctrl_r, down, enter, left, right, spelled, up,
   with_ctrl,
 }
-
-fn screen_of(session: HostProcess) -> Text {
-  var pane = tui.Pane.new(80, 24, 0)
-  _ = pane.push(session.terminal_output().bytes)
-  pane.frame(0).text()
+import ./end_to_end/driver {
+  begin, bell_count, line_cut_short, not_enough, press, quit, saved_grains, screen_of, shows,
+  shows_count, table_after, table_at_quit, tap_and_name, two_grains_and_zeros, type_slowly,
 }
-
-fn shows(session: HostProcess, text: Str) -> Bool {
-  becomes_true(3s, () => screen_of(session).contains(text))
-}
-
-// Whether the table has a row like this, for a type with no name.
-fn shows_count(session: HostProcess, key: Char, count: Int) -> Bool {
-  screen_of(session)
-    .lines()
-    .any(line => line.words().list().first_items(3).join(" ") == "│ {key} {count}")
-}
-
-fn press(session: HostProcess, keys: Str, expected: Str) {
-  session.type_text(keys)
-  expect shows(session, expected)
-}
-
-fn begin(arguments: Str = "core.tally") -> HostProcess {
-  session = start_command(arguments, has_terminal: true)
-  expect shows(session, "Pollen tally")
-  session
-}
-
-fn quit(session: HostProcess) -> Int? {
-  session.type_text(ctrl_q + right + enter)
-  session.wait_for_exit(3s)
-}
-
-fn saved_grains() -> Text { spelled(journal.read(read_file("core.tally") else "").tally) }
 
 test "a count is saved, and resumed with its precision and its undo" with scenarios {
   scenarios.run(main, autostart: false, () => {
@@ -108,8 +76,6 @@ test "a tap or a new request takes the question off Yes" with scenarios {
   })
 }
 
-fn bell_count(session: HostProcess) -> Int { session.terminal_output().count("\x07") }
-
 test "Backspace undoes in silence, and Ctrl-H with the bell" with scenarios {
   scenarios.run(main, autostart: false, () => {
     session = begin()
@@ -154,22 +120,6 @@ test "a count that was saved with both Ä and ä keeps them, and a new Ä counts
     expect quit(second) == 0 and saved_grains() == "äÄÄä"
   })
 }
-
-fn table_after(arguments: Str, keys: Str = "") -> List<Text> {
-  session = begin(arguments)
-  session.type_text(keys)
-  table_at_quit(session)
-}
-
-// Quits, and returns the table that's printed, with a bar for each tab.
-fn table_at_quit(session: HostProcess) -> List<Text> {
-  expect quit(session) == 0
-  output = session.terminal_output()
-  start = output.find_bytes("Type\t") else panic("no table was printed")
-  output[start..].lines().map(line => line.replace("\t", "|"))
-}
-
-const not_enough = "Not yet enough for ±5.0 points, by 95% Clopper–Pearson exact intervals."
 
 test "a type that's moved out of the sum is still out when the count is resumed" with scenarios {
   scenarios.run(main, autostart: false, () => {
@@ -291,8 +241,6 @@ test "a marker that's given wrongly is refused, and makes no file" with scenario
 const first_sample = "a.tally --precision 10 --marker l --added 20848 --volume 1"
 const like_first = "b.tally --like a.tally"
 const short_of_ten = "Not yet enough for ±10.0 points, by 95% Clopper–Pearson exact intervals."
-
-fn tap_and_name(key: Char, name: Str) -> Text { "{key}{up}{ctrl_n}{name}{enter}" }
 
 // Makes a.tally, and returns what it holds.
 fn count_first_sample() -> Text {
@@ -422,7 +370,6 @@ test "it says so if the count keeps a key that differs from the other's" with sc
 }
 
 const keys_differ = "Some of this count's keys differ from --like's, and stay as you left them."
-const line_cut_short = "The file's last line was cut short, and is left out."
 
 fn count_pinus_and_f() { _ = table_after("a.tally", tap_and_name('p', "Pinus") + "f") }
 
@@ -666,10 +613,7 @@ test "a screen that has fallen behind catches up, and loses no bell" with scenar
     session = start_command("core.tally", has_terminal: true)
     wait(1s)
     taps = "abcdefghij".repeat(each(1, 4))
-    for char in taps.chars {
-      session.type_text("{char}")
-      wait(100ms)
-    }
+    type_slowly(session, taps, 100ms)
 
     expect saved_grains() == taps and not screen_of(session).contains("grains")
     wait(30s)
@@ -687,12 +631,7 @@ test "the taps after a stray Esc count, even if they spell a special key" with s
   scenarios.run(main, autostart: false, () => {
     session = begin()
     keys = each("[b", "Ob", "[A", "[pq", "]1pq", "P1pq", "_Gpq", "[200~p")
-    gap = each(20ms, 40ms, 60ms)
-    for char in "\x1b{keys}".chars {
-      session.type_text("{char}")
-      wait(gap)
-    }
-
+    type_slowly(session, "\x1b{keys}", each(20ms, 40ms, 60ms))
     expect quit(session) == 0 and saved_grains() == keys.lower_ascii()
   })
 }
@@ -701,11 +640,7 @@ test "the taps after a stray Esc count while a save is slow" with scenarios {
   scenarios.run(main, autostart: false, () => {
     session = begin()
     set_disk_fault(:slow(300ms))
-    for char in "p\x1b]1abcabc".chars {
-      session.type_text("{char}")
-      wait(60ms)
-    }
-
+    type_slowly(session, "p\x1b]1abcabc", 60ms)
     wait(2s)
     expect quit(session) == 0 and saved_grains() == "p]1abcabc"
   })
@@ -715,11 +650,7 @@ test "the taps that come during a slow save survive a closed terminal" with scen
   scenarios.run(main, autostart: false, () => {
     session = begin()
     set_disk_fault(:slow(300ms))
-    for char in "pabcd".chars {
-      session.type_text("{char}")
-      wait(40ms)
-    }
-
+    type_slowly(session, "pabcd", 40ms)
     session.signal(:hup)
     expect session.wait_for_exit(3s) is not none and saved_grains() == "pabcd"
   })
@@ -739,13 +670,6 @@ test "an arrow or a paste that arrives in pieces counts nothing" with scenarios 
     session.type_text("{rest}q")
     expect quit(session) == 0 and saved_grains() == "pq"
   })
-}
-
-fn type_slowly(session: HostProcess, keys: Str, gap: Duration) {
-  for char in keys.chars {
-    session.type_text("{char}")
-    wait(gap)
-  }
 }
 
 test "a paste that's cut off ends with the bell, and its late end counts nothing" with scenarios {
@@ -1097,10 +1021,6 @@ test "it says so if it leaves out an unfinished line" with scenarios {
 fn zeroed_after(kept_size: Size) -> Text {
   whole = "pollen-tally 1\n" + "grain p\n".repeat(400)
   whole.first_bytes(kept_size) + "\0".repeat(whole.size - kept_size)
-}
-
-fn two_grains_and_zeros(count: Size) -> Text {
-  "pollen-tally 1\ngrain p\ngrain p\n" + "\0".repeat(count)
 }
 
 test "a file that ends in more than 512 zeros is refused, and left alone" with scenarios {
