@@ -235,7 +235,7 @@ fn key_named(argument: Str) -> TypeKey? {
   key_for(char)
 }
 
-fn main() -> u8 {
+pub fn main() -> u8 {
   options = cli.read<Options>(program) catch e { return cli.report(e) }
   precision = if options.precision is some(text) { parse_precision(text) } else { none }
   if options.precision is not none and precision is none {
