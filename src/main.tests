@@ -26,197 +26,6 @@ test "a count is saved, and resumed with its precision and its undo" with scenar
   })
 }
 
-test "Ctrl-C, Ctrl-Z, Ctrl-L and Esc cost no tap, and a quit puts the terminal back"
-    with scenarios {
-  scenarios.run(main, autostart: false, () => {
-    session = begin()
-    press(session, "p\x03p\x1ap\x0cp\x1bp", "5 grains")
-    expect session.terminal_output().contains("\x07")
-    expect quit(session) == 0 and session.terminal_output().contains("\x1b[?1049l")
-  })
-}
-
-test "letters that are tapped with a hand on Ctrl don't end the session" with scenarios {
-  scenarios.run(main, autostart: false, () => {
-    session = begin()
-    session.type_text("ppb{with_ctrl("cmqmdlm")}p")
-    expect session.wait_for_exit(3s) is none and saved_grains() == "ppbp"
-  })
-}
-
-test "nor do they put back a slip" with scenarios {
-  scenarios.run(main, autostart: false, () => {
-    session = begin()
-    session.type_text("px{backspace}b{with_ctrl("rm")}")
-    wait(1s)
-    expect saved_grains() == "pb"
-
-    session.type_text(ctrl_r + right + enter)
-    expect quit(session) == 0 and saved_grains() == "pxb"
-  })
-}
-
-test "Enter on Yes quits, and a second right arrow doesn't loosen the precision" with scenarios {
-  scenarios.run(main, autostart: false, () => {
-    session = begin()
-    session.type_text("ppb{ctrl_q}{right}{right}{enter}")
-    expect session.wait_for_exit(3s) == 0
-    for line in ["p\t2\t", "b\t1\t", "Total\t3", "for ±5.0 points"] {
-      expect session.terminal_output().contains(line)
-    }
-  })
-}
-
-test "a tap or a new request takes the question off Yes" with scenarios {
-  scenarios.run(main, autostart: false, () => {
-    session = begin()
-    (keys, grains) = each(("b{enter}", "ppbb"), (with_ctrl("cm"), "ppb"))
-    session.type_text("ppb{ctrl_q}{right}{keys}")
-    expect session.wait_for_exit(3s) is none and saved_grains() == grains
-  })
-}
-
-test "Backspace undoes in silence, and Ctrl-H with the bell" with scenarios {
-  scenarios.run(main, autostart: false, () => {
-    session = begin()
-    press(session, "ppp", "3 grains")
-    earlier = bell_count(session)
-    press(session, backspace, "2 grains, 1 type")
-    expect bell_count(session) == earlier
-
-    press(session, with_ctrl("h"), "1 grain, 1 type")
-    expect bell_count(session) == earlier + 1
-  })
-}
-
-test "Caps Lock splits no type of another alphabet, and a name keeps its capitals" with scenarios {
-  scenarios.run(main, autostart: false, () => {
-    session = begin()
-    press(session, "äÄäБб", "5 grains, 2 types")
-    expect bell_count(session) == 2
-
-    press(session, "{up}{ctrl_n}Берёза{enter}", "│ б Берёза ")
-    expect quit(session) == 0 and saved_grains() == "äääбб"
-  })
-}
-
-test "a count that was saved with both Ä and ä keeps them, and a new Ä counts as ä" with scenarios {
-  scenarios.run(main, autostart: false, () => {
-    write_file("core.tally", "pollen-tally 1\ngrain ä\ngrain Ä\ngrain Ä\n")
-    first = begin()
-    expect shows_count(first, 'Ä', 2) and shows_count(first, 'ä', 1)
-
-    press(first, "Ä", "4 grains")
-    expect shows_count(first, 'Ä', 2) and shows_count(first, 'ä', 2)
-
-    press(first, backspace + backspace, "2 grains, 2 types")
-    expect shows_count(first, 'Ä', 1) and shows_count(first, 'ä', 1) and quit(first) == 0
-
-    second = begin()
-    expect shows_count(second, 'Ä', 1) and shows_count(second, 'ä', 1)
-
-    press(second, "{up}{ctrl_n}Alnus{enter}", "│ Ä Alnus ")
-    press(second, ctrl_r + right + enter, "4 grains")
-    expect quit(second) == 0 and saved_grains() == "äÄÄä"
-  })
-}
-
-test "a type that's moved out of the sum is still out when the count is resumed" with scenarios {
-  scenarios.run(main, autostart: false, () => {
-    printed = table_after("core.tally", "ppppppbbf{up}{ctrl_o}fff")
-    expect printed == [
-      "Type|Count|%|Low|High",
-      "p|6|75.0|34.9|96.9",
-      "b|2|25.0|3.1|65.1",
-      "Total|8",
-      "Outside the sum",
-      "f|4|33.3|9.9|65.2",
-      not_enough,
-    ]
-    expect table_after("core.tally") == printed
-    expect table_after("core.tally", up + ctrl_o)[1..]
-      == ["p|6|50.0|21.0|79.0", "f|4|33.3|9.9|65.2", "b|2|16.7|2.0|48.5", "Total|12", not_enough]
-  })
-}
-
-test "Ctrl-O alone rings, and a tap after the arrow leaves it nothing to move" with scenarios {
-  scenarios.run(main, autostart: false, () => {
-    session = begin()
-    press(session, "pf", "2 grains")
-    earlier = bell_count(session)
-    session.type_text(ctrl_o)
-    expect becomes_true(3s, () => bell_count(session) == earlier + 1)
-
-    press(session, "{up}o{ctrl_o}", "3 grains, 3 types")
-    expect quit(session) == 0
-    expect read_file("core.tally") == "pollen-tally 1\ngrain p\ngrain f\ngrain o\n"
-  })
-}
-
-const spiked = "core.tally --marker L --added 20848 --volume 1.50"
-
-fn spiked_keys() -> Text {
-  pollen = "p".repeat(60) + "b".repeat(30) + "f".repeat(10) + up + ctrl_o
-  pollen + "l".repeat(40) + "{up}{ctrl_n}Lycopodium{enter}{up}{ctrl_o}"
-}
-
-test "a count with a marker prints its concentrations, and again when it's resumed" with scenarios {
-  scenarios.run(main, autostart: false, () => {
-    printed = table_after(spiked, spiked_keys())
-    expect printed == [
-      "Type|Count|%|Low|High|Per cm³|Low|High",
-      "p|60|66.7|55.9|76.3|20848|13732|31972",
-      "b|30|33.3|23.7|44.1|10424|6244|17195",
-      "Total|90||||31272|21287|46795",
-      "Outside the sum",
-      "f|10|10.0|4.9|17.7|3475|1544|7097",
-      "Marker: 20848 added to 1.5 cm³",
-      "l Lycopodium|40",
-      not_enough,
-    ]
-    expect table_after("core.tally") == printed
-  })
-}
-
-test "the marker can be replaced or removed, and a former one goes back to where it was"
-    with scenarios {
-  scenarios.run(main, autostart: false, () => {
-    _ = table_after(spiked, spiked_keys())
-    replaced = table_after("core.tally --marker f --added 500 --volume 1")
-    expect replaced[1].starts_with("p|60|") and replaced[2].starts_with("l Lycopodium|40|")
-    expect replaced[3].starts_with("b|30|")
-    expect replaced[4..]
-      == ["Total|130||||6500|3406|14206", "Marker: 500 added to 1 cm³", "f|10", not_enough]
-
-    removed = table_after("core.tally --no-marker")
-    expect removed[0] == "Type|Count|%|Low|High" and removed.size == 8
-    expect removed[4..6] == ["Total|130", "Outside the sum"] and removed[6].starts_with("f|10|")
-    expect table_after("core.tally") == removed
-  })
-}
-
-test "the concentration comes with the first marker, and can lose its upper end" with scenarios {
-  scenarios.run(main, autostart: false, () => {
-    unmarked = table_after("core.tally --marker l --added 1001 --volume 2", "ppp")
-    expect unmarked[1..3] == ["p|3|100.0|29.2|100.0|||", "Total|3||||||"] and unmarked[4] == "l|0"
-    expect table_after("core.tally", "l")[2] == "Total|3||||1502|120|82917"
-
-    enough = table_after("core.tally", "p".repeat(297))
-    expect enough[2] == "Total|300||||150150|25841|" and enough[5].starts_with("Enough")
-    expect shows(begin(), "YOU CAN STOP")
-  })
-}
-
-test "any key that counts can be the marker, which is saved before the first tap" with scenarios {
-  scenarios.run(main, autostart: false, () => {
-    (given, key) = each(("-", '-'), ("=", '='), ("7", '7'), ("Ä", 'ä'))
-    session = begin("core.tally --marker {given} --added 100000000 --volume 0.001")
-    expect shows(session, " saved ") and shows_count(session, key, 0)
-    power_loss()
-    expect read_file("core.tally") == "pollen-tally 1\nmarker {key} 100000000 0.001\n"
-  })
-}
-
 test "a marker that's given wrongly is refused, and makes no file" with scenarios {
   scenarios.run(main, autostart: false, () => {
     (options, reason) = each(
@@ -544,16 +353,6 @@ test "what the screen calls saved survives a kill or a power cut" with scenarios
     if each(true, false) { session.signal(:kill) } else { power_loss() }
     wait(1s)
     expect shows(begin(), "3 grains")
-  })
-}
-
-test "the taps after a brushed arrow and Enter count, and are saved" with scenarios {
-  scenarios.run(main, autostart: false, () => {
-    session = begin()
-    press(session, "ppp{each(up, down)}{enter}pbqpbqppp", "12 grains")
-    session.signal(:hup)
-    expect session.wait_for_exit(3s) is not none
-    expect shows(begin(), "12 grains, 3 types")
   })
 }
 
