@@ -1,19 +1,20 @@
-// These tests run the real main on a simulated machine, so waiting takes no time.
+// Saving a count and getting it back, whatever happens to the program, the disk or the file.
 import server/scenarios {
   HostProcess, becomes_true, power_loss, read_file, remove_file, run_command, set_disk_fault,
   start_command, wait, write_file,
 }
-import ./helpers {
+import ../helpers {
   backspace, ctrl_n, ctrl_o, ctrl_p, ctrl_q, ctrl_r, down, enter, left, right, spelled, up,
   with_ctrl,
 }
-import ./end_to_end/driver {
+import ../main
+import ./driver {
   begin, bell_count, line_cut_short, not_enough, press, quit, saved_grains, screen_of, shows,
   shows_count, table_after, table_at_quit, tap_and_name, two_grains_and_zeros, type_slowly,
 }
 
 test "a count is saved, and resumed with its precision and its undo" with scenarios {
-  scenarios.run(main, autostart: false, () => {
+  scenarios.run(main.main, autostart: false, () => {
     first = begin("core.tally --precision 2.5")
     first.type_text("ppab{backspace}")
     expect quit(first) == 0 and first.terminal_output().contains("p\t2\t66.7\t9.4\t99.2")
@@ -61,7 +62,7 @@ fn play(session: HostProcess, strokes: Strokes) -> Text {
 test "among stray keys and at any pace, the file is just a stack of the taps" (strokes: Strokes)
     with scenarios {
   set_time_limit(120s)
-  scenarios.run(main, autostart: false, () => {
+  scenarios.run(main.main, autostart: false, () => {
     session = begin()
     stack = play(session, strokes)
     expect shows(session, " {stack.size} grain") and shows(session, " saved ")
@@ -77,7 +78,7 @@ test "however slow the disk is, every tap up to a hangup is in the file" (
   sync_time: SyncTime,
 ) with scenarios {
   set_time_limit(120s)
-  scenarios.run(main, autostart: false, () => {
+  scenarios.run(main.main, autostart: false, () => {
     session = begin()
     set_disk_fault(:slow(1ms * sync_time), optional: true)
     stack = play(session, strokes)
@@ -87,7 +88,7 @@ test "however slow the disk is, every tap up to a hangup is in the file" (
 }
 
 test "the taps that come during a slow save survive a closed terminal" with scenarios {
-  scenarios.run(main, autostart: false, () => {
+  scenarios.run(main.main, autostart: false, () => {
     session = begin()
     set_disk_fault(:slow(300ms))
     type_slowly(session, "pabcd", 40ms)
@@ -97,7 +98,7 @@ test "the taps that come during a slow save survive a closed terminal" with scen
 }
 
 test "what the screen calls saved survives a kill or a power cut" with scenarios {
-  scenarios.run(main, autostart: false, () => {
+  scenarios.run(main.main, autostart: false, () => {
     session = begin()
     press(session, "pap", "3 grains")
     expect shows(session, " saved ")
@@ -110,7 +111,7 @@ test "what the screen calls saved survives a kill or a power cut" with scenarios
 test "whatever fails during a save, the count resumes with all that was called saved"
     with scenarios {
   set_time_limit(120s)
-  scenarios.run(main, autostart: false, () => {
+  scenarios.run(main.main, autostart: false, () => {
     session = begin()
     var tapped = "", called_saved = ""
     simulate(
@@ -133,7 +134,7 @@ test "whatever fails during a save, the count resumes with all that was called s
 }
 
 test "a signal or a closed terminal loses no grain" with scenarios {
-  scenarios.run(main, autostart: false, () => {
+  scenarios.run(main.main, autostart: false, () => {
     session = begin()
     set_disk_fault(:full)
     press(session, "pap", "NOT SAVED")
@@ -148,7 +149,7 @@ test "a signal or a closed terminal loses no grain" with scenarios {
 }
 
 test "counting goes on while the disk is full, and is saved once there's room" with scenarios {
-  scenarios.run(main, autostart: false, () => {
+  scenarios.run(main.main, autostart: false, () => {
     session = begin()
     set_disk_fault(:full)
     press(session, "pa", "NOT SAVED")
@@ -160,7 +161,7 @@ test "counting goes on while the disk is full, and is saved once there's room" w
 }
 
 test "a count that can't be saved is printed at the end" with scenarios {
-  scenarios.run(main, autostart: false, () => {
+  scenarios.run(main.main, autostart: false, () => {
     session = begin()
     set_disk_fault(:full)
     press(session, "pa", "NOT SAVED")
@@ -172,7 +173,7 @@ test "a count that can't be saved is printed at the end" with scenarios {
 }
 
 test "saving goes on after the file is replaced by a copy, as a sync tool does" with scenarios {
-  scenarios.run(main, autostart: false, () => {
+  scenarios.run(main.main, autostart: false, () => {
     session = begin()
     press(session, "ppp", "3 grains")
     expect shows(session, " saved ")
@@ -186,7 +187,7 @@ test "saving goes on after the file is replaced by a copy, as a sync tool does" 
 }
 
 test "a count whose file is removed after the last tap isn't lost at a quit" with scenarios {
-  scenarios.run(main, autostart: false, () => {
+  scenarios.run(main.main, autostart: false, () => {
     session = begin()
     press(session, "ppp", "3 grains")
     expect shows(session, " saved ")
@@ -202,7 +203,7 @@ test "whatever is done to the file, it's called saved just when it holds the cou
   steps: Meddlings,
 ) with scenarios {
   set_time_limit(120s)
-  scenarios.run(main, autostart: false, () => {
+  scenarios.run(main.main, autostart: false, () => {
     session = begin()
     press(session, "p", "1 grain")
     wait(1s)
