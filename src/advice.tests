@@ -20,7 +20,7 @@ test "a new type withdraws the advice for the next 100 grains" {
   expect can_stop("p".repeat(300) + "z" + "p".repeat(100))
 }
 
-test "so do grains of a known type that widen an interval" {
+test "grains of a known type withdraw the advice if they widen an interval" {
   start = "a" + "p".repeat(120)
   expect can_stop(start)
   expect not can_stop(start + "a".repeat(10))

@@ -35,7 +35,7 @@ test "Enter on No dismisses the question, and rings" {
   expect app.mode == :counting and spelled(app.tally) == "p"
 }
 
-test "any other key dismisses a question on No or Yes, and does its usual job" {
+test "a key that doesn't answer a question dismisses it, on No or Yes, and does its usual job" {
   counted = "ppx{backspace}b"
   question = each(ctrl_q, ctrl_r) + each("", right)
   key = each("b", backspace, left, up, down, " ", "\x1b", ctrl_p, ctrl_n, ctrl_o, ctrl_q)
@@ -51,7 +51,7 @@ test "no control key, even held down, ends the session or costs a tap" {
   expect spelled(app.tally) == "payq" and app.mode == :counting
 }
 
-test "nor does an arrow, a function key, Delete or a paste" {
+test "no arrow, function key, Delete or paste ends the session or costs a tap" {
   stray = each("\x1b[A", "\x1b[B", "\x1b[C", "\x1b[D", "\x1bOP", "\x1b[3~", "\x1b[200~x\r\x1b[201~")
   app = app_after("pa" + stray.repeat(each(1, 30)) + "yq")
   expect spelled(app.tally) == "payq" and app.mode == :counting
@@ -102,7 +102,7 @@ test "the arrows start at the latest type, and go round the table" {
   expect app_after("aapppb{down}{down}").selection() == 'p'
 }
 
-test "they go through the sum's types, and then those outside it" {
+test "the arrows go through the sum's types, and then those outside it" {
   counted = "ffffwwwbpp{up}{up}{ctrl_o}{up}{up}{ctrl_o}"
   expect app_after(counted).tally.moved_out == Set.of(['f', 'w'])
   expect List.filled_by(5, presses => app_after(counted + down.repeat(presses + 1)).selection())

@@ -38,7 +38,7 @@ test "a file that's cut off anywhere keeps its whole lines" {
   expect read(concat([kept, each("", "\0\0\0")])).text.bytes == sample.bytes[..whole_size]
 }
 
-test "anything else is refused" {
+test "a file with a wrong header or a damaged line is refused" {
   expect read(
     each("shopping list", "shopping\nlist\n", "\n", "pollen-tally 2\n")
   ) fails :not_a_count

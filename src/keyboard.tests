@@ -60,7 +60,7 @@ test "however the bytes come, the library is never left waiting for the rest of 
   expect_only_whole_keys(arrivals)
 }
 
-test "nor is it after a key whose end only the next byte shows" {
+test "the library isn't left waiting after a key whose end only the next byte shows" {
   bytes = each(
     "\x1b[;$\x1b",
     "\x1b[;$\x7f",

@@ -87,7 +87,7 @@ test "the last few entries are shown, the latest first" {
   expect drawn("abcde", (20, 24)).text().contains("│ Latest ‹ e ‹ d   │")
 }
 
-test "it says which grains would be put back" {
+test "the offer to put grains back says which they are" {
   expect drawn("pab{backspace}{backspace}c{ctrl_r}").text().contains("Put back 2 grains (ab)?")
 }
 
@@ -194,7 +194,7 @@ test "the marker is listed last, under what was added" {
   expect lines[12].starts_with("│ l                        40                    ")
 }
 
-test "its count and the concentration are shown, whatever is open or has scrolled" {
+test "the marker's count and the concentration are shown, whatever is open or has scrolled" {
   keys = "l".repeat(40) + "abcdefghijkmnopqrstuvwxyz01234".repeat(3) + "5".repeat(10) + up + ctrl_o
   lines = drawn_with(Spike { added: 20848, volume: 1.5 }, keys + each("", up, up + ctrl_n, ctrl_q))
   expect lines[1].contains("Sum: 90 grains, 30 types")
@@ -202,7 +202,7 @@ test "its count and the concentration are shown, whatever is open or has scrolle
   expect lines[5].contains("Sum per cm³: 31,272 (21,287–46,795)")
 }
 
-test "so is a concentration that's unknown, has no upper end or is very large" {
+test "a concentration is shown even if it's unknown, has no upper end or is very large" {
   spike = Spike { added: 1001, volume: 2 }
   expect drawn_with(spike, "ppp")[5].contains("unknown until a marker is counted")
   expect drawn_with(spike, "p".repeat(300) + "l")[5].contains("150,150 (25,841 or more)")
@@ -222,14 +222,18 @@ test "a narrow terminal has both the table and the curve" {
   expect text.contains("66.7") and text.contains("Clopper–Pearson") and text.contains("Types found")
 }
 
-test "it draws on a terminal of any size" {
+test "the screen is drawn on a terminal of any size" {
   size = (each(0, 1, 4, 5, 12, 40, 70, 300), each(0, 1, 2, 3, 7, 9, 10, 11, 14, 60))
   frame = drawn(each("", "ppabcdefg", "ppabcdefg{up}{ctrl_n}Betula"), size)
   expect (frame.columns, frame.rows) == size
 }
 
 // A panic while drawing would end the session, and again each time that the count was resumed.
-test "it draws any count, with any keys and names" (changes: List<Change>, columns: u8, rows: u8) {
+test "the screen is drawn for any count, with any keys and names" (
+  changes: List<Change>,
+  columns: u8,
+  rows: u8,
+) {
   var tally = Tally.new()
   for change in changes { tally.apply(change) }
 

@@ -26,9 +26,11 @@ test "a wide table draws the intervals" {
   expect drawn("a" + "p".repeat(19), (62, 4))[1].ends_with("99.9          ──●─")
 }
 
-test "it says how many types don't fit" { expect drawn("abcde", (40, 5))[3] == "… and 3 more (↑↓)" }
+test "the table says how many types don't fit" {
+  expect drawn("abcde", (40, 5))[3] == "… and 3 more (↑↓)"
+}
 
-test "it scrolls to the selection" {
+test "the table scrolls to the selection" {
   expect drawn("abcde", (40, 5), 'd')[1..3].map(line => copy line[..1]) == ["c", "d"]
 }
 
@@ -42,7 +44,7 @@ test "the types outside the sum come last, under a heading" {
   ]
 }
 
-test "that heading stays in sight when the table scrolls, and isn't counted as a type" {
+test "the outside types' heading stays in sight when the table scrolls, and isn't counted as a type" {
   expect drawn("abcde", (46, 5), 'c', moved_out: "cde")[1].starts_with("Outside the sum")
 
   lines = drawn("abcde", (46, 5), 'e', moved_out: "cde")

@@ -26,7 +26,7 @@ test "a question that goes unanswered closes by itself" {
   expect not bench.session.has_quit()
 }
 
-test "it closes 10 seconds after it opened, even on Yes" {
+test "a question closes 10 seconds after it opened, even on Yes" {
   var bench = Bench {}
   _ = bench.press("px{backspace}{each(ctrl_q, ctrl_r)}")
   bench.session.advance(9s)

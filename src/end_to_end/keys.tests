@@ -22,7 +22,7 @@ test "letters that are tapped with a hand on Ctrl don't end the session" with sc
   })
 }
 
-test "nor do they put back a slip" with scenarios {
+test "letters that are tapped with a hand on Ctrl don't put back a slip" with scenarios {
   scenarios.run(main.main, autostart: false, () => {
     session = begin()
     session.type_text("px{backspace}b{with_ctrl("rm")}")
@@ -45,7 +45,7 @@ test "Enter on Yes quits, and a second right arrow doesn't loosen the precision"
   })
 }
 
-test "a tap or a new request takes the question off Yes" with scenarios {
+test "a tap or a new request takes the question to quit off Yes" with scenarios {
   scenarios.run(main.main, autostart: false, () => {
     session = begin()
     (keys, grains) = each(("b{enter}", "ppbb"), (with_ctrl("cm"), "ppb"))

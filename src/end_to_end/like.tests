@@ -158,7 +158,8 @@ test "a key is compared even if the other count has only tapped it" with scenari
   })
 }
 
-test "it says both that keys differ and that the last line was cut short" with scenarios {
+test "the notices that keys differ and that the last line was cut short show together"
+    with scenarios {
   scenarios.run(main.main, autostart: false, () => {
     count_pinus_and_f()
     _ = table_after(like_first, tap_and_name('p', "Picea"))

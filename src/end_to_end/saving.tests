@@ -1,17 +1,10 @@
 // Saving a count and getting it back, whatever happens to the program, the disk or the file.
 import server/scenarios {
-  HostProcess, becomes_true, power_loss, read_file, remove_file, run_command, set_disk_fault,
-  start_command, wait, write_file,
+  HostProcess, power_loss, read_file, remove_file, set_disk_fault, wait, write_file,
 }
-import ../helpers {
-  backspace, ctrl_n, ctrl_o, ctrl_p, ctrl_q, ctrl_r, down, enter, left, right, spelled, up,
-  with_ctrl,
-}
+import ../helpers { backspace, enter, left, up }
 import ../main
-import ./driver {
-  begin, bell_count, line_cut_short, not_enough, press, quit, saved_grains, screen_of, shows,
-  shows_count, table_after, table_at_quit, tap_and_name, two_grains_and_zeros, type_slowly,
-}
+import ./driver { begin, press, quit, saved_grains, screen_of, shows, type_slowly }
 
 test "a count is saved, and resumed with its precision and its undo" with scenarios {
   scenarios.run(main.main, autostart: false, () => {

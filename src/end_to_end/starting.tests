@@ -1,6 +1,6 @@
 // What the program makes of its options and of the file that it finds, and what it refuses.
 import server/scenarios { read_file, run_command, start_command, write_file }
-import ../helpers { left }
+import ../helpers
 import ../main
 import ./driver { begin, quit, shows, shows_count, two_grains_and_zeros }
 
@@ -39,7 +39,7 @@ test "a marker that's given wrongly is refused, and makes no file" with scenario
   })
 }
 
-test "it says so if the file can't be made" with scenarios {
+test "a file that can't be made is reported" with scenarios {
   scenarios.run(main.main, autostart: false, () => {
     session = start_command("missing/core.tally", has_terminal: true)
     expect session.wait_for_exit(3s) == 1 and shows(session, "can't open the count")
@@ -70,7 +70,7 @@ test "a file that can't be resumed is left alone" with scenarios {
   })
 }
 
-test "it says so if it leaves out an unfinished line" with scenarios {
+test "a notice says that an unfinished line was left out" with scenarios {
   scenarios.run(main.main, autostart: false, () => {
     write_file("core.tally", "pollen-tally 1\ngrain p\ngra")
     expect shows(begin(), "last line was cut short")

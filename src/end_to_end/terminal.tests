@@ -5,7 +5,7 @@ import tasks
 import server/scenarios {
   HostProcess, becomes_true, read_file, set_disk_fault, start_command, wait,
 }
-import ../helpers { ctrl_n, enter, left, up, with_ctrl }
+import ../helpers { ctrl_n, enter, up, with_ctrl }
 import ../main
 import ./driver {
   begin, bell_count, not_enough, press, quit, saved_grains, screen_of, table_at_quit, type_slowly,
@@ -173,7 +173,7 @@ fn nonstandard_keys() -> List<List<u8>> {
   keys + [concat(["\x1b[9"]), concat(["\x1bO "]), [0xfc]]
 }
 
-test "so it is for a key that doesn't keep to the standard, or comes with Alt" with scenarios {
+test "a nonstandard key or one with Alt counts or rings, and the next tap counts" with scenarios {
   set_time_limit(120s)
   scenarios.run(main.main, autostart: false, () => {
     session = begin()
