@@ -36,12 +36,11 @@ fn count_first_sample() -> Text {
     tap_and_name('l', "Lycopodium"),
     tap_and_name('f', "Filicales") + up + ctrl_o,
     tap_and_name('q', "Quercus") + backspace,
+    "g",
   ]
   _ = table_after(first_sample, keys.join(""))
   read_file("a.tally") else panic("the count was just saved")
 }
-
-fn count_pinus_and_f() { _ = table_after("a.tally", tap_and_name('p', "Pinus") + "f") }
 
 test "--like brings no grain, and what it brings is saved without a tap" with scenarios {
   scenarios.run(main.main, autostart: false, () => {
@@ -129,7 +128,8 @@ test "a count that's resumed with --like keeps its own names, sum and precision"
   })
 }
 
-test "it says so if the count keeps a key that differs from the other's" with scenarios {
+test "a notice shows if a key differs from the other count's, which may only have tapped it"
+    with scenarios {
   scenarios.run(main.main, autostart: false, () => {
     _ = count_first_sample()
     (arguments, keys, differs) = each(
@@ -137,22 +137,12 @@ test "it says so if the count keeps a key that differs from the other's" with sc
       (like_first, "p{up}{ctrl_o}", true),
       (like_first, "f{up}{ctrl_o}", true),
       ("b.tally", "p", true),
+      (like_first, "pg{up}{ctrl_o}", true),
+      (like_first, "p" + tap_and_name('g', "Gramineae"), true),
       (like_first, "pfl" + tap_and_name('a', "Alnus"), false),
+      (like_first, "pg" + tap_and_name('z', "Zea") + up + ctrl_o, false),
     )
-    _ = table_after(arguments, keys)
-    expect shows(begin(like_first), "and stay as you left them.") == differs
-  })
-}
-
-test "a key is compared even if the other count has only tapped it" with scenarios {
-  scenarios.run(main.main, autostart: false, () => {
-    count_pinus_and_f()
-    (keys, differs) = each(
-      ("pf{up}{ctrl_o}", true),
-      ("p" + tap_and_name('f', "Fagus"), true),
-      ("pf" + tap_and_name('z', "Zea") + up + ctrl_o, false),
-    )
-    printed = table_after(like_first, keys)
+    printed = table_after(arguments, keys)
     resumed = begin(like_first)
     expect shows(resumed, keys_differ) == differs and table_at_quit(resumed) == printed
   })
@@ -161,7 +151,7 @@ test "a key is compared even if the other count has only tapped it" with scenari
 test "the notices that keys differ and that the last line was cut short show together"
     with scenarios {
   scenarios.run(main.main, autostart: false, () => {
-    count_pinus_and_f()
+    _ = count_first_sample()
     _ = table_after(like_first, tap_and_name('p', "Picea"))
     write_file("b.tally", ((read_file("b.tally") else "").bytes) + "gra")
     resumed = begin(like_first)
