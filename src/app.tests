@@ -2,9 +2,12 @@ import ./journal
 import ./spike { Spike }
 import ./tally { Group }
 import ./helpers {
-  app_after, backspace, ctrl_n, ctrl_o, ctrl_p, ctrl_q, ctrl_r, ctrl_t, down, enter, events, left,
-  right, spelled, up, with_ctrl, with_marker,
+  app_after, backspace, ctrl_n, ctrl_o, ctrl_p, ctrl_q, ctrl_r, ctrl_t, down, enter, events, feed,
+  left, right, spelled, up, with_ctrl, with_marker,
 }
+
+const alphabet = "abcdefghijklmnopqrstuvwxyz"
+const marked = with_marker(Tally.new(), 'l', Spike { added: 500, volume: 1 })
 
 test "every printable key counts, even q, and Caps Lock makes no difference" {
   expect spelled(app_after("qQ1?/y ø").tally) == "qq1?/yø"
@@ -57,8 +60,6 @@ test "no arrow, function key, Delete or paste ends the session or costs a tap" {
   expect spelled(app.tally) == "payq" and app.mode == :counting
 }
 
-const alphabet = "abcdefghijklmnopqrstuvwxyz"
-
 test "no two letters with Ctrl end the session, put a grain back or undo one in silence" {
   var app = app_after("ppx{backspace}b{each("", right)}")
   letters = List.filled_by(2, _ => "{Char(alphabet[each(0..26)])}").join("")
@@ -82,7 +83,7 @@ test "a tap still counts if it comes with Alt, or just after Esc" {
 
 test "the bell rings for a new type and for a key that counts nothing" {
   var app = App.new(Tally.new())
-  feedback = events("ppa{backspace} \tp").map(event => app.handle(event))
+  feedback = feed(edit app, "ppa{backspace} \tp")
   expect feedback == [:bell, :silent, :bell, :silent, :bell, :bell, :silent]
 }
 
@@ -112,29 +113,25 @@ test "the arrows go through the sum's types, and then those outside it" {
 test "Ctrl-O moves the selected type out of the sum or back, rings and closes the question" {
   var app = app_after("ppf")
   for group in [Group.outside, Group.sum] {
-    expect events(each(up, down) + ctrl_o).map(event => app.handle(event)) == [:bell, :bell]
+    expect feed(edit app, each(up, down) + ctrl_o) == [:bell, :bell]
     expect app.tally.group_of('f') == group and app.tally.group_of('p') == :sum
     expect app.mode == :counting and spelled(app.tally) == "ppf"
   }
 }
 
-fn marked_after(keys: Str) -> App {
-  var app = App.new(with_marker(Tally.new(), 'l', Spike { added: 500, volume: 1 }))
-  for event in events(keys) { _ = app.handle(event) }
-  app
-}
-
 test "the arrows reach the marker last, even if it has no grains" {
   counted = "{each("", "lll")}ff{up}{ctrl_o}p"
-  expect List.filled_by(4, presses => marked_after(counted + down.repeat(presses + 1)).selection())
-    == ['p', 'f', 'l', 'p']
-  expect marked_after("{up}{up}{ctrl_n}Lycopodium{enter}").tally.label('l') == "l Lycopodium"
+  expect List.filled_by(
+    4,
+    presses => app_after(counted + down.repeat(presses + 1), marked).selection(),
+  ) == ['p', 'f', 'l', 'p']
+  expect app_after("{up}{up}{ctrl_n}Lycopodium{enter}", marked).tally.label('l') == "l Lycopodium"
 }
 
 test "Ctrl-O on the marker rings and closes the question, but moves nothing" {
-  var app = marked_after("pl{up}")
+  var app = app_after("pl{up}", marked)
   expect app.handle(:key(:char('o'), :ctrl)) == :bell
-  expect app.mode == :counting and app.tally == marked_after("pl").tally
+  expect app.mode == :counting and app.tally == app_after("pl", marked).tally
 }
 
 test "with no type selected, or in a name, Ctrl-O only rings" {
@@ -170,7 +167,7 @@ test "a name is typed without counting its letters" {
 
 test "every key rings until the name is closed" {
   var app = app_after("p{up}")
-  feedback = events("{ctrl_n}pb{backspace}{enter}p").map(event => app.handle(event))
+  feedback = feed(edit app, "{ctrl_n}pb{backspace}{enter}p")
   expect feedback == [:bell, :bell, :bell, :bell, :silent, :silent]
 }
 
@@ -243,7 +240,7 @@ table bytes_of(press: Press) -> Str {
 test "without Enter or Ctrl-N, the count is just a stack of the taps" (presses: List<Press>) {
   var app = App.new(Tally.new()), stack = ""
   for press in presses.filter(press => press is not :enter | :ctrl_n) {
-    _ = app.handle(events(bytes_of(press))[0])
+    _ = feed(edit app, bytes_of(press))
     if press is :p | :a | :b { stack.add(press.name) }
     if press is :undo { _ = stack.pop() }
     expect spelled(app.tally) == stack and app.mode is :counting | :asking(_)
@@ -262,9 +259,7 @@ test "whatever is pressed, what's saved reads back as the same count" (
       else => enter
     }
 
-    for event in events(bytes_of(press) + if is_confirmed { answer } else { "" }) {
-      _ = app.handle(event)
-    }
+    _ = feed(edit app, bytes_of(press) + if is_confirmed { answer } else { "" })
   }
 
   expect journal.read("{journal.header}\n{journal.lines_for(app.unsaved)}").tally == app.tally

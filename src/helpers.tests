@@ -1,5 +1,6 @@
+// The keys, counts and apps that the tests of several modules use.
 import extra/tui
-import ./app { App }
+import ./app { App, Feedback }
 import ./spike { Spike }
 import ./tally { Marker, Tally, TypeKey, key_for }
 
@@ -49,9 +50,14 @@ pub fn events(keys: Str) -> List<tui.Event> {
   parsed
 }
 
-pub fn app_after(keys: Str) -> App {
-  var app = App.new(Tally.new())
-  for event in events(keys) { _ = app.handle(event) }
+// Gives the app each of these keys, and returns its answer to each.
+pub fn feed(edit app: App, keys: Str) -> List<Feedback> {
+  events(keys).map(event => app.handle(event))
+}
+
+pub fn app_after(keys: Str, from: Tally = Tally.new()) -> App {
+  var app = App.new(from)
+  _ = feed(edit app, keys)
   app
 }
 

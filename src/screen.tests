@@ -1,6 +1,6 @@
 import ./advice { summarize }
 import ./helpers {
-  app_after, backspace, ctrl_n, ctrl_o, ctrl_p, ctrl_q, ctrl_r, enter, events, left, right,
+  app_after, backspace, ctrl_n, ctrl_o, ctrl_p, ctrl_q, ctrl_r, enter, events, feed, left, right,
   tally_of, trimmed_lines, up, with_marker,
 }
 import ./precision { Precision }
@@ -17,6 +17,19 @@ fn frame_of(app: App, size: (Int, Int) = (80, 24)) -> Frame {
 fn drawn(keys: Str, size: (Int, Int) = (80, 24)) -> Frame { frame_of(app_after(keys), size) }
 
 fn border_color(keys: Str) -> tui.Color { drawn(keys).runs()[10][0].style.color }
+
+fn title_of(app: App) -> Text { copy trimmed_lines(frame_of(app))[0] }
+
+fn lines_with_marker(spike: Spike, keys: Str) -> List<Text> {
+  trimmed_lines(frame_of(app_after(keys, with_marker(Tally.new(), 'l', spike))))
+}
+
+// The curve, in a frame whose size leaves it 12 rows.
+fn curve_of(keys: Str) -> List<Text> {
+  rows = if app_after(keys).tally.leaves_types_out() { 21 } else { 20 }
+  trimmed_lines(drawn(keys, (80, rows)))[rows - 15..rows - 3]
+    .map(line => line.char_list()[51..78].map(char => "{char}").join(""))
+}
 
 test "twenty identical grains don't look finished" {
   lines = trimmed_lines(drawn("p".repeat(20)))
@@ -53,11 +66,11 @@ test "the border, the verdict and the report follow the advice, whatever is open
   }
 
   for opened in ["", left, up, up + ctrl_n + "Pinus"] {
-    var app = App.new(app_after(keys).tally), frame = Frame.new((80, 24))
+    var app = app_after(keys)
     app.set_precision(precision)
-    for event in events(opened) { _ = app.handle(event) }
-    draw(edit frame, app)
+    _ = feed(edit app, opened)
 
+    frame = frame_of(app)
     can_stop = summarize(app.tally.grains(), precision).can_stop()
     expect frame.runs()[10][0].style.color == if can_stop { :green } else { :blue }
     expect frame.text().contains("YOU CAN STOP") == can_stop
@@ -129,13 +142,6 @@ test "moving a type out withdraws the advice that its grains brought" {
     == ["p\t20\t100.0\t83.1\t100.0", "Total\t20", "Outside the sum", "l\t300\t93.8\t90.5\t96.2"]
 }
 
-// The curve, in a frame whose size leaves it 12 rows.
-fn curve_of(keys: Str) -> List<Text> {
-  rows = if app_after(keys).tally.leaves_types_out() { 21 } else { 20 }
-  trimmed_lines(drawn(keys, (80, rows)))[rows - 15..rows - 3]
-    .map(line => line.char_list()[51..78].map(char => "{char}").join(""))
-}
-
 test "a new type stops holding back the advice once it's outside the sum" {
   moved = "p".repeat(101) + "f" + up + ctrl_o
   expect border_color("p".repeat(101) + "f") == :blue and border_color(moved) == :green
@@ -149,12 +155,6 @@ test "a new type stops holding back the advice once it's outside the sum" {
   expect border_color(later) == :blue
   expect report(app_after(later).tally)
     .contains("Total\t100\nOutside the sum\nf\t50\t33.3\t25.8\t41.5\n")
-}
-
-fn title_of(app: App) -> Text {
-  var frame = Frame.new((80, 24))
-  draw(edit frame, app)
-  copy trimmed_lines(frame)[0]
 }
 
 test "the title says saved only while nothing would be lost" {
@@ -178,15 +178,9 @@ test "the sum and the grains outside it are shown, however many types there are"
   expect lines[4].contains("Outside the sum: 4 grains ")
 }
 
-fn drawn_with(spike: Spike, keys: Str) -> List<Text> {
-  var app = App.new(with_marker(Tally.new(), 'l', spike))
-  for event in events(keys) { _ = app.handle(event) }
-  trimmed_lines(frame_of(app))
-}
-
 test "the marker is listed last, under what was added" {
   keys = "l".repeat(40) + "p".repeat(90) + "f".repeat(10) + up + ctrl_o
-  lines = drawn_with(Spike { added: 20848, volume: 1.5 }, keys)
+  lines = lines_with_marker(Spike { added: 20848, volume: 1.5 }, keys)
   for at, start in ["p ", "Outside the sum ─", "f ", "Marker: 20848 added to 1.5 cm³ ─", "l "] {
     expect lines[8 + at].starts_with("│ {start}")
   }
@@ -196,7 +190,8 @@ test "the marker is listed last, under what was added" {
 
 test "the marker's count and the concentration are shown, whatever is open or has scrolled" {
   keys = "l".repeat(40) + "abcdefghijkmnopqrstuvwxyz01234".repeat(3) + "5".repeat(10) + up + ctrl_o
-  lines = drawn_with(Spike { added: 20848, volume: 1.5 }, keys + each("", up, up + ctrl_n, ctrl_q))
+  lines =
+    lines_with_marker(Spike { added: 20848, volume: 1.5 }, keys + each("", up, up + ctrl_n, ctrl_q))
   expect lines[1].contains("Sum: 90 grains, 30 types")
   expect lines[4].contains("Outside the sum: 50 grains (40 markers, 10 others)")
   expect lines[5].contains("Sum per cm³: 31,272 (21,287–46,795)")
@@ -204,11 +199,11 @@ test "the marker's count and the concentration are shown, whatever is open or ha
 
 test "a concentration is shown even if it's unknown, has no upper end or is very large" {
   spike = Spike { added: 1001, volume: 2 }
-  expect drawn_with(spike, "ppp")[5].contains("unknown until a marker is counted")
-  expect drawn_with(spike, "p".repeat(300) + "l")[5].contains("150,150 (25,841 or more)")
+  expect lines_with_marker(spike, "ppp")[5].contains("unknown until a marker is counted")
+  expect lines_with_marker(spike, "p".repeat(300) + "l")[5].contains("150,150 (25,841 or more)")
 
   largest =
-    drawn_with(Spike { added: 100_000_000, volume: 0.001 }, "p".repeat(1500) + "l".repeat(5))
+    lines_with_marker(Spike { added: 100_000_000, volume: 0.001 }, "p".repeat(1500) + "l".repeat(5))
   expect largest[5].contains("30,000,000,000,000 (12,400,000,000,000–99,900,000,000,000)")
 }
 
@@ -240,8 +235,6 @@ test "the screen is drawn for any count, with any keys and names" (
   var app = App.new(tally)
   for event in events("{ctrl_r}{up}{up}{ctrl_n}界\u{301}\x1b") {
     _ = app.handle(event)
-    var frame = Frame.new((columns, rows % 64))
-    draw(edit frame, app)
-    expect frame.columns == columns
+    expect frame_of(app, (columns, rows % 64)).columns == columns
   }
 }
