@@ -2,8 +2,8 @@ import ./journal
 import ./spike { Spike }
 import ./tally { Group }
 import ./helpers {
-  app_after, backspace, ctrl_n, ctrl_o, ctrl_p, ctrl_q, ctrl_r, ctrl_t, down, enter, events, feed,
-  left, right, spelled, up, with_ctrl, with_marker,
+  Press, app_after, backspace, ctrl_n, ctrl_o, ctrl_p, ctrl_q, ctrl_r, ctrl_t, down, enter, events,
+  feed, left, right, spelled, stack_of_taps, up, with_ctrl, with_marker,
 }
 
 const alphabet = "abcdefghijklmnopqrstuvwxyz"
@@ -202,48 +202,13 @@ test "the offer to put grains back goes round, and does nothing without Enter on
   expect spelled(app_after(stepped + right + right + enter).tally) == "a"
 }
 
-type Press =
-  | p
-  | a
-  | b
-  | undo
-  | enter
-  | escape
-  | up
-  | down
-  | left
-  | right
-  | ctrl_n
-  | ctrl_o
-  | ctrl_q
-  | ctrl_r
-  | ctrl_t
-
-table bytes_of(press: Press) -> Str {
-  :p      => "p"
-  :a      => "A"
-  :b      => "b"
-  :undo   => backspace
-  :enter  => enter
-  :escape => "\x1b"
-  :up     => up
-  :down   => down
-  :left   => left
-  :right  => right
-  :ctrl_n => ctrl_n
-  :ctrl_o => ctrl_o
-  :ctrl_q => ctrl_q
-  :ctrl_r => ctrl_r
-  :ctrl_t => ctrl_t
-}
-
 test "without Enter or Ctrl-N, the count is just a stack of the taps" (presses: List<Press>) {
-  var app = App.new(Tally.new()), stack = ""
-  for press in presses.filter(press => press is not :enter | :ctrl_n) {
-    _ = feed(edit app, bytes_of(press))
-    if press is :p | :a | :b { stack.add(press.name) }
-    if press is :undo { _ = stack.pop() }
-    expect spelled(app.tally) == stack and app.mode is :counting | :asking(_)
+  var app = App.new(Tally.new())
+  pressed = presses.filter(press => press is not :enter | :ctrl_n)
+  for at, press in pressed {
+    _ = feed(edit app, press.bytes)
+    expect spelled(app.tally) == stack_of_taps(pressed[..at + 1])
+    expect app.mode is :counting | :asking(_)
   }
 }
 
@@ -259,7 +224,7 @@ test "whatever is pressed, what's saved reads back as the same count" (
       else => enter
     }
 
-    _ = feed(edit app, bytes_of(press) + if is_confirmed { answer } else { "" })
+    _ = feed(edit app, press.bytes + if is_confirmed { answer } else { "" })
   }
 
   expect journal.read("{journal.header}\n{journal.lines_for(app.unsaved)}").tally == app.tally

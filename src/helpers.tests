@@ -17,6 +17,39 @@ pub const ctrl_q = "\x11"
 pub const ctrl_r = "\x12"
 pub const ctrl_t = "\x14"
 
+// The keys that generated tests press. `grain` is empty unless the key is a tap.
+pub table Press | bytes: Str | grain: Str {
+  capital_p     | "P"        | "p"
+  q             | "q"        | "q"
+  bracket       | "["        | "["
+  digit         | "1"        | "1"
+  undo          | backspace  | ""
+  enter         | enter      | ""
+  escape        | "\x1b"     | ""
+  space         | " "        | ""
+  up            | up         | ""
+  down          | down       | ""
+  left          | left       | ""
+  right         | right      | ""
+  ctrl_l        | "\x0c"     | ""
+  ctrl_n        | ctrl_n     | ""
+  ctrl_o        | ctrl_o     | ""
+  ctrl_q        | ctrl_q     | ""
+  ctrl_r        | ctrl_r     | ""
+  ctrl_t        | ctrl_t     | ""
+  ctrl_z        | "\x1a"     | ""
+}
+
+// A plain model of the count, for presses that open no name and confirm no question.
+pub fn stack_of_taps(presses: [Press]) -> Text {
+  var stack = ""
+  for press in presses {
+    if press is :undo { _ = stack.pop() } else { stack.add(press.grain) }
+  }
+
+  stack
+}
+
 // What a terminal sends for these small letters while Ctrl is held.
 pub fn with_ctrl(letters: Str) -> Text {
   letters.bytes.map(letter => "{Char(letter - 'a' + 1)}").join("")

@@ -2,9 +2,25 @@
 import server/scenarios {
   HostProcess, power_loss, read_file, remove_file, set_disk_fault, wait, write_file,
 }
-import ../helpers { backspace, enter, left, up }
+import ../helpers { Press, backspace, stack_of_taps }
 import ../main
 import ./driver { begin, press, quit, saved_grains, screen_of, shows, type_slowly }
+
+// These four keys would let the others name or move a type, quit or put grains back.
+type Stroke = Press where it is not :ctrl_n | :ctrl_o | :ctrl_q | :ctrl_r
+type Strokes = List<(Stroke, Gap)> where it.size <= 30
+type Gap = Int where 15 <= it <= 70
+type SyncTime = Int where 0 <= it <= 500
+
+// Types the strokes, and returns the grains that they should leave.
+fn play(session: HostProcess, strokes: Strokes) -> Text {
+  for (stroke, gap) in strokes {
+    session.type_text(stroke.bytes)
+    wait(1ms * gap)
+  }
+
+  stack_of_taps(strokes.map(((stroke, _)) => stroke))
+}
 
 test "a count is saved, and resumed with its precision and its undo" with scenarios {
   scenarios.run(main.main, autostart: false, () => {
@@ -20,38 +36,6 @@ test "a count is saved, and resumed with its precision and its undo" with scenar
   })
 }
 
-type Stroke = p | q | bracket | digit | undo | escape | enter | space | up | left | ctrl_z | ctrl_l
-type Strokes = List<(Stroke, Gap)> where it.size <= 30
-type Gap = Int where 15 <= it <= 70
-
-table bytes_of(stroke: Stroke) -> Str {
-  :p       => "P"
-  :q       => "q"
-  :bracket => "["
-  :digit   => "1"
-  :undo    => backspace
-  :escape  => "\x1b"
-  :enter   => enter
-  :space   => " "
-  :up      => up
-  :left    => left
-  :ctrl_z  => "\x1a"
-  :ctrl_l  => "\x0c"
-}
-
-// Types the strokes, and returns the grains that they should leave.
-fn play(session: HostProcess, strokes: Strokes) -> Text {
-  var stack = ""
-  for (stroke, gap) in strokes {
-    session.type_text(bytes_of(stroke))
-    wait(1ms * gap)
-    if stroke is :p | :q | :bracket | :digit { stack.add(bytes_of(stroke).lower_ascii()) }
-    if stroke is :undo { _ = stack.pop() }
-  }
-
-  stack
-}
-
 test "among stray keys and at any pace, the file is just a stack of the taps" (strokes: Strokes)
     with scenarios {
   set_time_limit(120s)
@@ -63,8 +47,6 @@ test "among stray keys and at any pace, the file is just a stack of the taps" (s
     expect saved_grains() == stack
   })
 }
-
-type SyncTime = Int where 0 <= it <= 500
 
 test "however slow the disk is, every tap up to a hangup is in the file" (
   strokes: Strokes,
