@@ -3,7 +3,7 @@
 part proofs/journal
 
 import ./interval { percent_text }
-import ./precision { parse_precision }
+import ./precision { Precision, parse_precision }
 import ./spike { Spike, parse_added, parse_volume }
 import ./tally { Change, Marker, Name, Tally, TypeKey, replayed }
 

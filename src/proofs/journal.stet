@@ -19,7 +19,7 @@ proof fn a_grain_reads_back(line: [u8], key: TypeKey) {
   claim parse_line(line) == :grain(key)
 }
 
-proof fn a_precision_reads_back(line: [u8], wanted: precision.Precision) {
+proof fn a_precision_reads_back(line: [u8], wanted: Precision) {
   require line == line_of(:set_precision(wanted))
   claim parse_line(line) == :set_precision(wanted)
 
