@@ -5,7 +5,7 @@ import server/scenarios { HostProcess, becomes_true, read_file, start_command, w
 import ../helpers { ctrl_n, ctrl_q, enter, right, spelled, up }
 import ../journal
 
-pub const not_enough = "Not yet enough for ±5.0 points, by 95% Clopper–Pearson exact intervals."
+pub const not_enough = short_of("5.0")
 pub const line_cut_short = "The file's last line was cut short, and is left out."
 
 pub fn begin(arguments: Str = "core.tally") -> HostProcess {
@@ -64,6 +64,11 @@ pub fn table_after(arguments: Str, keys: Str = "") -> List<Text> {
   session = begin(arguments)
   session.type_text(keys)
   table_at_quit(session)
+}
+
+// The last line of that table, for a count that isn't finished.
+pub fn short_of(points: Str) -> Text {
+  "Not yet enough for ±{points} points, by 95% Clopper–Pearson exact intervals."
 }
 
 pub fn saved_grains() -> Text { spelled(journal.read(read_file("core.tally") else "").tally) }

@@ -1,8 +1,13 @@
 // What the keys do: counting, undoing, naming and quitting.
-import server/scenarios { wait, write_file }
-import ../helpers { backspace, ctrl_n, ctrl_q, ctrl_r, down, enter, right, up, with_ctrl }
+import server/scenarios { becomes_true, read_file, wait, write_file }
+import ../helpers {
+  backspace, ctrl_n, ctrl_o, ctrl_p, ctrl_q, ctrl_r, down, enter, left, right, up, with_ctrl,
+}
 import ../main
-import ./driver { begin, bell_count, press, quit, saved_grains, shows, shows_count }
+import ./driver {
+  begin, bell_count, line_cut_short, not_enough, press, quit, saved_grains, screen_of, short_of,
+  shows, shows_count, table_after, table_at_quit, tap_and_name,
+}
 
 test "Ctrl-C, Ctrl-Z, Ctrl-L and Esc cost no tap, and a quit puts the terminal back"
     with scenarios {
@@ -106,5 +111,62 @@ test "a count that was saved with both Ä and ä keeps them, and a new Ä counts
     press(second, "{up}{ctrl_n}Alnus{enter}", "│ Ä Alnus ")
     press(second, ctrl_r + right + enter, "4 grains")
     expect quit(second) == 0 and saved_grains() == "äÄÄä"
+  })
+}
+
+test "two keys with the same name are still two types" with scenarios {
+  scenarios.run(main.main, autostart: false, () => {
+    keys = "p" + tap_and_name('p', "Pinus") + tap_and_name('q', "Pinus")
+    expect table_after("a.tally", keys)[1..]
+      == ["p Pinus|2|66.7|9.4|99.2", "q Pinus|1|33.3|0.8|90.6", "Total|3", not_enough]
+  })
+}
+
+test "each new question has its own 10 seconds, and a name has no limit" with scenarios {
+  scenarios.run(main.main, autostart: false, () => {
+    session = begin()
+    for keys in ["p{left}", left] {
+      session.type_text(keys)
+      wait(6s)
+    }
+
+    session.type_text(ctrl_p + up)
+    wait(11s)
+    earlier = bell_count(session)
+    session.type_text(ctrl_o)
+    expect becomes_true(3s, () => bell_count(session) == earlier + 1)
+
+    session.type_text("{up}{ctrl_n}Pi")
+    wait(11s)
+    session.type_text("nus{enter}")
+    expect table_at_quit(session)[1..] == ["p Pinus|1|100.0|2.5|100.0", "Total|1", short_of("4.0")]
+  })
+}
+
+test "Ctrl-L doesn't ring, and leaves a notice, a selection and a name open" with scenarios {
+  scenarios.run(main.main, autostart: false, () => {
+    _ = table_after("a.tally", "pf")
+    write_file("a.tally", ((read_file("a.tally") else "").bytes) + "gra")
+    session = begin("a.tally")
+    for (keys, shown) in [
+      ("", line_cut_short),
+      (up, "Name f?"),
+      ("{ctrl_o}{up}{ctrl_n}Fernz", "Name for f: Fernz"),
+    ] {
+      press(session, keys, shown)
+      earlier = bell_count(session)
+      session.type_text(with_ctrl("l"))
+      wait(1s)
+      expect screen_of(session).contains(shown) and bell_count(session) == earlier
+    }
+
+    session.type_text("{with_ctrl("h")}s{enter}")
+    expect table_at_quit(session)[1..] == [
+      "p|1|100.0|2.5|100.0",
+      "Total|1",
+      "Outside the sum",
+      "f Ferns|1|50.0|1.2|98.8",
+      not_enough,
+    ]
   })
 }

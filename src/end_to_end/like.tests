@@ -5,13 +5,13 @@ import ../journal
 import ../main
 import ../tally { TypeKey }
 import ./driver {
-  begin, bell_count, line_cut_short, press, quit, screen_of, shows, table_after, table_at_quit,
-  tap_and_name, two_grains_and_zeros,
+  begin, bell_count, line_cut_short, press, quit, screen_of, short_of, shows, table_after,
+  table_at_quit, tap_and_name, two_grains_and_zeros,
 }
 
 const first_sample = "a.tally --precision 10 --marker l --added 20848 --volume 1"
 const like_first = "b.tally --like a.tally"
-const short_of_ten = "Not yet enough for ±10.0 points, by 95% Clopper–Pearson exact intervals."
+const short_of_ten = short_of("10.0")
 
 const keys_differ = "Some of this count's keys differ from --like's, and stay as you left them."
 
@@ -84,7 +84,7 @@ test "--precision and the marker's options work with --like" with scenarios {
       "Total|3||||1502|120|82917",
       "Marker: 1001 added to 2 cm³",
       "l Lycopodium|1",
-      "Not yet enough for ±2.5 points, by 95% Clopper–Pearson exact intervals.",
+      short_of("2.5"),
     ]
     expect table_after(like_first) == printed
     expect table_after("{like_first} --no-marker")[2..5]

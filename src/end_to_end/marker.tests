@@ -2,7 +2,9 @@
 import server/scenarios { becomes_true, power_loss, read_file }
 import ../helpers { ctrl_n, ctrl_o, enter, up }
 import ../main
-import ./driver { begin, bell_count, not_enough, press, quit, shows, shows_count, table_after }
+import ./driver {
+  begin, bell_count, not_enough, press, quit, short_of, shows, shows_count, table_after,
+}
 
 const spiked = "core.tally --marker L --added 20848 --volume 1.50"
 
@@ -97,5 +99,19 @@ test "any key that counts can be the marker, which is saved before the first tap
     expect shows(session, " saved ") and shows_count(session, key, 0)
     power_loss()
     expect read_file("core.tally") == "pollen-tally 1\nmarker {key} 100000000 0.001\n"
+  })
+}
+
+test "a key's earlier grains become markers, and zeros after an option's decimals don't matter"
+    with scenarios {
+  scenarios.run(main.main, autostart: false, () => {
+    _ = table_after("a.tally --no-marker --precision 2.50", "ppl")
+    expect table_after("a.tally --marker l --added 100 --volume 2.50000")[1..] == [
+      "p|2|100.0|15.8|100.0|80|4|4960",
+      "Total|2||||80|4|4960",
+      "Marker: 100 added to 2.5 cm³",
+      "l|1",
+      short_of("2.5"),
+    ]
   })
 }

@@ -2,9 +2,11 @@
 import server/scenarios {
   HostProcess, power_loss, read_file, remove_file, set_disk_fault, wait, write_file,
 }
-import ../helpers { Press, backspace, stack_of_taps }
+import ../helpers { Press, backspace, ctrl_n, ctrl_r, enter, right, stack_of_taps, up }
 import ../main
-import ./driver { begin, press, quit, saved_grains, screen_of, shows, type_slowly }
+import ./driver {
+  begin, not_enough, press, quit, saved_grains, screen_of, shows, table_at_quit, type_slowly,
+}
 
 // These four keys would let the others name or move a type, quit or put grains back.
 type Stroke = Press where it is not :ctrl_n | :ctrl_o | :ctrl_q | :ctrl_r
@@ -209,5 +211,21 @@ test "whatever is done to the file, it's called saved just when it holds the cou
     is_saved = read_file("core.tally") == count
     expect quit(session) == if is_saved { 0 } else { 1 }
     expect is_saved or session.terminal_output().replace("\r", "").contains(count)
+  })
+}
+
+test "a hangup drops an open name and prints no table, but undone grains can still be put back"
+    with scenarios {
+  scenarios.run(main.main, autostart: false, () => {
+    first = begin()
+    press(first, "ppb{backspace}{backspace}f{up}{ctrl_n}Fagus", "Name for f: Fagus")
+    first.signal(:hup)
+    expect first.wait_for_exit(3s) is not none and not first.terminal_output().contains("Type\t")
+
+    second = begin()
+    press(second, ctrl_r, "Put back 2 grains (pb)?")
+    second.type_text(right + enter)
+    expect table_at_quit(second)[1..]
+      == ["p|2|50.0|6.7|93.3", "b|1|25.0|0.6|80.6", "f|1|25.0|0.6|80.6", "Total|4", not_enough]
   })
 }

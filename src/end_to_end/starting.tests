@@ -1,8 +1,9 @@
 // What the program makes of its options and of the file that it finds, and what it refuses.
 import server/scenarios { read_file, run_command, start_command, write_file }
 import ../helpers
+import ../helpers { ctrl_p, left }
 import ../main
-import ./driver { begin, quit, shows, shows_count, two_grains_and_zeros }
+import ./driver { begin, quit, short_of, shows, shows_count, table_after, two_grains_and_zeros }
 
 test "no file is made without a terminal, or for a precision that's out of range" with scenarios {
   scenarios.run(main.main, autostart: false, () => {
@@ -102,5 +103,37 @@ test "512 zeros are dropped as an unfinished line" with scenarios {
     session = begin()
     expect shows_count(session, 'p', 2) and shows(session, "last line was cut short")
     expect read_file("core.tally") == two_grains_and_zeros(0)
+  })
+}
+
+test "--precision replaces what Ctrl-P set, and is saved in its turn" with scenarios {
+  scenarios.run(main.main, autostart: false, () => {
+    rows: List<Text> = ["p|2|66.7|9.4|99.2", "b|1|33.3|0.8|90.6", "Total|3"]
+    expect table_after("a.tally -p 10", "ppb{left}{left}{ctrl_p}")[1..] == rows + [short_of("9.0")]
+    expect table_after("a.tally")[1..] == rows + [short_of("9.0")]
+    expect table_after("a.tally -p 10")[1..] == rows + [short_of("10.0")]
+    expect table_after("a.tally")[1..] == rows + [short_of("10.0")]
+  })
+}
+
+test "only the first mistake in a command is reported, and no file is made" with scenarios {
+  scenarios.run(main.main, autostart: false, () => {
+    (options, exit_code, message) = each(
+      (
+        "--precision 0 --marker l",
+        2,
+        "--precision takes 0.5 to 50 points, with at most one decimal (see --help)",
+      ),
+      (
+        "--marker ly --added 0 --volume 0",
+        2,
+        "--marker takes one key that counts, such as a letter (see --help)",
+      ),
+      ("--no-marker", 1, "can't take the keys of none.tally: no such file or folder"),
+    )
+    session = start_command("a.tally {options} --like none.tally", has_terminal: true)
+    expect session.wait_for_exit(3s) == exit_code
+    expect session.terminal_output().trim() == "pollen-tally: {message}"
+    expect read_file("a.tally") is none and read_file("none.tally") is none
   })
 }
