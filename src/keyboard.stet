@@ -1,11 +1,11 @@
-// Splits what the terminal sends into whole keys, before the terminal library reads any of it.
+// Splits what the terminal sends into whole keys, and passes each on in a form that the terminal
+// library reads at once and can name. `Kind` lists the kinds of input, from taps to pastes and the
+// keypad, and what each becomes.
 //
 // A terminal sends an arrow as Esc, [ and a letter. The library waits 50 ms for each part, and a
 // second for the rest of a longer sequence, so it would swallow quick taps after a stray Esc. But a
-// terminal sends the parts together, and fingers can't. So an Esc that's followed by a short pause
-// is passed on in a form that can't begin anything.
-//
-// The library also drops a key that it has no name for, so that's passed on as one that it knows.
+// terminal sends the parts together, and fingers can't. So here a short pause ends a key, and a
+// longer one ends a paste.
 import queue { Queue }
 import screen_io { ScreenIo }
 import tasks
@@ -36,13 +36,32 @@ const paste_end = "\x1b[201~"
 // A slow paste can't be told from one whose end was lost, so this much quiet ends either.
 const paste_pause = 1s
 
+// Until the terminal has taken `plain_keypad`, the keypad may send Esc, O and one of these codes.
+const keypad_codes = "pqrstuvwxyjklmnoX"
+const keypad_chars = "0123456789*+,-./="
+
 const read_size = 4096
+
+type Kind =
+  | named         // a tap, or another key or a report that the library knows
+  | paste         // any part of a paste, even an end marker that comes late
+  | typed_escape  // the Esc key, perhaps with a tap of one of the openers
+  | keypad(u8)    // one of the keypad's codes, which stands for this character
+  | no_job        // a key that's unknown or cut off, which the library would drop or wait for
+
+data Piece { kind: Kind, bytes: List<u8> }
+
+fn for_library(piece: Piece) -> List<u8> {
+  match piece.kind {
+    :named | :paste => piece.bytes
+    :typed_escape => concat([whole_escape, piece.bytes[1..]])
+    :keypad(char) => [char]
+    :no_job => concat([key_with_no_job])
+  }
+}
 
 // `held` is the start of a key. `parser` has been given it too, and says where the key ends.
 type Filter { held: List<u8> = [], parser: InputParser = InputParser.new(1 << 16) }
-
-// The bytes of one event. A paste is passed on as it comes, and only its last piece has an event.
-data Piece { bytes: List<u8>, event: Event? }
 
 // The bytes that have been read, and that the library hasn't asked for yet.
 pub shared port Typed = Queue<u8> { handle }
@@ -119,72 +138,65 @@ fn Filter.split(edit self, bytes: [u8]) -> List<Piece> {
     if rest.starts_with(escape) and @held.starts_with("\x1b[") { pieces.append(@end_key()) }
 
     // A key may end at any byte, but a paste only at a ~.
-    size = if @is_in_paste() { max(rest.find_or_end('~'), 1) } else { 1 }
+    is_pasted = @is_in_paste()
+    size = if is_pasted { max(rest.find_or_end('~'), 1) } else { 1 }
     @held.extend(rest[..size])
     @parser.push(rest[..size])
     rest = rest[size..]
-    pieces.append(@release())
-    if is_shifted_rxvt_key(@held) { pieces.append(@end_key()) }
+    pieces.append(
+      if not is_pasted and is_shifted_rxvt_key(@held) { @end_key() } else { @release() }
+    )
   }
 
   pieces
 }
 
 // Starts afresh, so that no later tap is taken for the rest of what's held. An Esc at the end of
-// that was typed, and anything before it is a key with no name.
+// that was typed, and anything before it is cut off.
 fn Filter.end_key(edit self) -> List<Piece> {
   claim joined(result) == old @held and @held.is_empty()
 
   var front = replace(edit self, Filter.new()).held, pieces = List<Piece>()
   end = front.split_off(front.size - undecided_size(front))
-  if not front.is_empty() { pieces.push(Piece { bytes: front, event: :unknown(front) }) }
-  if not end.is_empty() {
-    pieces.push(Piece { bytes: end, event: :key(:escape, :plain) })
-  }
-
+  if not front.is_empty() { pieces.push(Piece { kind: :no_job, bytes: front }) }
+  if not end.is_empty() { pieces.push(Piece { kind: :typed_escape, bytes: end }) }
   pieces
 }
 
+// Takes out the keys that the parser has finished. A paste is passed on as it comes.
 fn Filter.release(edit self) -> List<Piece> {
   claim joined(result) + @held == old @held
 
   var pieces = List<Piece>()
   while @parser.next_without_alt() is some(event) {
     size = if event is :paste(_) { @held.size } else { @parser.last_bytes().size }
-    pieces.push(Piece { bytes: @held[..size], event })
+    kind = kind_of(event, @held[..size], is_followed: size < @held.size)
+    pieces.push(Piece { kind, bytes: @held[..size] })
     @held.remove_range(0, size)
   }
 
   if @is_in_paste() {
-    pieces.push(Piece { bytes: replace(edit @held, []), event: none })
+    pieces.push(Piece { kind: :paste, bytes: replace(edit @held, []) })
   }
 
   pieces
 }
 
-fn for_library(piece: Piece) -> List<u8> {
-  bytes = piece.bytes
-  match piece.event {
-    // An end marker that comes late isn't a key.
-    some(:unknown(_)) if bytes != paste_end.bytes => concat([stand_in(bytes)])
-    some(:key(..)) if undecided_size(bytes) == bytes.size => concat([whole_escape, bytes[1..]])
-
-    // The library would wait to see what follows the $.
-    some(:key(..)) if bytes.size > 1 and bytes.ends_with("$") => concat([key_with_no_job])
-    else => bytes
+// `is_followed` says that the parser only finished the event once it had seen a later byte.
+fn kind_of(event: Event, bytes: [u8], is_followed: Bool) -> Kind {
+  match event {
+    :paste(_) => :paste
+    :unknown(_) if bytes == paste_end.bytes => :paste
+    :unknown(_) => if keypad_char(bytes) is some(char) { :keypad(char) } else { :no_job }
+    :key(..) if undecided_size(bytes) == bytes.size => :typed_escape
+    :key(..) if is_followed and bytes.starts_with(escape) => :no_job
+    else => :named
   }
 }
 
-// Until the terminal has taken `plain_keypad`, the keypad may send Esc, O and one of these codes.
-const keypad_codes = "pqrstuvwxyjklmnoX"
-const keypad_chars = "0123456789*+,-./="
-
-fn stand_in(unknown: [u8]) -> Str {
-  if unknown is ['\x1b', 'O', code] and keypad_codes.bytes.find(code) is some(at) {
-    keypad_chars[at..at + 1]
-  } else {
-    key_with_no_job
-  }
+fn keypad_char(bytes: [u8]) -> u8? {
+  ['\x1b', 'O', code] = bytes else return none
+  keypad_chars[try keypad_codes.bytes.find(code)]
 }
 
 // rxvt ends a shifted key's number with a $, where by the standard a sequence would go on.

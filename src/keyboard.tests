@@ -70,3 +70,10 @@ test "the library isn't left waiting after a key whose end only the next byte sh
   ).bytes
   expect_only_whole_keys(bytes.map(byte => Arrival.byte(byte)))
 }
+
+test "rxvt's shifted keys have no job, but the same bytes are left alone in a paste" {
+  key = each("\x1b[2$", "\x1b[23$")
+  var filter = Filter.new()
+  expect filter.receive(key) == key_with_no_job
+  expect filter.receive("\x1b[200~") == "\x1b[200~" and filter.receive(key) == key
+}
