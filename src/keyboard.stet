@@ -10,6 +10,7 @@ import queue { Queue }
 import screen_io { ScreenIo }
 import tasks
 import extra/tui { Event, InputParser }
+import ./tally { key_for }
 
 const escape = "\x1b"
 
@@ -43,7 +44,8 @@ const keypad_chars = "0123456789*+,-./="
 const read_size = 4096
 
 type Kind =
-  | named         // a tap, or another key or a report that the library knows
+  | tap           // a character that counts, and isn't part of anything longer
+  | named         // any other key or report that the library knows
   | paste         // any part of a paste, even an end marker that comes late
   | typed_escape  // the Esc key, perhaps with a tap of one of the openers
   | keypad(u8)    // one of the keypad's codes, which stands for this character
@@ -53,7 +55,7 @@ data Piece { kind: Kind, bytes: List<u8> }
 
 fn for_library(piece: Piece) -> List<u8> {
   match piece.kind {
-    :named | :paste => piece.bytes
+    :tap | :named | :paste => piece.bytes
     :typed_escape => concat([whole_escape, piece.bytes[1..]])
     :keypad(char) => [char]
     :no_job => concat([key_with_no_job])
@@ -105,6 +107,8 @@ pub fn listen() {
 
 fn Filter.new() -> Filter { Filter {} }
 
+fn Filter.is_between_keys(self) -> Bool { @held.is_empty() and not @is_in_paste() }
+
 fn Filter.is_in_paste(self) -> Bool { @parser.bytes_to_end_paste() is not none }
 
 // How long to wait for the rest of what has begun. This is none if nothing has.
@@ -115,7 +119,14 @@ fn Filter.time_to_settle(self) -> Duration? {
 }
 
 // Returns the bytes that can be passed on now.
-fn Filter.receive(edit self, bytes: [u8]) -> List<u8> { @split(bytes).flat_map(for_library) }
+fn Filter.receive(edit self, bytes: [u8]) -> List<u8> {
+  // Ordinary taps are passed on at once and unchanged, however many come together.
+  claim if (old self).is_between_keys() and are_taps(bytes) {
+    result == bytes and @is_between_keys()
+  }
+
+  @split(bytes).flat_map(for_library)
+}
 
 // Nothing more has come, so a paste is over, and what's held is all that there is.
 fn Filter.settle(edit self) -> List<u8> {
@@ -126,14 +137,38 @@ fn Filter.settle(edit self) -> List<u8> {
   @end_key().flat_map(for_library)
 }
 
+// The bytes are whole characters, each of which counts.
+spec fn are_taps(bytes: [u8]) -> Bool {
+  bytes.is_empty()
+    or (bytes.decode_char(0) is some((char, size))
+      and key_for(char) is not none
+      and are_taps(bytes[size..]))
+}
+
 spec fn joined(pieces: [Piece]) -> [u8] { pieces.flat_map(piece => piece.bytes) }
 
 fn Filter.split(edit self, bytes: [u8]) -> List<Piece> {
   // No byte is lost, repeated or moved.
   claim joined(result) + @held == old @held + bytes
+  claim if (old self).is_between_keys() and are_taps(bytes) {
+    result.flat_map(for_library) == bytes and @is_between_keys()
+  }
 
   var pieces = List<Piece>(), rest = bytes
   while not rest.is_empty() {
+    invariant joined(pieces) + @held + rest == old @held + bytes
+    invariant if (old self).is_between_keys() and are_taps(bytes) {
+      pieces.flat_map(for_library) + rest == bytes and @is_between_keys() and are_taps(rest)
+    }
+
+    if @is_between_keys()
+        and rest.decode_char(0) is some((char, size))
+        and key_for(char) is not none {
+      pieces.push(Piece { kind: :tap, bytes: rest[..size] })
+      rest = rest[size..]
+      continue
+    }
+
     // After some starts the parser takes any byte, but an Esc always begins another key.
     if rest.starts_with(escape) and @held.starts_with("\x1b[") { pieces.append(@end_key()) }
 

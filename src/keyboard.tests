@@ -77,3 +77,10 @@ test "rxvt's shifted keys have no job, but the same bytes are left alone in a pa
   expect filter.receive(key) == key_with_no_job
   expect filter.receive("\x1b[200~") == "\x1b[200~" and filter.receive(key) == key
 }
+
+test "taps are passed on unchanged, even if a read ends inside one" {
+  taps = "p[Ø界$".bytes
+  at = each(0..taps.size)
+  var filter = Filter.new()
+  expect filter.receive(taps[..at]) + filter.receive(taps[at..]) == taps
+}
