@@ -6,7 +6,6 @@
 import extra/tui { Event }
 import ./breakdown { break_down }
 import ./precision { Precision, looser, tighter }
-import ./setup { Setup }
 import ./tally { Change, Marker, Name, Tally, TypeKey, is_one_line, key_for, replayed, restored }
 
 // A terminal sends Ctrl-M as Enter, so a question that Enter confirms opens on No. It takes an
@@ -403,106 +402,16 @@ pub fn App.close_question(edit self) {
 
 pub fn App.set_precision(edit self, wanted: Precision) { @record(:set_precision(wanted)) }
 
+pub fn App.set_name(edit self, key: TypeKey, name: Name) { @record(:name(key, name)) }
+
+pub fn App.move_out(edit self, key: TypeKey) { @record(:move_out(key)) }
+
 pub fn App.set_marker(edit self, marker: Marker?) {
   proved require @mode is :counting
   claim @tally.marker == marker
   claim @tally.taps == old @tally.taps and @tally.moved_out == old @tally.moved_out
 
   @record(if marker is some(given) { :set_marker(given) } else { :remove_marker })
-}
-
-// Fills in what this count hasn't used or set. The same setup is given each time that the count is
-// resumed, so it mustn't overrule what the analyst has done since.
-pub fn App.adopt(edit self, setup: Setup) {
-  // No grain or marker comes along, and the sum keeps just the grains that it had.
-  claim @tally.taps == old @tally.taps and @tally.marker == old @tally.marker
-  claim @tally.grains_in(:sum) == (old @tally).grains_in(:sum)
-
-  // A key that's in use keeps its name and its place, and any other gets the setup's.
-  claim every key: TypeKey {
-    if (old @tally).used_keys().has(key) {
-      @tally.names.get(key) == (old @tally.names).get(key)
-        and @tally.moved_out.has(key) == (old @tally.moved_out).has(key)
-    } else {
-      @tally.names.get(key) == setup.names.get(key)
-        and @tally.moved_out.has(key) == (setup.outside.has(key) or (old @tally.moved_out).has(key))
-    }
-  }
-
-  claim @tally.precision
-    == if old @tally.is_precision_set or not @tally.taps.is_empty() {
-      old @tally.precision
-    } else {
-      setup.precision
-    }
-
-  // It says so just when a key still differs, whatever else there is to say.
-  claim @notices
-    == if setup.has_same_keys(@tally) { old @notices } else { old @notices + [Notice.keys_differ] }
-
-  // A name puts its key in use, so the moves go first. Then if a crash cuts the save short, the
-  // next session fills in the rest.
-  used = @tally.used_keys()
-  @move_out_all(setup.outside, except: used)
-  @name_all(setup.names, except: used)
-  if @tally.taps.is_empty() and not @tally.is_precision_set { @set_precision(setup.precision) }
-  proof only_tapped_keys_affect_the_sum(old @tally, @tally)
-
-  if not setup.has_same_keys(@tally) { @notices.push(:keys_differ) }
-}
-
-fn App.move_out_all(edit self, keys: Set<TypeKey>, except: Set<TypeKey>) {
-  claim differs_only_in_keys(old @tally, @tally) and identical(@tally.names, old @tally.names)
-  claim every key: TypeKey {
-    @tally.moved_out.has(key)
-      == ((old @tally.moved_out).has(key) or (keys.has(key) and not except.has(key)))
-  }
-
-  for key in keys {
-    if not except.has(key) and not @tally.moved_out.has(key) { @record(:move_out(key)) }
-  }
-}
-
-fn App.name_all(edit self, names: Map<TypeKey, Name>, except: Set<TypeKey>) {
-  claim differs_only_in_keys(old @tally, @tally)
-    and identical(@tally.moved_out, old @tally.moved_out)
-  claim every key: TypeKey {
-    if names.has(key) and not except.has(key) {
-      @tally.names.get(key) == names.get(key)
-    } else {
-      @tally.names.get(key) == (old @tally.names).get(key)
-    }
-  }
-
-  for key, name in names {
-    invariant every other: TypeKey {
-      if names.has(other) and not _rest.has(other) and not except.has(other) {
-        @tally.names.get(other) == names.get(other)
-      } else {
-        @tally.names.get(other) == (old @tally.names).get(other)
-      }
-    }
-
-    if not except.has(key) { @record(:name(key, name)) }
-  }
-}
-
-proof fn only_tapped_keys_affect_the_sum(before: Tally, after: Tally) {
-  require after.taps == before.taps and after.marker == before.marker
-  require every tap in before.taps {
-    after.moved_out.has(tap.key) == before.moved_out.has(tap.key)
-  }
-
-  claim after.grains_in(:sum) == before.grains_in(:sum)
-
-  prove every key in before.grains() { after.group_of(key) == before.group_of(key) }
-}
-
-spec fn differs_only_in_keys(before: Tally, after: Tally) -> Bool {
-  after.taps == before.taps
-    and after.marker == before.marker
-    and after.precision == before.precision
-    and after.is_precision_set == before.is_precision_set
 }
 
 pub fn App.note_saved(edit self) {
@@ -539,7 +448,7 @@ fn App.count_all(edit self, keys: [TypeKey]) {
 
 fn App.move(edit self, key: TypeKey) {
   match @tally.group_of(key) {
-    :sum => @record(:move_out(key))
+    :sum => @move_out(key)
     :outside => @record(:move_in(key))
     :marker => {}
   }
@@ -571,7 +480,7 @@ fn App.edit_name(edit self, key: TypeKey, take draft: Text, event: Event) {
       @mode = :naming(key, draft)
     }
     :key(:enter, :plain) => {
-      if Name.of(draft.trim()) is some(name) { @record(:name(key, name)) }
+      if Name.of(draft.trim()) is some(name) { @set_name(key, name) }
       @mode = :counting
     }
     :key(:escape, _) | :key(:char('c'), :ctrl) => @mode = :counting

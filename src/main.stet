@@ -15,7 +15,7 @@ import ./keyboard { Keyboard, Typed }
 import ./outbox { Backlog, Buffered, Outbox }
 import ./precision { Precision, parse_precision }
 import ./report { report }
-import ./setup { Setup, setup_of }
+import ./setup { Setup, adopt, setup_of }
 import ./spike { Spike, parse_added, parse_volume }
 import ./tally { Marker, TypeKey, key_for }
 import ./view
@@ -195,7 +195,7 @@ fn run(path: Path, like: Path?, precision: Precision?, marker: MarkerChoice) {
   }
 
   // This comes last, so that it leaves --precision alone and compares the marker that was given.
-  if offered is some(given) { app.adopt(given) }
+  if offered is some(given) { adopt(edit app, given) }
 
   with Outbox = Backlog.new() { outbox.send_while(() => run_on_screen(edit app, edit file)) }
   save_at_end(app, edit file)

@@ -1,4 +1,3 @@
-import ./app { App }
 import ./breakdown { break_down }
 import ./helpers { tally_of }
 import ./spike { Spike }
@@ -13,7 +12,7 @@ fn after(take tally: Tally, changes: [Change]) -> Tally {
 
 fn adopting(tally: Tally, other: Tally) -> App {
   var app = App.new(tally)
-  app.adopt(setup_of(other))
+  adopt(edit app, setup_of(other))
   app
 }
 
