@@ -15,7 +15,7 @@ pub type Choice = no | yes
 pub type Question =
   | quit(Choice)
   | set_precision(Precision)
-  | name(TypeKey)
+  | selected(TypeKey)  // Ctrl-N names this type, and Ctrl-O moves it.
   | put_back(run: Size, Choice)
 
 pub fn Question.has_choice(self) -> Bool { self is :quit(_) | :put_back(..) }
@@ -24,7 +24,7 @@ pub fn Question.with_choice(self, choice: Choice) -> Question {
   match self {
     :quit(_) => :quit(choice)
     :put_back(run, _) => :put_back(run, choice)
-    :set_precision(_) | :name(_) => self
+    :set_precision(_) | :selected(_) => self
   }
 }
 
@@ -58,7 +58,7 @@ pub type App {
   claim identical(@tally, replayed(@saved, @unsaved))
 
   // The type that's selected is in the table.
-  claim if @mode is :asking(:name(key)) | :naming(key, _) { is_listed(@tally, key) }
+  claim if @mode is :asking(:selected(key)) | :naming(key, _) { is_listed(@tally, key) }
 
   // Only a save takes a change off that list.
   claim every method except [note_saved] {
@@ -84,7 +84,14 @@ pub fn App.is_saved(self) -> Bool {
 }
 
 // What an event means while grains are being counted.
-type Input = grain(TypeKey) | undo | confirm | move(TypeKey) | dismiss | ask(Question) | stray
+type Input =
+  | grain(TypeKey)
+  | undo(Feedback)
+  | confirm
+  | move(TypeKey)
+  | dismiss
+  | ask(Question)
+  | stray
 
 fn App.meaning(self, event: Event) -> Input {
   match event {
@@ -94,14 +101,17 @@ fn App.meaning(self, event: Event) -> Input {
     } else {
       :stray
     }
-    :key(:backspace, _) | :key(:char('h'), :ctrl) => :undo
+    :key(:backspace, _) => :undo(:silent)
+
+    // This may be Backspace, or a tap of h with a hand on Ctrl.
+    :key(:char('h'), :ctrl) => :undo(:bell)
     :key(:right, :plain) if @mode is :asking(question) and question.has_choice() =>
       :ask(question.with_choice(:yes))
     :key(:enter, :plain) if @mode is :asking(:quit(:yes) | :put_back(_, :yes)) => :confirm
 
     // Enter doesn't answer an arrow's question, since one hand can brush both.
-    :key(:char('n'), :ctrl) if @mode is :asking(:name(_)) => :confirm
-    :key(:char('o'), :ctrl) if @mode is :asking(:name(key)) => :move(key)
+    :key(:char('n'), :ctrl) if @mode is :asking(:selected(_)) => :confirm
+    :key(:char('o'), :ctrl) if @mode is :asking(:selected(key)) => :move(key)
     :key(:char('p'), :ctrl) if @mode is :asking(:set_precision(_)) => :confirm
     :key(:escape, _) => :dismiss
     :key(:char('q' | 'c' | 'd'), :ctrl) => :ask(:quit(:no))
@@ -121,7 +131,7 @@ fn App.meaning(self, event: Event) -> Input {
 // The type that's about to be named or moved, or is being named.
 pub fn App.selection(self) -> TypeKey? {
   match @mode {
-    :asking(:name(key)) | :naming(key, _) => key
+    :asking(:selected(key)) | :naming(key, _) => key
     else => none
   }
 }
@@ -129,13 +139,13 @@ pub fn App.selection(self) -> TypeKey? {
 // It starts at the latest grain's type, which is the likeliest to need a name. With no grains, only
 // the marker can be listed.
 fn App.move_selection(self, rows: Int) -> Input {
-  claim result is :stray | :ask(:name(_))
+  claim result is :stray | :ask(:selected(_))
 
   start = @tally.grains().last() else @tally.marker?.key else return :stray
-  selected = @selection() else return :ask(:name(start))
+  selected = @selection() else return :ask(:selected(start))
   keys = break_down(@tally).keys()
   at = keys.find(selected) else panic("a selected type is in the table")
-  :ask(:name(keys[(at + rows).floor_mod(keys.size)]))
+  :ask(:selected(keys[(at + rows).floor_mod(keys.size)]))
 }
 
 // The latest run is offered first, and each request after that offers the one before.
@@ -189,7 +199,7 @@ spec fn changes_for(tally: Tally, mode: Mode, event: Event) -> [Change] {
     }
     :asking(:put_back(run, :yes)) if is_enter => [:put_back(run)]
     :asking(:set_precision(wanted)) if event is :key(:char('p'), :ctrl) => [:set_precision(wanted)]
-    :asking(:name(key)) if event is :key(:char('o'), :ctrl) => match tally.group_of(key) {
+    :asking(:selected(key)) if event is :key(:char('o'), :ctrl) => match tally.group_of(key) {
       :sum => [:move_out(key)]
       :outside => [:move_in(key)]
       :marker => []
@@ -275,7 +285,7 @@ pub fn App.handle(edit self, event: Event) -> Feedback {
 
   // Ctrl-O moves the selected type out of the sum or back in, rings and closes the question. It
   // doesn't move the marker.
-  claim if old @mode is :asking(:name(key)) and event is :key(:char('o'), :ctrl) {
+  claim if old @mode is :asking(:selected(key)) and event is :key(:char('o'), :ctrl) {
     (@tally.moved_out.has(key) == (old @tally.moved_out).has(key)) == (@tally.marker?.key == key)
       and result is :bell
       and @mode is :counting
@@ -284,7 +294,7 @@ pub fn App.handle(edit self, event: Event) -> Feedback {
   // No other type moves, and no other key moves one.
   claim every key: TypeKey {
     if @tally.moved_out.has(key) != (old @tally.moved_out).has(key) {
-      old @mode == :asking(:name(key)) and event is :key(:char('o'), :ctrl)
+      old @mode == :asking(:selected(key)) and event is :key(:char('o'), :ctrl)
     }
   }
 
@@ -323,10 +333,10 @@ pub fn App.handle(edit self, event: Event) -> Feedback {
 
   // Typing a name and changing the precision take two keys.
   claim if @mode is :naming(..) and old @mode is not :naming(..) {
-    old @mode is :asking(:name(_)) and event is :key(:char('n'), :ctrl)
+    old @mode is :asking(:selected(_)) and event is :key(:char('n'), :ctrl)
   }
 
-  claim if @mode is :asking(:name(_)) { event is :key(:up | :down, :plain) }
+  claim if @mode is :asking(:selected(_)) { event is :key(:up | :down, :plain) }
   claim if @tally.precision != old @tally.precision {
     old @mode == :asking(:set_precision(@tally.precision)) and event is :key(:char('p'), :ctrl)
   }
@@ -367,11 +377,9 @@ pub fn App.handle(edit self, event: Event) -> Feedback {
   previous = replace(edit @mode, :counting)
   match input {
     :grain(key) => return @count(key)
-    :undo => {
+    :undo(feedback) => {
       @record(:undo)
-
-      // Ctrl-H may be Backspace, or a tap of h with a hand on Ctrl.
-      if event is :key(:char('h'), :ctrl) { return :bell }
+      return feedback
     }
     :confirm => {
       :asking(question) = previous else panic("only a question can be confirmed")
@@ -456,13 +464,13 @@ fn App.move(edit self, key: TypeKey) {
 
 fn App.confirm(edit self, question: Question) -> Feedback {
   proved require @mode is :counting
-  proved require if question is :name(key) { is_listed(@tally, key) }
+  proved require if question is :selected(key) { is_listed(@tally, key) }
 
   match question {
     :quit(_) => @mode = :ended
     :set_precision(wanted) => @set_precision(wanted)
     :put_back(run, _) => @record(:put_back(run))
-    :name(key) => @mode = :naming(key, "")
+    :selected(key) => @mode = :naming(key, "")
   }
 
   if @mode is :naming(..) { :bell } else { :silent }

@@ -223,7 +223,7 @@ fn question_text(question: Question, tally: Tally) -> Text {
       grains = undone.size.with_noun("grain", "grains")
       "Put back {grains} ({keys})? {choice_text(choice)}, ^R older"
     }
-    :name(key) => {
+    :selected(key) => {
       label = tui.truncate(tally.label(key), widest_tap)
       "Name {label}? ^N confirms, {move_offer(tally.group_of(key))}↑↓ choose another"
     }
