@@ -3,6 +3,8 @@
 // The analyst isn't looking, so a key can only count a grain, undo one, or ask a question. A few
 // keys answer the question, and any other dismisses it and then does its usual job. Only while a
 // name is being typed do letters mean anything but grains.
+part key_rules
+
 import extra/tui { Event }
 import ./breakdown { break_down }
 import ./precision { Precision, looser, tighter }
@@ -165,207 +167,45 @@ fn App.proposed_precision(self) -> Precision {
   if @mode is :asking(:set_precision(wanted)) { wanted } else { @tally.precision }
 }
 
-spec fn tapped_key(event: Event) -> TypeKey? {
-  if event is :key(:char(char), :plain | :alt) { key_for(char) } else { none }
-}
-
-// Some terminals send Ctrl-H for Backspace.
-spec fn is_backspace(event: Event) -> Bool {
-  event is :key(:backspace, _) | :key(:char('h'), :ctrl)
-}
-
-// It's the latest run that's older than the one on offer, or failing that, the latest of all.
-spec fn is_next_offer(tally: Tally, mode: Mode, run: Int) -> Bool {
-  limit = match mode {
-    :asking(:put_back(offered, _))
-      if any tap in tally.taps { tap.undone_at is some(other) and other < offered } => offered
-    else => Size.largest() + 1
-  }
-
-  run < limit and (any tap in tally.taps { tap.undone_at == run }) and every tap in tally.taps {
-    if tap.undone_at is some(other) { other <= run or other >= limit }
-  }
-}
-
-spec fn changes_for(tally: Tally, mode: Mode, event: Event) -> [Change] {
-  is_enter = event is :key(:enter, :plain)
-  match mode {
-    :naming(_, draft) if event is :key(:char('t'), :ctrl) =>
-      draft.char_list().filter_map(key_for).map(key => Change.grain(key))
-    :naming(key, draft) => if is_enter and Name.of(draft.trim()) is some(name) {
-      [:name(key, name)]
-    } else {
-      []
-    }
-    :asking(:put_back(run, :yes)) if is_enter => [:put_back(run)]
-    :asking(:set_precision(wanted)) if event is :key(:char('p'), :ctrl) => [:set_precision(wanted)]
-    :asking(:selected(key)) if event is :key(:char('o'), :ctrl) => match tally.group_of(key) {
-      :sum => [:move_out(key)]
-      :outside => [:move_in(key)]
-      :marker => []
-    }
-    else => if tapped_key(event) is some(key) {
-      [:grain(key)]
-    } else if is_backspace(event) {
-      [:undo]
-    } else {
-      []
-    }
-  }
-}
-
-spec fn keeps_taps(before: Tally, after: Tally) -> Bool {
-  before.taps.size <= after.taps.size
-    and every at, tap in before.taps { after.taps[at].key == tap.key }
-}
-
-// Taps count in these modes, and Enter can't end the session.
-spec fn is_safe_from_brushes(mode: Mode) -> Bool {
-  mode is not :naming(..) | :ended | :asking(:quit(_))
-}
-
-// What a letter can arrive as while Ctrl is held. A terminal sends Enter for m, and Tab for i.
-spec fn is_ctrl_letter(event: Event) -> Bool {
-  event is :key(:char(_), :ctrl) | :key(:enter | :tab, :plain)
-}
-
-// The next key could end the session or put grains back.
-spec fn is_armed(mode: Mode) -> Bool { mode is :asking(:quit(:yes) | :put_back(_, :yes)) }
-
+// key_rules.stet spells out the rules that are claimed here.
 pub fn App.handle(edit self, event: Event) -> Feedback {
   // A panic would end the session.
   claim never panics
 
-  // A tap counts once, as its own type, whatever question was open.
-  claim if old @mode is not :naming(..) and tapped_key(event) is some(key) {
-    @tally.grains() == (old @tally).grains() + [key] and @mode is :counting
-  }
+  // Counting and undoing.
+  claim a_tap_counts_once(old self, event, self)
+  claim backspace_undoes_the_latest_grain(old self, event, self)
+  claim no_other_key_changes_the_taps(old self, event, self)
+  claim keeps_taps(old @tally, @tally)
 
-  // Backspace takes back the latest grain.
-  claim if old @mode is not :naming(..) and is_backspace(event) {
-    @tally.grains() == (old @tally).grains().first_items(max((old @tally).grains().size - 1, 0))
-  }
+  // Putting grains back.
+  claim ctrl_r_offers_each_run(old self, event, self)
+  claim right_moves_an_offer_to_yes(old self, event, self)
+  claim enter_restores_the_run_on_offer(old self, event, self)
 
-  // Ctrl-R offers a run of undone grains if there is one, and skips none on its way back.
-  claim if old @mode is not :naming(..) and event is :key(:char('r'), :ctrl) {
-    if @mode is :asking(:put_back(run, :no)) {
-      is_next_offer(old @tally, old @mode, run)
-    } else {
-      every tap in old @tally.taps { tap.undone_at is none }
-    }
-  }
+  // Names.
+  claim a_name_takes_an_arrow_and_ctrl_n(old self, event, self)
+  claim each_tap_is_added_to_an_open_name(old self, event, self)
+  claim ctrl_t_counts_the_name(old self, event, self)
 
-  claim if @mode is :asking(:put_back(_, :no)) { event is :key(:char('r'), :ctrl) }
-
-  // The right arrow moves that offer to Yes, and nothing else does.
-  claim every run: Size {
-    (@mode == :asking(:put_back(run, :yes)))
-      == (old @mode is :asking(:put_back(offered, _))
-        and offered == run
-        and event is :key(:right, :plain))
-  }
-
-  // Enter then restores the run that was offered, and no other.
-  claim if old @mode is :asking(:put_back(run, :yes)) and event is :key(:enter, :plain) {
-    @tally.taps == (old @tally.taps).map(tap => restored(tap, run)) and @mode is :counting
-  }
-
-  // A name starts empty, each tap is added to it, and Ctrl-T counts each of them once, in order.
-  claim if @mode is :naming(_, draft) and old @mode is not :naming(..) { draft.is_empty() }
-  claim if old @mode is :naming(key, draft) and event is :key(:char(char), :plain) {
-    if key_for(char) is not none {
-      @mode is :naming(same, longer) and same == key and longer == "{draft}{char}"
-    }
-  }
-
-  claim if old @mode is :naming(_, draft) and event is :key(:char('t'), :ctrl) {
-    @tally.grains() == (old @tally).grains() + draft.char_list().filter_map(key_for)
-      and @mode is :counting
-  }
-
-  // Ctrl-O moves the selected type out of the sum or back in, rings and closes the question. It
-  // doesn't move the marker.
-  claim if old @mode is :asking(:selected(key)) and event is :key(:char('o'), :ctrl) {
-    (@tally.moved_out.has(key) == (old @tally.moved_out).has(key)) == (@tally.marker?.key == key)
-      and result is :bell
-      and @mode is :counting
-  }
-
-  // No other type moves, and no other key moves one.
-  claim every key: TypeKey {
-    if @tally.moved_out.has(key) != (old @tally.moved_out).has(key) {
-      old @mode == :asking(:selected(key)) and event is :key(:char('o'), :ctrl)
-    }
-  }
-
-  // No key changes the marker.
+  // The sum, the marker and the precision.
+  claim ctrl_o_moves_the_selected_type(old self, event, self, result)
+  claim nothing_else_moves_a_type(old self, event, self)
   claim @tally.marker == old @tally.marker
+  claim only_ctrl_p_sets_the_precision(old self, event, self)
 
-  // No other key changes the taps.
-  claim @tally.taps == old @tally.taps or match old @mode {
-    :naming(..) => event is :key(:char('t'), :ctrl)
-    :asking(:put_back(_, :yes)) if event is :key(:enter, :plain) => true
-    else => tapped_key(event) is not none or is_backspace(event)
-  }
+  // Quitting, and keys that are hit by accident.
+  claim quitting_takes_three_keys(old self, event, self)
+  claim brushed_keys_change_only_grains(old self, event, self)
+  claim ctrl_letters_never_end_the_session(old self, event, self)
+  claim ctrl_letters_only_undo_with_the_bell(old self, event, self, result)
 
-  // A key is silent while counting only if it's a tap, Backspace or Esc. No tap is silent while
-  // saving fails.
-  claim if old @mode is :counting and result is :silent {
-    if tapped_key(event) is none {
-      event is :key(:backspace | :escape, _)
-    } else {
-      @save_failure is none
-    }
-  }
+  // The bell.
+  claim only_usual_keys_are_silent(old self, event, self, result)
+  claim if @mode is :naming(..) { result == :bell }
 
   // Each change that the key makes waits to be saved, once and in order.
   claim @unsaved == old @unsaved + changes_for(old @tally, old @mode, event)
-
-  // No key removes a tap from the record, or changes its type.
-  claim keeps_taps(old @tally, @tally)
-
-  // It takes a request, the right arrow and then Enter to end the session.
-  claim (@mode is :asking(:quit(:no)))
-    == (old @mode is not :naming(..) and event is :key(:char('q' | 'c' | 'd'), :ctrl))
-  claim (@mode is :asking(:quit(:yes)))
-    == (old @mode is :asking(:quit(_)) and event is :key(:right, :plain))
-  claim (@mode is :ended) == (old @mode is :asking(:quit(:yes)) and event is :key(:enter, :plain))
-
-  // Typing a name and changing the precision take two keys.
-  claim if @mode is :naming(..) and old @mode is not :naming(..) {
-    old @mode is :asking(:selected(_)) and event is :key(:char('n'), :ctrl)
-  }
-
-  claim if @mode is :asking(:selected(_)) { event is :key(:up | :down, :plain) }
-  claim if @tally.precision != old @tally.precision {
-    old @mode == :asking(:set_precision(@tally.precision)) and event is :key(:char('p'), :ctrl)
-  }
-
-  // However many keys are brushed, the counting can't stop unless one of them came with Ctrl.
-  claim if is_safe_from_brushes(old @mode) and event is not :key(_, :ctrl) {
-    is_safe_from_brushes(@mode)
-  }
-
-  // Nor can they change anything but the grains, so the advice rests on what the analyst chose.
-  claim if is_safe_from_brushes(old @mode) and event is not :key(_, :ctrl) {
-    @tally.precision == old @tally.precision
-      and @tally.names == old @tally.names
-      and @tally.moved_out == old @tally.moved_out
-  }
-
-  // No run of letters with a hand on Ctrl ends the session.
-  claim if not is_armed(old @mode) and is_ctrl_letter(event) {
-    not is_armed(@mode) and @mode is not :ended
-  }
-
-  // Nor does it put a grain back, or undo one without the bell.
-  claim if not is_armed(old @mode) and old @mode is not :naming(..) and is_ctrl_letter(event) {
-    @tally.taps == old @tally.taps
-      or (result is :bell and @tally.grains().is_prefix_of((old @tally).grains()))
-  }
-
-  // An analyst who has left a name open hears about it at every key.
-  claim if @mode is :naming(..) { result == :bell }
 
   @notices.clear()
   if @mode is :naming(key, draft) {
