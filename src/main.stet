@@ -12,46 +12,11 @@ import ./app { App }
 import ./count_file { CountFile, Opened }
 import ./journal
 import ./keyboard { Keyboard, Typed }
+import ./options { Request }
 import ./outbox { Backlog, Buffered, Outbox }
-import ./precision { Precision, parse_precision }
 import ./report { report }
 import ./setup { Setup, adopt, setup_of }
-import ./spike { Spike, parse_added, parse_volume }
-import ./tally { Marker, TypeKey, key_for }
 import ./view
-
-// Counts pollen grains by touch. Each tap is saved in FILE, and a FILE that exists is resumed.
-data Options {
-  file: cli.File,
-  like: cli.File?,   // take OTHER's names, outside types and precision, where FILE lacks its own
-  precision: Text?,  // how far an interval may reach each way, from 0.5 to 50 points (5 at first)
-  marker: Text?,     // the key that counts marker spores, given with --added and --volume
-  added: Text?,      // how many marker spores were added, from 1 to 100000000
-  volume: Text?,     // the volume of sample that they were added to, from 0.001 to 1000 cm³
-  no_marker: Bool,   // remove the marker that was saved
-}
-
-Options is cli.Cli {
-  file as "FILE",
-  like as "--like OTHER",
-  precision as "-p --precision POINTS",
-  marker as "--marker KEY",
-  added as "--added N",
-  volume as "--volume V"
-}
-
-const program = "pollen-tally"
-const bad_precision = "--precision takes 0.5 to 50 points, with at most one decimal"
-
-table BadMarker | message: LogLine {
-  key           | "--marker takes one key that counts, such as a letter"
-  added         | "--added takes a whole number from 1 to 100000000"
-  volume        | "--volume takes 0.001 to 1000 cm³, with at most three decimals"
-  incomplete    | "--marker, --added and --volume have to be given together"
-  also_removed  | "--no-marker can't be given with --marker, --added or --volume"
-}
-
-type MarkerChoice = keep | replace(Marker) | remove
 
 // How long the program has to finish after a signal such as SIGTERM.
 const time_to_stop = 5s
@@ -168,10 +133,10 @@ fn run_on_screen(edit app: App, edit file: CountFile)
   if received is some(signal) { Signals.exit_with_signal(signal) }
 }
 
-fn run(path: Path, like: Path?, precision: Precision?, marker: MarkerChoice) {
+fn run(request: Request) {
   // No file is made or changed until the other count has been accepted.
   claim before count_file.open(opened_path) {
-    if like is some(other) { read_setup(other, opened_path) returned _ }
+    if request.like is some(other) { read_setup(other, opened_path) returned _ }
   }
 
   // This comes first, so that a run that can't begin leaves no file behind.
@@ -183,12 +148,13 @@ fn run(path: Path, like: Path?, precision: Precision?, marker: MarkerChoice) {
     fail Failure { message: "can't use the terminal: the input comes from somewhere else" }
   }
 
-  offered = if like is some(other) { read_setup(other, path) } else { none }
+  path = request.path
+  offered = if request.like is some(other) { read_setup(other, path) } else { none }
   opened = open(path)
   var app = App.new(opened.tally, title: path.display()), file = take opened.file
   if opened.had_unfinished_line { app.notices.push(:line_cut_short) }
-  if precision is some(wanted) { app.set_precision(wanted) }
-  match marker {
+  if request.precision is some(wanted) { app.set_precision(wanted) }
+  match request.marker {
     :keep => {}
     :replace(given) => app.set_marker(given)
     :remove => app.set_marker(none)
@@ -214,38 +180,8 @@ fn save_at_end(app: App, edit file: CountFile) {
   }
 }
 
-fn Options.marker_choice(self) -> MarkerChoice {
-  if @marker is none and @added is none and @volume is none {
-    return if @no_marker { :remove } else { :keep }
-  }
-
-  if @no_marker { fail BadMarker.also_removed }
-  (some(key), some(added), some(volume)) = (@marker, @added, @volume) else fail BadMarker.incomplete
-  :replace(Marker {
-    key: key_named(key) else fail BadMarker.key,
-    spike: Spike {
-      added: parse_added(added) else fail BadMarker.added,
-      volume: parse_volume(volume) else fail BadMarker.volume,
-    },
-  })
-}
-
-fn key_named(argument: Str) -> TypeKey? {
-  [char] = argument.char_list() else return none
-  key_for(char)
-}
-
 pub fn main() -> u8 {
-  options = cli.read<Options>(program) catch e { return cli.report(e) }
-  precision = if options.precision is some(text) { parse_precision(text) } else { none }
-  if options.precision is not none and precision is none {
-    return cli.report(cli.invalid(program, bad_precision))
-  }
-
-  marker = options.marker_choice() catch e { return cli.report(cli.invalid(program, e.message)) }
-  run(options.file.path(), options.like?.path(), precision, marker) catch e {
-    return io.report(1, "pollen-tally: {e.message}")
-  }
-
+  request = options.read() catch e { return cli.report(e) }
+  run(request) catch e { return io.report(1, "pollen-tally: {e.message}") }
   0
 }
