@@ -15,6 +15,7 @@ import ./keyboard { Keyboard, Typed }
 import ./options { Request }
 import ./outbox { Backlog, Buffered, Outbox }
 import ./report { report }
+import ./saving
 import ./setup { Setup, adopt, setup_of }
 import ./view
 
@@ -71,40 +72,18 @@ fn read_setup(other: Path, path: Path) -> Setup {
   setup_of(found)
 }
 
-// Another program may have removed or changed the file since the last tap.
-fn needs_saving(app: App, file: CountFile) -> Bool {
-  not app.unsaved.is_empty() or app.save_failure is not none or not file.is_intact()
-}
-
-// Counting goes on after a failure, and the view tries the save again.
-fn save(edit app: App, edit file: CountFile) {
-  // Each change is either saved or still waiting, and never both.
-  claim file.text_with(app.unsaved) == (old file).text_with((old app).unsaved)
-  claim if CountFile.save returned _ {
-    app.unsaved.is_empty() and file.saved == (old file).text_with((old app).unsaved)
-  } else {
-    app.unsaved == (old app).unsaved
-      and file.saved == (old file).saved
-      and app.save_failure is not none
-  }
-
-  file.save(app.unsaved) catch e { return app.note_save_failure("{e.reason}") }
-  app.note_saved()
-}
-
 // Returns at a quit, or when there are no more keys.
 fn run_view(edit app: App, edit file: CountFile) {
   ScreenIo.write(keyboard.plain_keypad)
   with ScreenIo = Keyboard {} {
     _ = ui.run_without_undo(ui_options, (edit provider) => with ui.View = edit provider {
-      if view.is_save_due(app) and needs_saving(app, file) { save(edit app, edit file) }
+      saving.save_when_due(edit app, edit file)
       if Outbox.drop_stale_frames() { ui.repaint() }
       if view.show(edit app) is :bell { ScreenIo.write("\x07") }
     })
   }
 
-  // The last taps mustn't wait for the outbox to empty.
-  if needs_saving(app, file) { save(edit app, edit file) }
+  saving.try_to_save(edit app, edit file)
 }
 
 // Takes over the terminal, runs the view until it ends, and then puts the terminal back.
@@ -164,20 +143,11 @@ fn run(request: Request) {
   if offered is some(given) { adopt(edit app, given) }
 
   with Outbox = Backlog.new() { outbox.send_while(() => run_on_screen(edit app, edit file)) }
-  save_at_end(app, edit file)
-  if app.mode is :ended { Console.print(report(app.tally)) }
-}
-
-fn save_at_end(app: App, edit file: CountFile) {
-  claim if succeeds and not app.unsaved.is_empty() {
-    file.saved == (old file).text_with(app.unsaved)
-  }
-
-  if not needs_saving(app, file) { return }
-  file.save(app.unsaved) catch e {
-    Console.print(file.text_with(app.unsaved).trim_end())
+  saving.save_or_print(edit app, edit file) catch e {
     fail Failure { message: "can't save the count, so copy the lines above into a new file: {e}" }
   }
+
+  if app.mode is :ended { Console.print(report(app.tally)) }
 }
 
 pub fn main() -> u8 {

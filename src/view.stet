@@ -5,20 +5,6 @@ import ./screen
 
 const question_time = 10s
 
-// Keys that arrive together are saved together, so a slow disk doesn't make them queue up.
-const save_delay = 5ms
-
-// How often a failed save is tried again, and a saved file is looked at.
-const check_delay = 1s
-
-pub fn is_save_due(app: App) -> Bool {
-  if app.unsaved.is_empty() or app.save_failure is not none {
-    ui.every("check", check_delay)
-  } else {
-    ui.every("save", save_delay)
-  }
-}
-
 pub fn show(edit app: App) -> Feedback {
   var feedback = Feedback.silent
   ui.intercept_keys(event => {
