@@ -3,27 +3,14 @@
 // Counts pollen grains, one key for each, and says when the sample has been counted far enough.
 import cli
 import io
-import screen_io { ScreenIo }
-import system { Stdout }
-import tasks
-import terminal
-import extra/term_ui as ui
 import ./app { App }
 import ./count_file { CountFile, Opened }
 import ./journal
-import ./keyboard { Keyboard, Typed }
 import ./options { Request }
-import ./outbox { Backlog, Buffered, Outbox }
 import ./report { report }
 import ./saving
+import ./session
 import ./setup { Setup, adopt, setup_of }
-import ./view
-
-// How long the program has to finish after a signal such as SIGTERM.
-const time_to_stop = 5s
-
-// Without Alt, a tap that comes just after a stray Esc is still a tap.
-const ui_options = ui.Options { uses_mouse: false, uses_alt: false }
 
 // A count is only called saved once the very changes that were waiting have reached the disk.
 claim before App.note_saved(app) {
@@ -72,46 +59,6 @@ fn read_setup(other: Path, path: Path) -> Setup {
   setup_of(found)
 }
 
-// Returns at a quit, or when there are no more keys.
-fn run_view(edit app: App, edit file: CountFile) {
-  ScreenIo.write(keyboard.plain_keypad)
-  with ScreenIo = Keyboard {} {
-    _ = ui.run_without_undo(ui_options, (edit provider) => with ui.View = edit provider {
-      saving.save_when_due(edit app, edit file)
-      if Outbox.drop_stale_frames() { ui.repaint() }
-      if view.show(edit app) is :bell { ScreenIo.write("\x07") }
-    })
-  }
-
-  saving.try_to_save(edit app, edit file)
-}
-
-// Takes over the terminal, runs the view until it ends, and then puts the terminal back.
-//
-// A terminal may stop taking output, and saving mustn't wait for it. So this can't use the real
-// Stdout, or Console.
-fn run_on_screen(edit app: App, edit file: CountFile)
-    uses files, settings, tasks, Clock, Log, Random, Timer, Stdin, Terminal,
-      Terminal.set_input_mode, Signals.catch, Signals.received, Signals.release,
-      Signals.exit_with_signal, ScreenIo.implement, Stdout.implement, Outbox {
-  (_, received) = with Stdout = Buffered {} {
-    terminal.full_screen(time_to_stop, screen => with ScreenIo = screen.io() {
-      with Typed = keyboard.new_queue() {
-        // A signal only stops the listening, so the view still counts the taps that were waiting.
-        tasks.cancel_when(
-          () => tasks.uncanceled(forever, () => run_view(edit app, edit file)),
-          keyboard.listen,
-        )
-      }
-    }) catch e {
-      fail Failure { message: "can't use the terminal: {e}" }
-    }
-  }
-
-  // If a signal stopped the program, it exits by that signal once main has returned.
-  if received is some(signal) { Signals.exit_with_signal(signal) }
-}
-
 fn run(request: Request) {
   // No file is made or changed until the other count has been accepted.
   claim before count_file.open(opened_path) {
@@ -142,7 +89,10 @@ fn run(request: Request) {
   // This comes last, so that it leaves --precision alone and compares the marker that was given.
   if offered is some(given) { adopt(edit app, given) }
 
-  with Outbox = Backlog.new() { outbox.send_while(() => run_on_screen(edit app, edit file)) }
+  session.run(edit app, edit file) catch e {
+    fail Failure { message: "can't use the terminal: {e}" }
+  }
+
   saving.save_or_print(edit app, edit file) catch e {
     fail Failure { message: "can't save the count, so copy the lines above into a new file: {e}" }
   }
