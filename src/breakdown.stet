@@ -16,6 +16,22 @@ pub data MarkerRow { key: TypeKey, count: Size, spike: Spike }
 // `summary` is of the sum alone. In each list of rows, the commonest type comes first.
 pub data Breakdown { summary: Summary, sum: List<Row>, outside: List<Row>, marker: MarkerRow? }
 
+pub type Line =
+  | sum(Row)
+  | total
+  | outside_heading
+  | outside(Row)
+  | marker_heading(Spike)
+  | marker(MarkerRow)
+
+pub fn Line.key(self) -> TypeKey? {
+  match self {
+    :sum(row) | :outside(row) => row.key
+    :marker(row) => row.key
+    :total | :outside_heading | :marker_heading(_) => none
+  }
+}
+
 pub fn break_down(tally: Tally) -> Breakdown {
   // The total, the curve and the advice come from the sum's grains and no others.
   claim result.summary == summarize(tally.grains_in(:sum), tally.precision)
@@ -114,6 +130,16 @@ fn outside_row(grains: [TypeKey], key: TypeKey, sum_total: Size) -> Row {
   Row { key, count, total, interval: clopper_pearson(count, total), falls_short: false }
 }
 
+// The table's order, which the screen, the arrows and the printed table all follow.
+pub fn Breakdown.lines(self) -> List<Line> {
+  var lines = @sum.map(row => Line.sum(row))
+  lines.push(:total)
+  if not @outside.is_empty() { lines.push(:outside_heading) }
+  lines.append(@outside.map(row => Line.outside(row)))
+  if @marker is some(row) { lines.extend([:marker_heading(row.spike), :marker(row)]) }
+  lines
+}
+
 // The types, in the order in which they're listed.
 pub fn Breakdown.keys(self) -> List<TypeKey> {
   claim every key: TypeKey {
@@ -123,9 +149,7 @@ pub fn Breakdown.keys(self) -> List<TypeKey> {
         or @marker?.key == key)
   }
 
-  var keys = @sum.map(row => row.key) + @outside.map(row => row.key)
-  if @marker is some(row) { keys.push(row.key) }
-  keys
+  @lines().filter_map(line => line.key())
 }
 
 // The concentration of so many grains. It's none until a marker has been counted.

@@ -6,22 +6,16 @@ import ./tally { Tally }
 
 pub fn report(tally: Tally) -> Text {
   breakdown = break_down(tally)
-  var headings = "Type\tCount\t%\tLow\tHigh", total = "Total\t{breakdown.summary.total}"
-  if breakdown.marker is not none {
-    headings.add("\tPer cm³\tLow\tHigh")
-    total.add("\t\t\t{concentration_cells(breakdown, breakdown.summary.total)}")
-  }
-
-  var lines: List<Text> = [headings]
-  for row in breakdown.sum { lines.push(line_for(row, breakdown, tally)) }
-  lines.push(total)
-
-  if not breakdown.outside.is_empty() { lines.push(outside_heading) }
-  for row in breakdown.outside { lines.push(line_for(row, breakdown, tally)) }
-
-  if breakdown.marker is some(row) {
-    lines.push(row.spike.heading())
-    lines.push("{as_cell(tally.label(row.key))}\t{row.count}")
+  extra_headings = if breakdown.marker is none { "" } else { "\tPer cm³\tLow\tHigh" }
+  var lines: List<Text> = ["Type\tCount\t%\tLow\tHigh{extra_headings}"]
+  for line in breakdown.lines() {
+    lines.push(match line {
+      :sum(row) | :outside(row) => line_for(row, breakdown, tally)
+      :total => total_line(breakdown)
+      :outside_heading => outside_heading
+      :marker_heading(spike) => spike.heading()
+      :marker(row) => "{as_cell(tally.label(row.key))}\t{row.count}"
+    })
   }
 
   verdict = if breakdown.summary.can_stop() { "Enough" } else { "Not yet enough" }
@@ -33,6 +27,12 @@ fn line_for(row: Row, breakdown: Breakdown, tally: Tally) -> Text {
   ends = "{percent_text(row.interval.low)}\t{percent_text(row.interval.high)}"
   share = "{share_text(row.count, row.total)}\t{ends}"
   "{as_cell(tally.label(row.key))}\t{row.count}\t{share}{concentration_cells(breakdown, row.count)}"
+}
+
+fn total_line(breakdown: Breakdown) -> Text {
+  total = breakdown.summary.total
+  if breakdown.marker is none { return "Total\t{total}" }
+  "Total\t{total}\t\t\t{concentration_cells(breakdown, total)}"
 }
 
 // Each cell has a tab in front. Without a marker there are none.

@@ -1,6 +1,6 @@
 // The table of counts, percentages and intervals.
 import extra/tui { Frame, Style }
-import ./breakdown { Breakdown, MarkerRow, Row, outside_heading }
+import ./breakdown { Breakdown, Line, Row, outside_heading }
 import ./interval { percent_text, share_text }
 import ./styles { accent, faint, plain, put_right, unmet }
 import ./tally { Tally, TypeKey }
@@ -10,24 +10,6 @@ const numbers_width = 27
 
 // A wider table has room to draw each interval as a bar.
 const width_for_bars = 62
-
-type Line = heading(Text) | sum(Row) | outside(Row) | marker(MarkerRow)
-
-fn Line.key(self) -> TypeKey? {
-  match self {
-    :heading(_) => none
-    :sum(row) | :outside(row) => row.key
-    :marker(row) => row.key
-  }
-}
-
-fn lines_of(breakdown: Breakdown) -> List<Line> {
-  var lines = breakdown.sum.map(row => Line.sum(row))
-  if not breakdown.outside.is_empty() { lines.push(:heading(outside_heading)) }
-  for row in breakdown.outside { lines.push(:outside(row)) }
-  if breakdown.marker is some(row) { lines.extend([:heading(row.spike.heading()), :marker(row)]) }
-  lines
-}
 
 pub fn draw(edit frame: Frame, breakdown: Breakdown, tally: Tally, selection: TypeKey?) {
   bar_width = if frame.columns >= width_for_bars {
@@ -41,7 +23,8 @@ pub fn draw(edit frame: Frame, breakdown: Breakdown, tally: Tally, selection: Ty
   put_numbers(edit frame, end, 0, ["Count", "%", "Interval"], faint)
   frame.put(0, frame.rows - 1, interval.method, faint)
 
-  lines = lines_of(breakdown)
+  // The screen has the total above the table.
+  lines = breakdown.lines().filter(line => line is not :total)
   if lines.is_empty() {
     return frame.put(0, 2, "Tap any letter for the first grain.", plain)
   }
@@ -66,7 +49,9 @@ pub fn draw(edit frame: Frame, breakdown: Breakdown, tally: Tally, selection: Ty
     }
 
     match line {
-      :heading(text) => frame.put(0, at + 1, "{text} {"─".repeat(frame.columns)}", accent)
+      :total => {}
+      :outside_heading => put_heading(edit frame, at + 1, outside_heading)
+      :marker_heading(spike) => put_heading(edit frame, at + 1, spike.heading())
       :sum(row) => {
         put_share(edit frame, end, at + 1, row)
         scale = breakdown.sum[0].interval.high
@@ -81,8 +66,14 @@ pub fn draw(edit frame: Frame, breakdown: Breakdown, tally: Tally, selection: Ty
     }
   }
 
-  hidden_count = breakdown.keys().size - shown.count(line => line.key() is not none)
+  hidden_count = type_count(lines) - type_count(shown)
   if hidden_count > 0 and room > 0 { frame.put(0, room, "… and {hidden_count} more (↑↓)", faint) }
+}
+
+fn type_count(lines: [Line]) -> Size { lines.count(line => line.key() is not none) }
+
+fn put_heading(edit frame: Frame, line: Int, text: Str) {
+  frame.put(0, line, "{text} {"─".repeat(frame.columns)}", accent)
 }
 
 fn put_numbers(edit frame: Frame, end: Int, line: Int, cells: [Text; 3], style: Style) {
