@@ -144,15 +144,15 @@ fn draw_advice(edit frame: Frame, summary: Summary, tally: Tally) {
 fn other_totals(breakdown: Breakdown, tally: Tally) -> List<Text> {
   if not tally.leaves_types_out() { return [] }
   others = breakdown.outside.sum(row => row.count)
-  marker = breakdown.marker else return [outside_total(others)]
+  marker = breakdown.marker else return [not_in_sum_text(others)]
   parts = "{marker.count.with_noun("marker", "markers")}, {others.with_noun("other", "others")}"
   [
-    "{outside_total(marker.count + others)} ({parts})",
+    "{not_in_sum_text(marker.count + others)} ({parts})",
     "Sum per cm³: {concentration_text(breakdown.concentration(breakdown.summary.total))}",
   ]
 }
 
-fn outside_total(count: Int) -> Text { "{outside_heading}: {count.with_noun("grain", "grains")}" }
+fn not_in_sum_text(count: Int) -> Text { "{outside_heading}: {count.with_noun("grain", "grains")}" }
 
 fn concentration_text(concentration: Concentration?) -> Text {
   found = concentration else return "unknown until a marker is counted"

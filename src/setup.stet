@@ -3,35 +3,38 @@ import ./app { App, Notice }
 import ./precision { Precision }
 import ./tally { Name, Tally, TypeKey }
 
-// It has no place for a grain or a marker. `keys` are those that have grains, have a name or are
-// outside the sum.
+// It has no place for a grain or a marker. `compared_keys` are those that have grains, have a name
+// or aren't in the sum.
 pub data Setup {
-  keys: Set<TypeKey>,
+  compared_keys: Set<TypeKey>,
   names: Map<TypeKey, Name>,
-  outside: Set<TypeKey>,
+  not_in_sum: Set<TypeKey>,
   precision: Precision,
 }
 
 // Each sample has its own spike, so the marker's key is passed on as a type outside the sum.
 pub fn setup_of(tally: Tally) -> Setup {
   claim result.names == tally.names and result.precision == tally.precision
-  claim every key: TypeKey { result.outside.has(key) == (tally.group_of(key) is not :sum) }
   claim every key: TypeKey {
-    result.keys.has(key)
-      == (tally.grains().has(key) or tally.names.has(key) or result.outside.has(key))
+    result.not_in_sum.has(key) == (tally.group_of(key) is not :sum)
   }
 
-  var outside = tally.moved_out
-  if tally.marker is some(marker) { outside.add(marker.key) }
-  keys = Set.of(tally.grains() + tally.names.keys() + outside.keys())
-  Setup { keys, names: tally.names, outside, precision: tally.precision }
+  claim every key: TypeKey {
+    result.compared_keys.has(key)
+      == (tally.grains().has(key) or tally.names.has(key) or result.not_in_sum.has(key))
+  }
+
+  var not_in_sum = tally.moved_out
+  if tally.marker is some(marker) { not_in_sum.add(marker.key) }
+  compared_keys = Set.of(tally.grains() + tally.names.keys() + not_in_sum.keys())
+  Setup { compared_keys, names: tally.names, not_in_sum, precision: tally.precision }
 }
 
-// Whether each of these keys has the same name and place in the count. It may have other keys too.
+// Whether each compared key has the same name and place in the count. It may have other keys too.
 pub fn Setup.has_same_keys(self, tally: Tally) -> Bool {
-  @keys.all(key => {
+  @compared_keys.all(key => {
     tally.names.get(key) == @names.get(key)
-      and (tally.group_of(key) is not :sum) == @outside.has(key)
+      and (tally.group_of(key) is not :sum) == @not_in_sum.has(key)
   })
 }
 
@@ -60,7 +63,7 @@ pub fn adopt(edit app: App, setup: Setup) {
     } else {
       app.tally.names.get(key) == setup.names.get(key)
         and app.tally.moved_out.has(key)
-          == (setup.outside.has(key) or (old app.tally.moved_out).has(key))
+          == (setup.not_in_sum.has(key) or (old app.tally.moved_out).has(key))
     }
   }
 
@@ -82,7 +85,7 @@ pub fn adopt(edit app: App, setup: Setup) {
   // A name puts its key in use, so the moves go first. Then if a crash cuts the save short, the
   // next session fills in the rest.
   used = app.tally.used_keys()
-  move_out_all(edit app, setup.outside, except: used)
+  move_out_all(edit app, setup.not_in_sum, except: used)
   name_all(edit app, setup.names, except: used)
   if app.tally.taps.is_empty() and not app.tally.is_precision_set {
     app.set_precision(setup.precision)

@@ -56,7 +56,8 @@ pub type Change =
   | set_marker(Marker)
   | remove_marker
 
-// Where a type's grains are counted. The marker is outside the sum too, but is listed by itself.
+// Where a type's grains are counted. In the code's names, `outside` never includes the marker, and
+// `not_in_sum` means both.
 pub type Group = sum | outside | marker
 
 pub type Tally {
@@ -77,7 +78,7 @@ pub fn Tally.new() -> Tally { Tally {} }
 pub fn Tally.grains(self) -> List<TypeKey> { @taps.filter(tap => tap.counts()).map(tap => tap.key) }
 
 pub fn Tally.group_of(self, key: TypeKey) -> Group {
-  // The marker is always outside the sum, and any other type is in it until it's moved out.
+  // The marker is never in the sum, and any other type is in it until it's moved out.
   claim (result is :marker) == (@marker is some(marker) and marker.key == key)
   claim (result is :sum) == (result is not :marker and not @moved_out.has(key))
 
@@ -174,7 +175,7 @@ pub proof fn replays_join(start: Tally, earlier: [Change], later: [Change]) {
 fn Tally.add_grain(edit self, key: TypeKey) {
   claim @grains() == (old self).grains() + [key]
 
-  // To the sum, a marker or another outside grain is as if it had never been tapped.
+  // To the sum, a marker or an outside grain is as if it had never been tapped.
   claim if @moved_out.has(key) or @marker?.key == key {
     @grains_in(:sum) == (old self).grains_in(:sum)
   }
