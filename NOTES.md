@@ -41,7 +41,7 @@ None.
 - In the table that's printed at the end, a type whose key or name could confuse a spreadsheet is put in quotes, with a `'` in front if it would be taken for a formula.
 
 ### Options
-- The precision is from ±0.5 to ±50 points, and is saved with the count. `--precision` replaces the saved one.
+- The precision is from ±0.5 to ±50 points, and is saved with the count.
 - Zeros after the last decimal don't count against `--precision` or `--volume`. A capital given to `--marker` stands for its small letter. `--no-marker` on a count that has no marker isn't an error.
 - For `--like`, a key whose taps were all undone has still been tapped. But it has no grains, so in OTHER it's compared only if it has a name or is outside the sum.
 - A missing or damaged OTHER is refused even if the count already has its keys. OTHER's unfinished last line brings no notice.
@@ -50,5 +50,5 @@ None.
 - Only one session can have a file open.
 - The file is text, with a line for each change. A last line with no line break is taken for one that a crash cut short, and is dropped with a notice. But if it holds more than 512 zero bytes, the file is refused as damaged at that line, or as not a saved count if it has no line break. Any other damage is refused by its line number, and a file that's refused is left alone, with exit code 1.
 - The file is looked at before each save, each second and at the end. If it's been removed, moved, cut short or replaced by an earlier copy, the whole count is written under its name again. If it holds anything else, it's left alone, and saving fails until it's moved out of the way.
-- If a save fails, counting goes on under "NOT SAVED", and it's tried again each second. If it still fails at the end, the whole file's text is printed, and the exit code is 1. There's no second file, so if the terminal closes under "NOT SAVED", the grains since the last save are lost.
+- If a save fails, counting goes on under "NOT SAVED", and it's tried again each second. If it still fails at the end, the exit code is 1. No second file is tried.
 - When a terminal that had stopped takes output again, the bells that were due ring, and the screen shows the count as it then stands. A quit saves at once, but waits for the terminal before it prints the table. After a signal, the program waits for it for 5 seconds at most.

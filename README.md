@@ -1,18 +1,37 @@
 # Pollen Tally Counter
 
-Count pollen grains by touch, one key for each grain. The terminal shows counts, percentages with
-confidence intervals, the latest taps and a curve of types found against grains counted. Its border
-turns from a thin blue line to solid green when the sample has been counted far enough.
+This program is for a pollen analyst who has both eyes at the microscope. You tap one key for each
+grain, and it tells you when the sample has been counted far enough. The terminal shows counts,
+percentages with confidence intervals, the latest taps and a curve of types found against grains
+counted. Its border turns from a thin blue line to solid green when you can stop.
+
+## A first count
+
+Build the program, and start a count. The screen is at its best from 80 by 24 up.
 
     stet release -o out/pollen-tally
-    out/pollen-tally core7.tally
-    out/pollen-tally core7.tally --precision 2.5
-    out/pollen-tally core7.tally --marker l --added 20848 --volume 1.5
-    out/pollen-tally 20cm.tally --like 10cm.tally
+    out/pollen-tally 10cm.tally
 
-Each tap is saved in the file as it comes, even while the terminal takes no output, and the same
-command resumes the count later. Quitting prints the table, with tabs between its columns. The screen
-is at its best from 80 by 24 up.
+1. Type `ppppppbb` for six grains of pine and two of birch.
+2. Type `x` by mistake, and press Backspace to undo it.
+3. Press ↑ and Ctrl-N, type `Betula` and press Enter, to name the latest type.
+4. Press Ctrl-Q, → and Enter to quit.
+
+Quitting prints this table, with tabs between its columns. Low and High are the interval's ends.
+
+    Type      Count  %     Low   High
+    p         6      75.0  34.9  96.9
+    b Betula  2      25.0  3.1   65.1
+    Total     8
+    Not yet enough for ±5.0 points, by 95% Clopper–Pearson exact intervals.
+
+Each tap was saved in 10cm.tally as it came, so the same command resumes the count. The first
+command below resumes it with a tighter precision. The second starts the next sample with the same
+names, and the third starts one to which marker spores were added.
+
+    out/pollen-tally 10cm.tally --precision 2.5
+    out/pollen-tally 20cm.tally --like 10cm.tally
+    out/pollen-tally 30cm.tally --marker l --added 20848 --volume 1.5
 
 ## Keys
 
@@ -118,93 +137,71 @@ left out. If it's missing, unreadable or damaged, the program says so, exits wit
 and changes no file. The same goes if OTHER is the count's own file, so leave the option out when you
 resume the first sample.
 
+## Limits
+
+- `--precision` in a command that resumes a count replaces what you set with Ctrl-P.
+- A key that's held down counts each repeat, and a held Backspace undoes grains in silence.
+- `--marker` turns that key's earlier grains into markers.
+- If you close the terminal under "NOT SAVED", or during a save that hangs, you lose the unsaved
+  taps.
+- After a rare run of disk faults, saving fails until you move the file out of the way.
+- If a count still can't be saved at the end, its text is printed for you to copy into a new file.
+  That text can end in a stray line about a file that failed to close, which you must leave out.
+- A file that's renamed during a count gets no more taps. They're saved under the old name.
+- The OTHER of `--like` can gain grains if the count's file becomes a link to it during a session.
+- A key that's a combining mark, as some Thai vowels are, counts but has no label on the screen.
+
 ## What's proved, and what's tested
 
-The proofs about keys and saving begin when the program handles a key. They don't say that every key
-is handled, or how soon. The compiler does check that, while the screen is up, the code that counts
-and saves never uses the real standard output, which could make it wait.
+What's proved holds for every input, and `stet prove` checks it. What's only tested has been tried
+on examples, random inputs or simulated faults, by `stet test --scripts`.
 
-Proved, for each key that's handled:
+**Counting.** These rules are proved for each key that the program handles, and no key makes them
+panic.
 
-- Unless a name is being typed, a tap adds exactly one grain of its type, and Backspace or Ctrl-H
-  takes back just the latest. No other key changes the grains, not even Space, apart from a confirmed
-  put-back and Ctrl-T in a name.
-- A character that counts does so as its small letter, as the Unicode library gives it. That every
-  visible character beyond ASCII counts is only tested, on all of them.
-- No key removes a tap from the record or changes its type. Ctrl-R offers each run of undone grains
-  in turn, and → and Enter restore just the run on offer, in its old places. Which undos make up a
-  run is only tested.
-- No run of keys without Ctrl can start a name, change the precision or end the session. Quitting
-  takes its own key, → and then Enter, and starting a name takes an arrow and then Ctrl-N, each with
-  no tap between them. The precision changes only when Ctrl-P confirms it.
-- While you're counting, no run of letters with Ctrl held ends the session or puts back a grain, and
-  any that undoes one asks for the bell. That includes Ctrl-M, which a terminal sends as Enter. It
-  does confirm a question that you've already moved to Yes.
-- After ↑ or ↓, Ctrl-O moves the selected type out of the sum or back in, unless it's the marker. It
-  asks for the bell and closes the question. No other key moves a type, and no key changes the
-  marker. Neither a move nor a change of marker changes the grains.
-- While a name stays open, every key asks for the bell. Each tap is added to the name, and Ctrl-T
-  counts each of the name's letters once, in order.
-- No key makes these rules panic.
+- Unless a name is open, a tap adds just one grain, as its small letter, and Backspace or Ctrl-H
+  undoes just the latest. Only a confirmed put-back or Ctrl-T in a name also changes the grains.
+- No tap is ever erased. Ctrl-R offers each run of undone grains, and restores only the run on
+  offer.
+- Quitting, starting a name, moving a type and setting the precision each take their own Ctrl key,
+  and quitting then takes → and Enter. A move changes just the selected type and loses no grain, and
+  no key changes the marker.
+- While you're counting, letters with Ctrl held can't quit, put a grain back or undo one without
+  asking for the bell. Ctrl-M is Enter, so it does confirm a question that's already on Yes.
+- While a name stays open, every key asks for the bell, and Ctrl-T counts each tap in it once.
 
-Proved, about saving:
+The filter for special keys is proved to pass plain taps on unchanged, unless they follow an
+unfinished key or are in a paste. But that every key reaches these rules, and how soon, is only
+tested, with stray Escs, pastes, hundreds of special keys and a burst of 5,000 taps. So is which
+undos make up a run, and which characters beyond ASCII count.
 
-- Each change that a key makes waits to be saved, once and in order. It stops waiting only after
-  it has been added to the file, just behind what was saved before, and the file has been synced.
-- The program takes the count to be saved only when no change is waiting and no name is open.
-- A file that the program wrote reads back as the same count, with the same marker and the same
-  types outside the sum, even with an unfinished line at its end that holds up to 512 zero bytes.
-  Reading never leaves out more zeros than that.
-- No more than one sector is written between syncs, and an unfinished line is cut off a sector at a
-  time, so that a power cut can spoil only the end. This takes it on trust that the disk keeps what
-  was synced, and writes a sector whole or not at all.
+**The figures.** It's proved that each type is listed in its own group with all of its grains, and
+that the sum's figures and the advice come from the sum's grains alone. Each interval contains the
+percentage seen, and the advice is to stop exactly when its two conditions hold for those intervals.
+Given C, M, N and V, a concentration and its interval follow the rules above.
 
-Proved, about `--like`:
+That the intervals are Clopper–Pearson's and hold the truth 95% of the time is only tested. They're
+compared with a second method at totals up to 40,000, and their worst case is worked out up to 300.
+It's also only tested that the right C and M are used, and that the table has each type once and in
+order.
 
-- It adds no grain and no marker, and the sum keeps just the grains that it had.
-- A key that the count has tapped or named keeps its name and place. Any other takes OTHER's name,
-  and goes outside the sum if it's outside there. The precision is taken just when the count has no
-  taps and its own was never set.
-- The notice is added just when a compared key differs, and any other notice is kept.
-- Reading OTHER writes to no file. At the start, the count's own file is opened only after that has
-  succeeded, and the system has said that they're two different files. That OTHER stays unchanged
-  for the rest of the session isn't proved (bug 3 in REVIEWS.md).
+**Saving.** It's proved that each change that a key makes waits, once and in order, until it has
+been added to the file and synced. The program takes the count to be saved only when none is waiting
+and no name is open. A file that it wrote reads back as the same count, even with an unfinished last
+line that holds up to 512 zero bytes. A power cut can spoil only the file's end, so long as the disk
+keeps what was synced and writes a sector whole or not at all. The compiler checks that, while the
+screen is up, counting and saving never write straight to the terminal, which could make them wait.
 
-Proved, for any list of grains:
+It's only tested that a save comes soon after each tap and at the end, even on a stalled terminal,
+that what a crash or a power cut leaves still opens, and that a session starts from the count that
+was read. So is refusing a damaged file, and noticing that another program has changed the file.
+That can take a second, during which the title may still say "saved".
 
-- Each type in the sum has the right count, and an interval that contains the percentage seen. The
-  sum has no other types.
-- The advice is to stop exactly when the two conditions above hold, for the intervals as computed.
-- The total, the advice, the figures behind the curve and the sum's intervals are worked out from the
-  sum's grains alone. Each type is listed in its own group, with all of its grains, and an outside
-  type's interval is of the sum plus those.
-- Given C, M, N and V, a concentration and its interval follow the rules above exactly, and the
-  interval contains the concentration. That the screen and the table pass the right C and M is only
-  tested.
+**`--like`.** It's proved to add no grain or marker, to fill in just what's missing, and to add its
+notice just when a compared key differs. Reading OTHER writes to no file, and the count's file is
+opened only once OTHER has been read and is known to be another file. That OTHER stays unchanged
+after that isn't proved (see Limits). What's read from OTHER, and which files are refused, is only
+tested.
 
-Only tested:
-
-- That the intervals are Clopper–Pearson's and hold the truth 95% of the time. They're compared with
-  values from exact arithmetic, and with a second method at totals up to 40,000. Their worst-case
-  coverage is summed for totals up to 300, and its average is checked for a simulated analyst who
-  follows the advice.
-- Reading keys from the terminal and passing them to the rules, including taps just after an Esc,
-  after a paste that's cut off and during a slow save, and a burst of 5,000 taps mixed with stray keys.
-- That a special key counts or rings, and that the next tap counts. The tests send the keypad's keys,
-  rxvt's, and hundreds of other sequences.
-- That a save comes soon after each tap and at the end, and that a session starts from the count
-  that was read. The tests have kills, power cuts and a failing disk in the middle of a save, a
-  second session, and a count of a million grains.
-- That saving goes on while the terminal takes no output, and that the screen then catches up.
-- That what a power cut leaves has no more than 512 zeros and so still opens, even if the power
-  fails again while the count is being resumed.
-- Noticing that another program has removed or changed the file, and then writing the count again or
-  leaving the file alone. Until that's noticed, within a second, the title can still say "saved".
-- Reading the marker's options, and refusing bad ones.
-- What `--like` reads from OTHER and passes to those rules, and which files it refuses. That the
-  notice comes after all of the options, and is drawn.
-- That the table and the arrows have each type just once, and in the right order. The printed table
-  is compared with a plain version, over random taps, undos, moves and markers.
-- Refusing a damaged file, and reading one whose line endings an editor has changed.
-- All that's drawn, printed or rung, including the border's color and the title's "saved", and that
-  drawing doesn't panic.
+**The rest is only tested.** That covers reading the options and the order in which they apply, all
+that's drawn, printed or rung, such as the border's color, and that drawing doesn't panic.
