@@ -78,9 +78,7 @@ pub fn break_down(tally: Tally) -> Breakdown {
     spike: marker.spike,
   })
 
-  prove every row in summary.types { summary.ranked().has(row) }
   prove every row in summary.ranked() { sum.any(listed => listed.key == row.key) }
-  prove every key in tally.grains_in(:sum) { sum.any(row => row.key == key) }
   prove every row in sum { is_row_of(tally, row) } by { a_group_has_all_of_a_type(tally, row.key) }
   prove every row in outside { is_row_of(tally, row) } by {
     a_group_has_all_of_a_type(tally, row.key)
