@@ -121,8 +121,8 @@ fn Filter.time_to_settle(self) -> Duration? {
 // Returns the bytes that can be passed on now.
 fn Filter.receive(edit self, bytes: [u8]) -> List<u8> {
   // Ordinary taps are passed on at once and unchanged, however many come together.
-  claim if (old self).is_between_keys() and are_taps(bytes) {
-    result == bytes and @is_between_keys()
+  claim if has_nothing_pending(old self) and are_taps(bytes) {
+    result == bytes and has_nothing_pending(self)
   }
 
   @split(bytes).flat_map(for_library)
@@ -135,6 +135,10 @@ fn Filter.settle(edit self) -> List<u8> {
   }
 
   @end_key().flat_map(for_library)
+}
+
+spec fn has_nothing_pending(filter: Filter) -> Bool {
+  filter.held.is_empty() and filter.parser.bytes_to_end_paste() is none
 }
 
 // The bytes are whole characters, each of which counts.
@@ -150,15 +154,15 @@ spec fn joined(pieces: [Piece]) -> [u8] { pieces.flat_map(piece => piece.bytes) 
 fn Filter.split(edit self, bytes: [u8]) -> List<Piece> {
   // No byte is lost, repeated or moved.
   claim joined(result) + @held == old @held + bytes
-  claim if (old self).is_between_keys() and are_taps(bytes) {
-    result.flat_map(for_library) == bytes and @is_between_keys()
+  claim if has_nothing_pending(old self) and are_taps(bytes) {
+    result.flat_map(for_library) == bytes and has_nothing_pending(self)
   }
 
   var pieces = List<Piece>(), rest = bytes
   while not rest.is_empty() {
     invariant joined(pieces) + @held + rest == old @held + bytes
-    invariant if (old self).is_between_keys() and are_taps(bytes) {
-      pieces.flat_map(for_library) + rest == bytes and @is_between_keys() and are_taps(rest)
+    invariant if has_nothing_pending(old self) and are_taps(bytes) {
+      pieces.flat_map(for_library) + rest == bytes and has_nothing_pending(self) and are_taps(rest)
     }
 
     if @is_between_keys()
