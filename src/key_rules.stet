@@ -14,7 +14,7 @@ spec fn is_backspace(event: Event) -> Bool {
   event is :key(:backspace, _) | :key(:char('h'), :ctrl)
 }
 
-// It counts as its own type, whatever question was open.
+// A tap counts as its own type, whatever question was open.
 spec fn a_tap_counts_once(before: App, event: Event, after: App) -> Bool {
   if before.mode is not :naming(..) and tapped_key(event) is some(key) {
     after.tally.grains() == before.tally.grains() + [key] and after.mode is :counting
@@ -28,7 +28,7 @@ spec fn backspace_undoes_the_latest_grain(before: App, event: Event, after: App)
   }
 }
 
-// Only a tap, Backspace, a confirmed put-back and Ctrl-T in a name do.
+// Only a tap, Backspace, a confirmed put-back and Ctrl-T in a name change them.
 spec fn no_other_key_changes_the_taps(before: App, event: Event, after: App) -> Bool {
   after.tally.taps == before.tally.taps or match before.mode {
     :naming(..) => event is :key(:char('t'), :ctrl)
@@ -58,8 +58,8 @@ spec fn is_next_offer(tally: Tally, mode: Mode, run: Int) -> Bool {
   }
 }
 
-// It offers a run of undone grains if there is one, and skips none on its way back. No other key
-// makes an offer.
+// Ctrl-R offers a run of undone grains if there is one, and skips none on its way back. No other
+// key makes an offer.
 spec fn ctrl_r_offers_each_run(before: App, event: Event, after: App) -> Bool {
   if event is not :key(:char('r'), :ctrl) or before.mode is :naming(..) {
     after.mode is not :asking(:put_back(_, :no))
@@ -70,7 +70,7 @@ spec fn ctrl_r_offers_each_run(before: App, event: Event, after: App) -> Bool {
   }
 }
 
-// Nothing else does.
+// No other key moves an offer to Yes.
 spec fn right_moves_an_offer_to_yes(before: App, event: Event, after: App) -> Bool {
   every run: Size {
     (after.mode == :asking(:put_back(run, :yes)))
@@ -80,7 +80,7 @@ spec fn right_moves_an_offer_to_yes(before: App, event: Event, after: App) -> Bo
   }
 }
 
-// It restores no other run.
+// No other run is restored.
 spec fn enter_restores_the_run_on_offer(before: App, event: Event, after: App) -> Bool {
   if before.mode is :asking(:put_back(run, :yes)) and event is :key(:enter, :plain) {
     after.tally.taps == before.tally.taps.map(tap => restored(tap, run)) and after.mode is :counting
@@ -117,8 +117,8 @@ spec fn ctrl_t_counts_the_name(before: App, event: Event, after: App) -> Bool {
 
 // ## The sum and the precision
 
-// It moves the type out of the sum or back in, unless that's the marker. It rings and closes the
-// question.
+// Ctrl-O moves the type out of the sum or back in, unless that's the marker. It rings and closes
+// the question.
 spec fn ctrl_o_moves_the_selected_type(
   before: App,
   event: Event,
@@ -142,7 +142,7 @@ spec fn nothing_else_moves_a_type(before: App, event: Event, after: App) -> Bool
   }
 }
 
-// It sets the one that was proposed.
+// The new precision is the one that was proposed.
 spec fn only_ctrl_p_sets_the_precision(before: App, event: Event, after: App) -> Bool {
   if after.tally.precision != before.tally.precision {
     before.mode == :asking(:set_precision(after.tally.precision))
@@ -152,7 +152,7 @@ spec fn only_ctrl_p_sets_the_precision(before: App, event: Event, after: App) ->
 
 // ## Quitting, and keys that are hit by accident
 
-// They are a request, the right arrow and then Enter.
+// The three keys are a request, the right arrow and then Enter.
 spec fn quitting_takes_three_keys(before: App, event: Event, after: App) -> Bool {
   asks = before.mode is not :naming(..) and event is :key(:char('q' | 'c' | 'd'), :ctrl)
   moves_to_yes = before.mode is :asking(:quit(_)) and event is :key(:right, :plain)
@@ -186,14 +186,14 @@ spec fn is_ctrl_letter(event: Event) -> Bool {
 // The next key could end the session or put grains back.
 spec fn is_armed(mode: Mode) -> Bool { mode is :asking(:quit(:yes) | :put_back(_, :yes)) }
 
-// This holds for a whole run of them, since none arms a question.
+// This holds for a whole run of letters, since none arms a question.
 spec fn ctrl_letters_never_end_the_session(before: App, event: Event, after: App) -> Bool {
   if not is_armed(before.mode) and is_ctrl_letter(event) {
     not is_armed(after.mode) and after.mode is not :ended
   }
 }
 
-// None of them puts a grain back, or undoes one in silence.
+// No letter with Ctrl puts a grain back, or undoes one in silence.
 spec fn ctrl_letters_only_undo_with_the_bell(
   before: App,
   event: Event,
